@@ -3,7 +3,7 @@ import net
 import server/listener
 import server/rules
 import ./protocol
-import ./state { database }
+import ./state { BatchNumber, BatchSize, database }
 
 const max_line_size = 512
 
@@ -20,14 +20,44 @@ pub fn handle_connection(edit connection: listener.Connection) {
     line = connection.read_line(max_line_size)
 
     // A bad line closes the connection, since the client may be speaking some other protocol.
-    event = protocol.parse_event(line) else return connection.send("ERR bad\n")
-    database.change(rules.no_caller(), (state, _) => state.add_event(event)) catch e {
+    request = protocol.parse_request(line) else return connection.send("ERR bad\n")
+    reply = respond(request) catch e {
       Log.line("can't save a change: {e}")
       return connection.send("ERR down\n")
     }
 
-    connection.send("OK\n")
+    connection.send("{reply}\n")
   }
+}
+
+fn respond(request: protocol.Request) -> Text {
+  match request {
+    :event(event) => {
+      database.change(rules.no_caller(), (state, _) => state.add_event(event))
+      "OK"
+    }
+    :fetch(max_size) => fetch(max_size)
+    :confirm(number) => confirm(number)
+  }
+}
+
+// Fetching and confirming have to work on a full disk, since they're how it gets emptied.
+fn fetch(max_size: BatchSize) -> Text {
+  batch = database.change(rules.no_caller(), (state, tx) => {
+    tx.allow_when_full()
+    state.hand_out(max_size)
+  })
+
+  protocol.batch_text(batch else return "EMPTY")
+}
+
+fn confirm(number: BatchNumber) -> Text {
+  is_confirmed = database.change(rules.no_caller(), (state, tx) => {
+    tx.allow_when_full()
+    state.confirm(number)
+  })
+
+  if is_confirmed { "OK" } else { "ERR batch" }
 }
 
 pub fn send_goodbye(socket: net.Conn, reason: listener.EndReason) {
