@@ -1,10 +1,25 @@
 // These tests run the real main on a simulated network, disk and clock.
+import tasks
 import server/scenarios { checkpoint, power_loss, send_sigterm, set_disk_fault, start, write_bytes }
 
 with scenarios
 
+const settings: List<Str> = [
+  "--listen",
+  "127.0.0.1:8090",
+  "--data",
+  "data",
+  "PRODUCER_TOKENS=plc:plc-0123456789abcdef,lab:lab-0123456789abcdef",
+  "RECORDS_TOKENS=records:records-0123456789abcdef",
+]
+
+// Starts the server, and signs in the connections "plc" and "records".
 fn with_server(scenario: fn()) {
-  scenarios.run(main, settings: ["--listen", "127.0.0.1:8090", "--data", "data"], scenario)
+  scenarios.run(main, settings: settings, () => {
+    expect sign_in_producer("plc") == "OK 1"
+    sign_in_records("records")
+    scenario()
+  })
 }
 
 // Sends lines on the named connection, which stays open. Returns the reply, which is empty if there
@@ -13,24 +28,39 @@ fn send(connection: Str, lines: Str) -> Text {
   write_bytes(connection, "{lines}\n", 10s).bytes().utf8_lossy().trim_end()
 }
 
+fn sign_in_producer(connection: Str, producer: Str = "plc") -> Text {
+  send(connection, "PRODUCER {producer}-0123456789abcdef")
+}
+
+fn sign_in_records(connection: Str) {
+  expect send(connection, "RECORDS records-0123456789abcdef") == "OK"
+}
+
+// ## Connections
+
 test "a bad line closes the connection, and the lines after it aren't run" {
   with_server(() => {
-    reply = write_bytes("plc", "PUMP p1 1000 on\nPUMP p1\nPUMP p1 2000 off\n", 1s)
-    expect reply.bytes() == "OK\nERR bad\n"
+    bad_line = each("PUMP 2 p1", "x".repeat(513))
+    reply = write_bytes("plc", "PUMP 1 p1 1000 on\n{bad_line}\nPUMP 2 p1 2000 off\n", 1s)
+    expect reply.bytes() == "OK 1\nERR bad\n"
     expect reply.is_closed()
+    expect sign_in_producer("again") == "OK 2"
   })
 }
 
-test "an event that can't be saved isn't acknowledged" {
+test "a token lets a client do only its own job" {
   with_server(() => {
-    set_disk_fault(:full)
-    expect send("plc", "VALVE v1 1000 open") == "ERR down"
+    expect send("a", "FETCH 1") == "ERR bad"
+    expect send("b", "RECORDS plc-0123456789abcdef\nFETCH 1") == "ERR denied"
+    expect send("c", "PRODUCER records-0123456789abcdef\nPUMP 1 p1 1000 on") == "ERR denied"
+    expect send("plc", "CONFIRM 1") == "ERR bad"
+    expect send("records", "PUMP 1 p1 1000 on") == "ERR bad"
   })
 }
 
 test "a shutdown doesn't wait for an idle client" {
   with_server(() => {
-    expect send("plc", "PUMP p1 1000 on") == "OK"
+    expect send("plc", "PUMP 1 p1 1000 on") == "OK 1"
     since = checkpoint()
     send_sigterm()
     expect since.exit_codes() == [0]
@@ -38,18 +68,54 @@ test "a shutdown doesn't wait for an idle client" {
   })
 }
 
+// ## Producers
+
+test "a message is accepted only in its turn, and each producer has its own numbers" {
+  with_server(() => {
+    expect send("plc", "PUMP 2 p1 2000 off") == "ERR expected 1"
+    expect send("plc", "PUMP 1 p1 1000 on") == "OK 1"
+    expect send("plc", "PUMP 1 p1 1000 on") == "ERR expected 2"
+    expect sign_in_producer("lab", "lab") == "OK 1"
+    expect send("lab", "VALVE 1 v1 500 open") == "OK 1"
+    expect send("records", "FETCH 10") == "BATCH 1 2\nPUMP p1 1000 on\nVALVE v1 500 open"
+  })
+}
+
+test "an event that's sent on two connections at once is kept once" {
+  with_server(() => {
+    expect sign_in_producer("retry") == "OK 1"
+    replies = simulate(only: [], () => {
+      tasks.map(["plc", "retry"], connection => send(connection, "PUMP 1 p1 1000 on"))
+    })
+
+    expect replies.sorted() == ["ERR expected 2", "OK 1"]
+    expect send("records", "FETCH 10") == "BATCH 1 1\nPUMP p1 1000 on"
+  })
+}
+
+test "an event that can't be saved isn't acknowledged" {
+  with_server(() => {
+    set_disk_fault(:full)
+    expect send("plc", "VALVE 1 v1 1000 open") == "ERR down"
+    expect sign_in_producer("again") == "OK 1"
+  })
+}
+
+// ## Batches
+
 test "events are handed out oldest first, and a batch is repeated until it's confirmed" {
   with_server(() => {
     expect send("records", "FETCH 10") == "EMPTY"
-    expect send("plc", "PUMP p1 2000 on\nVALVE v1 1000 open") == "OK\nOK"
+    expect send("plc", "PUMP 1 p1 2000 on\nVALVE 2 v1 1000 open") == "OK 1\nOK 2"
     batch = "BATCH 1 2\nPUMP p1 2000 on\nVALVE v1 1000 open"
     expect send("records", "FETCH 10") == batch
 
-    expect send("plc", "PUMP p1 3000 off") == "OK"
+    expect send("plc", "PUMP 3 p1 3000 off") == "OK 3"
     expect send("records", "FETCH 10") == batch
     expect send("records", "FETCH 1") == batch
     power_loss()
     start([])
+    sign_in_records("again")
     expect send("again", "FETCH 10") == batch
 
     expect send("again", "CONFIRM 1") == "OK"
@@ -59,7 +125,7 @@ test "events are handed out oldest first, and a batch is repeated until it's con
 
 test "a confirmation removes only the batch that it names" {
   with_server(() => {
-    expect send("plc", "PUMP p1 1000 on\nPUMP p1 2000 off") == "OK\nOK"
+    expect send("plc", "PUMP 1 p1 1000 on\nPUMP 2 p1 2000 off") == "OK 1\nOK 2"
     expect send("records", "CONFIRM 1") == "ERR batch"
     expect send("records", "FETCH 1") == "BATCH 1 1\nPUMP p1 1000 on"
     expect send("records", "CONFIRM 2") == "ERR batch"

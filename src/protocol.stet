@@ -1,30 +1,69 @@
 // The lines that clients send and receive. README.md describes them.
 import ./entries { Entry, Equipment, Event, Name, Time }
-import ./state { Batch, BatchNumber, BatchSize }
+import ./state { Answer, Batch, BatchNumber, BatchSize, Message, MessageNumber }
 
-pub type Request = event(Event) | fetch(BatchSize) | confirm(BatchNumber)
+pub data BadLine {}
 
-// Returns none if the line is anything but a well-formed request.
-pub fn parse_request(line: [u8]) -> Request? {
-  match (try line.utf8()).words().list() {
-    ["PUMP", name, time, state] => :event(try parse_event(:pump, name, time, state))
-    ["VALVE", name, time, state] => :event(try parse_event(:valve, name, time, state))
-    ["FETCH", size] => :fetch(try BatchSize.of(try size.parse_digits(10)))
-    ["CONFIRM", number] => :confirm(try BatchNumber.of(try number.parse_digits(10)))
-    else => none
+pub type SignIn = producer(token: Text) | records(token: Text)
+pub type Request = fetch(BatchSize) | confirm(BatchNumber)
+
+// Parses a connection's first line.
+pub fn parse_sign_in(line: [u8]) -> SignIn {
+  match words(line) {
+    ["PRODUCER", token] => :producer(token)
+    ["RECORDS", token] => :records(token)
+    else => fail BadLine {}
   }
 }
 
-fn parse_event(equipment: Equipment, name: Str, time: Str, state: Str) -> Event? {
-  Event {
+// Parses a line from a producer.
+pub fn parse_message(line: [u8]) -> Message {
+  match words(line) {
+    ["PUMP", number, name, time, state] => message(number, parse_event(:pump, name, time, state))
+    ["VALVE", number, name, time, state] => message(number, parse_event(:valve, name, time, state))
+    else => fail BadLine {}
+  }
+}
+
+// Parses a line from the records system.
+pub fn parse_request(line: [u8]) -> Request {
+  match words(line) {
+    ["FETCH", size] => :fetch(BatchSize.of(parse_number(size)) else fail BadLine {})
+    ["CONFIRM", number] => :confirm(BatchNumber.of(parse_number(number)) else fail BadLine {})
+    else => fail BadLine {}
+  }
+}
+
+fn words(line: [u8]) -> List<Str> {
+  text = line.utf8() else fail BadLine {}
+  text.words().list()
+}
+
+fn message(number: Str, take content: state.Content) -> Message {
+  Message { number: MessageNumber.of(parse_number(number)) else fail BadLine {}, content }
+}
+
+fn parse_event(equipment: Equipment, name: Str, time: Str, state: Str) -> state.Content {
+  :event(Event {
     equipment,
-    name: try Name.of(name),
-    time: try parse_time(time),
-    state: try Name.of(state),
-  }
+    name: parse_name(name),
+    time: parse_time(time),
+    state: parse_name(state),
+  })
 }
 
-fn parse_time(word: Str) -> Time? { Time.of(try word.parse_digits(10)) }
+fn parse_number(word: Str) -> Int { word.parse_digits(10) else fail BadLine {} }
+fn parse_name(word: Str) -> Name { Name.of(word) else fail BadLine {} }
+fn parse_time(word: Str) -> Time { Time.of(parse_number(word)) else fail BadLine {} }
+
+// ## Replies
+
+pub fn answer_line(answer: Answer) -> Text {
+  match answer {
+    :accepted(number) => "OK {number}"
+    :expected(number) => "ERR expected {number}"
+  }
+}
 
 pub fn batch_text(batch: Batch) -> Text {
   var text = "BATCH {batch.number} {batch.entries.size}"

@@ -6,6 +6,13 @@ import ./entries { Entry, Event }
 // An entry's place in the order of arrival. The first is 1, and none is used twice.
 pub type Position = Size
 
+// Each producer numbers its messages from 1, and only the next is accepted. So a retry can't add an
+// event twice, and a later event can't overtake one that was refused.
+pub type MessageNumber = Size where it >= 1
+pub type Content = event(Event)
+pub data Message { number: MessageNumber, content: Content }
+pub type Answer = accepted(MessageNumber) | expected(MessageNumber)
+
 pub type BatchNumber = Size where it >= 1
 pub type BatchSize = Int where 1 <= it <= 1_000
 pub data Batch { number: BatchNumber, entries: List<Entry> }
@@ -13,6 +20,7 @@ pub data Batch { number: BatchNumber, entries: List<Entry> }
 pub type State {
   backlog: store.Table<Position, Entry> = store.Table(),
   last_position: Position = 0,
+  next_numbers: store.Table<Text, MessageNumber> = store.Table(),  // by producer
   confirmed_batches: Size = 0,
   // The batch that has been handed out is the backlog up to and including this position.
   batch_end: Position? = none,
@@ -26,9 +34,27 @@ pub State is saved_state.Stored {
   fn rules(_before: State, _after: State, edit _tx: saved_state.Tx) {}
 }
 
-pub fn State.add_event(edit self, event: Event) {
+// ## Messages
+
+pub fn State.next_number(self, producer: Str) -> MessageNumber {
+  @next_numbers.get(producer) else 1
+}
+
+pub fn State.offer(edit self, producer: Str, message: Message) -> Answer {
+  next = @next_number(producer)
+  if message.number != next { return :expected(next) }
+
+  match message.content {
+    :event(event) => @append(:event(event))
+  }
+
+  @next_numbers.put(producer, next + 1)
+  :accepted(next)
+}
+
+fn State.append(edit self, take entry: Entry) {
   @last_position += 1
-  @backlog.insert(@last_position, :event(event))
+  @backlog.insert(@last_position, entry)
 }
 
 // ## Batches

@@ -1,8 +1,12 @@
-// Handles one connection. A change gets its reply only once it's safely on disk.
+// Handles one connection, which signs in as a producer or as the records system. A change gets its
+// reply only once it's safely on disk, and a read sees only what's on disk.
+import error
 import net
+import server/auth_throttle
+import server/config
 import server/listener
 import server/rules
-import ./protocol
+import ./protocol { BadLine }
 import ./state { BatchNumber, BatchSize, database }
 
 const max_line_size = 512
@@ -14,30 +18,80 @@ pub const options: listener.Options = listener.Options {
   files_per_connection: 0,
 }
 
-pub fn handle_connection(edit connection: listener.Connection) {
-  loop {
-    connection.mark_idle()  // A shutdown doesn't wait for a connection that is between requests.
-    line = connection.read_line(max_line_size)
+pub data Tokens { producers: config.Tokens, records: config.Tokens }
 
-    // A bad line closes the connection, since the client may be speaking some other protocol.
-    request = protocol.parse_request(line) else return connection.send("ERR bad\n")
-    reply = respond(request) catch e {
-      Log.line("can't save a change: {e}")
-      return connection.send("ERR down\n")
+data Denied {}
+
+pub fn handle_connection(edit connection: listener.Connection, tokens: Tokens) {
+  serve_client(edit connection, tokens) catch e {
+    match e {
+      listener.EndReason(reason) => fail reason
+      // The client may be speaking another protocol, so its later lines mustn't run as commands.
+      BadLine(_) => connection.send("ERR bad\n")
+      Denied(_) => connection.send("ERR denied\n")
+      error.Error(failure) => {
+        Log.line("can't save a change: {failure}")
+        connection.send("ERR down\n")
+      }
     }
-
-    connection.send("{reply}\n")
   }
 }
 
-fn respond(request: protocol.Request) -> Text {
-  match request {
-    :event(event) => {
-      database.change(rules.no_caller(), (state, _) => state.add_event(event))
-      "OK"
+pub fn send_goodbye(socket: net.Conn, reason: listener.EndReason) {
+  match reason {
+    :full => _ = Net.write(socket, "ERR busy\n")
+    :too_long => _ = Net.write(socket, "ERR bad\n")
+    :draining | :idle | :stopped(_) | :closed | :aborted => {}
+  }
+}
+
+fn serve_client(edit connection: listener.Connection, tokens: Tokens) {
+  match protocol.parse_sign_in(next_line(edit connection)) {
+    :producer(token) => {
+      producer = token_owner(connection, token, tokens.producers)
+      serve_producer(edit connection, producer)
     }
-    :fetch(max_size) => fetch(max_size)
-    :confirm(number) => confirm(number)
+    :records(token) => {
+      _ = token_owner(connection, token, tokens.records)
+      serve_records(edit connection)
+    }
+  }
+}
+
+fn next_line(edit connection: listener.Connection) -> List<u8> {
+  connection.mark_idle()  // A shutdown doesn't wait for a connection that is between requests.
+  connection.read_line(max_line_size)
+}
+
+fn token_owner(connection: listener.Connection, token: Str, tokens: config.Tokens) -> Text {
+  match auth_throttle.verify_token_text(connection.socket, token, tokens) {
+    :valid(name) => name
+    :invalid | :try_later => fail Denied {}
+  }
+}
+
+// ## Producers
+
+fn serve_producer(edit connection: listener.Connection, producer: Str) {
+  connection.send("OK {database.state().next_number(producer)}\n")
+  loop {
+    message = protocol.parse_message(next_line(edit connection))
+    answer = database.change(rules.no_caller(), (state, _) => state.offer(producer, message))
+    connection.send("{protocol.answer_line(answer)}\n")
+  }
+}
+
+// ## The records system
+
+fn serve_records(edit connection: listener.Connection) {
+  connection.send("OK\n")
+  loop {
+    reply = match protocol.parse_request(next_line(edit connection)) {
+      :fetch(max_size) => fetch(max_size)
+      :confirm(number) => confirm(number)
+    }
+
+    connection.send("{reply}\n")
   }
 }
 
@@ -58,12 +112,4 @@ fn confirm(number: BatchNumber) -> Text {
   })
 
   if is_confirmed { "OK" } else { "ERR batch" }
-}
-
-pub fn send_goodbye(socket: net.Conn, reason: listener.EndReason) {
-  match reason {
-    :full => _ = Net.write(socket, "ERR busy\n")
-    :too_long => _ = Net.write(socket, "ERR bad\n")
-    :draining | :idle | :stopped(_) | :closed | :aborted => {}
-  }
 }
