@@ -1,11 +1,9 @@
 // What producers send, and what waits for the records system. Each value's range is part of its
 // type, so it's checked once, where it's read from a request or from the disk.
+import ./curve { Time }
 
 // The name of a sensor, a pump or a valve, or a state such as "open".
 pub type Name = Text where is_name(it)
-
-// Milliseconds since 1970, up to the end of the year 9999.
-pub type Time = Int where 0 <= it <= 253_402_300_799_999
 
 pub type Equipment = pump | valve
 pub data Event { equipment: Equipment, name: Name, time: Time, state: Name }

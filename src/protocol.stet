@@ -1,5 +1,6 @@
 // The lines that clients send and receive. README.md describes them.
-import ./entries { Entry, Equipment, Event, Name, Time }
+import ./curve { Time }
+import ./entries { Entry, Equipment, Event, Name }
 import ./state { Answer, Batch, BatchNumber, BatchSize, Message, MessageNumber }
 
 pub data BadLine {}
