@@ -1,6 +1,6 @@
 // What producers send, and what waits for the records system. Each value's range is part of its
 // type, so it's checked once, where it's read from a request or from the disk.
-import ./curve { Time }
+import ./curve { Stretch, Time }
 
 // The name of a sensor, a pump or a valve, or a state such as "open".
 pub type Name = Text where is_name(it)
@@ -8,7 +8,8 @@ pub type Name = Text where is_name(it)
 pub type Equipment = pump | valve
 pub data Event { equipment: Equipment, name: Name, time: Time, state: Name }
 
-pub type Entry = event(Event)
+// A reading is kept as the stretch that it ends.
+pub type Entry = event(Event) | reading(sensor: Name, stretch: Stretch)
 
 fn is_name(text: Str) -> Bool {
   1 <= text.size <= 64

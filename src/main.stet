@@ -1,20 +1,24 @@
-// thinner --listen HOST:PORT --data DIR
+// thinner --listen HOST:PORT --data DIR --plant FILE
 //
 // Keeps a plant's readings and events until its records system confirms them. README.md describes
 // the protocol.
 import cli
 import net
+import settings
 import system
 import tasks
 import server/config
 import server/listener
+import server/rules
 import server/saved_state
+import ./plant { Plant }
 import ./state { database }
 import ./talk
 
 data Options is cli.Cli {
   listen: net.Address,  // where producers and the records system connect
   data: cli.File,       // the folder that holds the backlog
+  plant: cli.File,      // the JSON file that describes the plant
 }
 
 fn serve(address: net.Address, tokens: talk.Tokens) {
@@ -34,12 +38,19 @@ fn serve(address: net.Address, tokens: talk.Tokens) {
 fn main() {
   system.private_file_modes()  // so that this machine's other users can't read what it saves
   options = cli.read<Options>("thinner")
+  description = settings.json_file<Plant>(options.plant.path())
   tokens = talk.Tokens {
     producers: config.tokens_from_env("PRODUCER_TOKENS"),
     records: config.tokens_from_env("RECORDS_TOKENS"),
   }
 
   with saved_state.Store = database.open_in(options.data.path()) {
+    // The server has to start on a full disk too, so that the backlog can be fetched.
+    database.change(rules.no_caller(), (state, tx) => {
+      tx.allow_when_full()
+      state.configure(description)
+    })
+
     database.upkeep().run(() => serve(options.listen, tokens))
   }
 }

@@ -4,18 +4,29 @@ import server/scenarios { checkpoint, power_loss, send_sigterm, set_disk_fault, 
 
 with scenarios
 
-const settings: List<Str> = [
+const arguments: List<Str> = [
   "--listen",
   "127.0.0.1:8090",
   "--data",
   "data",
+  "--plant",
+  "plant.json",
   "PRODUCER_TOKENS=plc:plc-0123456789abcdef,lab:lab-0123456789abcdef",
   "RECORDS_TOKENS=records:records-0123456789abcdef",
 ]
 
+const plant_file = """
+  \{
+    "sensors": \{
+      "flow": \{"allowed_error": 0.5, "importance": 1},
+      "level": \{"allowed_error": 0.01, "importance": 2}
+    }
+  }
+  """
+
 // Starts the server, and signs in the connections "plc" and "records".
 fn with_server(scenario: fn()) {
-  scenarios.run(main, settings: settings, () => {
+  scenarios.run(main, settings: arguments, files: [("plant.json", plant_file)], () => {
     expect sign_in_producer("plc") == "OK 1"
     sign_in_records("records")
     scenario()
@@ -98,6 +109,21 @@ test "an event that can't be saved isn't acknowledged" {
     set_disk_fault(:full)
     expect send("plc", "VALVE 1 v1 1000 open") == "ERR down"
     expect sign_in_producer("again") == "OK 1"
+  })
+}
+
+test "readings and events are delivered in the order of their arrival" {
+  with_server(() => {
+    expect send("plc", "READING 1 flow 1000 12.50\nPUMP 2 p1 900 on") == "OK 1\nOK 2"
+    expect send("plc", "READING 3 ph 1000 7") == "ERR sensor"
+    expect send("plc", "READING 3 level 1000 -0.000001\nREADING 4 flow 500 10") == "OK 3\nOK 4"
+    expect send("records", "FETCH 10").lines() == [
+      "BATCH 1 4",
+      "READING flow 1000 12.5",
+      "PUMP p1 900 on",
+      "READING level 1000 -0.000001",
+      "READING flow 500 10",
+    ]
   })
 }
 

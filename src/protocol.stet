@@ -1,5 +1,5 @@
 // The lines that clients send and receive. README.md describes them.
-import ./curve { Time }
+import ./curve { Amount, Reading, Time, Value }
 import ./entries { Entry, Equipment, Event, Name }
 import ./state { Answer, Batch, BatchNumber, BatchSize, Message, MessageNumber }
 
@@ -20,6 +20,7 @@ pub fn parse_sign_in(line: [u8]) -> SignIn {
 // Parses a line from a producer.
 pub fn parse_message(line: [u8]) -> Message {
   match words(line) {
+    ["READING", number, name, time, value] => message(number, parse_reading(name, time, value))
     ["PUMP", number, name, time, state] => message(number, parse_event(:pump, name, time, state))
     ["VALVE", number, name, time, state] => message(number, parse_event(:valve, name, time, state))
     else => fail BadLine {}
@@ -44,6 +45,10 @@ fn message(number: Str, take content: state.Content) -> Message {
   Message { number: MessageNumber.of(parse_number(number)) else fail BadLine {}, content }
 }
 
+fn parse_reading(name: Str, time: Str, value: Str) -> state.Content {
+  :reading(parse_name(name), Reading { time: parse_time(time), value: parse_value(value) })
+}
+
 fn parse_event(equipment: Equipment, name: Str, time: Str, state: Str) -> state.Content {
   :event(Event {
     equipment,
@@ -57,12 +62,18 @@ fn parse_number(word: Str) -> Int { word.parse_digits(10) else fail BadLine {} }
 fn parse_name(word: Str) -> Name { Name.of(word) else fail BadLine {} }
 fn parse_time(word: Str) -> Time { Time.of(parse_number(word)) else fail BadLine {} }
 
+fn parse_value(word: Str) -> Value {
+  amount = Amount.read(word) else fail BadLine {}
+  Value.of(amount) else fail BadLine {}
+}
+
 // ## Replies
 
 pub fn answer_line(answer: Answer) -> Text {
   match answer {
     :accepted(number) => "OK {number}"
     :expected(number) => "ERR expected {number}"
+    :unknown_sensor => "ERR sensor"
   }
 }
 
@@ -75,5 +86,10 @@ pub fn batch_text(batch: Batch) -> Text {
 fn entry_line(entry: Entry) -> Text {
   match entry {
     :event(event) => "{event.equipment.name.upper_ascii()} {event.name} {event.time} {event.state}"
+    :reading(sensor, stretch) => "READING {sensor} {reading_text(stretch.end)}"
   }
 }
+
+fn reading_text(reading: Reading) -> Text { "{reading.time} {amount_text(reading.value)}" }
+
+fn amount_text(amount: Amount) -> Text { amount.text().without_trailing_zeros() }

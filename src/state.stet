@@ -1,7 +1,9 @@
 // The saved data.
 import server/saved_state
 import server/store
-import ./entries { Entry, Event }
+import ./curve { Reading }
+import ./entries { Entry, Event, Name }
+import ./plant { Plant, Policy }
 
 // An entry's place in the order of arrival. The first is 1, and none is used twice.
 pub type Position = Size
@@ -9,15 +11,18 @@ pub type Position = Size
 // Each producer numbers its messages from 1, and only the next is accepted. So a retry can't add an
 // event twice, and a later event can't overtake one that was refused.
 pub type MessageNumber = Size where it >= 1
-pub type Content = event(Event)
+pub type Content = event(Event) | reading(sensor: Name, reading: Reading)
 pub data Message { number: MessageNumber, content: Content }
-pub type Answer = accepted(MessageNumber) | expected(MessageNumber)
+pub type Answer = accepted(MessageNumber) | expected(MessageNumber) | unknown_sensor
 
 pub type BatchNumber = Size where it >= 1
 pub type BatchSize = Int where 1 <= it <= 1_000
 pub data Batch { number: BatchNumber, entries: List<Entry> }
 
+data Sensor { policy: Policy, newest: Reading? = none }
+
 pub type State {
+  sensors: store.Table<Name, Sensor> = store.Table(),
   backlog: store.Table<Position, Entry> = store.Table(),
   last_position: Position = 0,
   next_numbers: store.Table<Text, MessageNumber> = store.Table(),  // by producer
@@ -34,6 +39,19 @@ pub State is saved_state.Stored {
   fn rules(_before: State, _after: State, edit _tx: saved_state.Tx) {}
 }
 
+// Takes up the plant's file. The waiting readings of a sensor that it leaves out are still
+// delivered.
+pub fn State.configure(edit self, plant: Plant) {
+  for name in @sensors.all().keys() {
+    if not plant.sensors.has(name) { @sensors.remove(name) }
+  }
+
+  for name, policy in plant.sensors {
+    known = @sensors.get(name)
+    if known?.policy != policy { @sensors.put(name, Sensor { policy, newest: known?.newest }) }
+  }
+}
+
 // ## Messages
 
 pub fn State.next_number(self, producer: Str) -> MessageNumber {
@@ -46,6 +64,11 @@ pub fn State.offer(edit self, producer: Str, message: Message) -> Answer {
 
   match message.content {
     :event(event) => @append(:event(event))
+    :reading(name, reading) => {
+      sensor = @sensors.get(name) else return :unknown_sensor
+      @append(:reading(name, curve.stretch_to(reading, sensor.newest)))
+      @sensors.put(name, Sensor { ..sensor, newest: reading })
+    }
   }
 
   @next_numbers.put(producer, next + 1)
