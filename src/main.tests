@@ -17,6 +17,7 @@ const arguments: List<Str> = [
 
 const plant_file = """
   \{
+    "capacity": 6,
     "sensors": \{
       "flow": \{"allowed_error": 0.5, "importance": 1},
       "level": \{"allowed_error": 0.01, "importance": 2}
@@ -159,5 +160,35 @@ test "a confirmation removes only the batch that it names" {
     expect send("records", "FETCH 1") == "BATCH 2 1\nPUMP p1 2000 off"
     expect send("records", "CONFIRM 1") == "OK"
     expect send("records", "FETCH 1") == "BATCH 2 1\nPUMP p1 2000 off"
+  })
+}
+
+// ## Running out of space
+
+test "a full backlog refuses an event, and no later one overtakes it" {
+  with_server(() => {
+    for n in 1..=6 { expect send("plc", "PUMP {n} p1 {n} on") == "OK {n}" }
+
+    expect send("plc", "PUMP 7 p1 7 off") == "ERR full"
+    expect send("records", "STATUS") == "OK 6 6"
+    expect send("records", "FETCH 2").starts_with("BATCH 1 2")
+    expect send("plc", "PUMP 7 p1 7 off") == "ERR full"
+
+    expect send("records", "CONFIRM 1\nSTATUS") == "OK\nOK 4 6"
+    expect send("plc", "PUMP 8 p1 8 on") == "ERR expected 7"
+    expect send("plc", "PUMP 7 p1 7 off") == "OK 7"
+  })
+}
+
+test "when two producers want the last place, only one gets it" {
+  with_server(() => {
+    for n in 1..=5 { expect send("plc", "PUMP {n} p1 {n} on") == "OK {n}" }
+
+    expect sign_in_producer("lab", "lab") == "OK 1"
+    replies = simulate(only: [], () => {
+      tasks.all(() => send("plc", "PUMP 6 p1 6 off"), () => send("lab", "VALVE 1 v1 6 open"))
+    })
+
+    expect replies is ("OK 6", "ERR full") | ("ERR full", "OK 1")
   })
 }

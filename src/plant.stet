@@ -6,4 +6,7 @@ import ./entries { Name }
 // How a sensor's readings may be thinned. Those of the lowest importance go first.
 pub data Policy is Json { allowed_error: ErrorBound, importance: Size }
 
-pub data Plant is Json { sensors: Map<Name, Policy> }
+// How many readings and events may wait at once.
+pub type Capacity = Size where it >= 1
+
+pub data Plant is Json { capacity: Capacity, sensors: Map<Name, Policy> }

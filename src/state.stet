@@ -3,7 +3,7 @@ import server/saved_state
 import server/store
 import ./curve { Reading }
 import ./entries { Entry, Event, Name }
-import ./plant { Plant, Policy }
+import ./plant { Capacity, Plant, Policy }
 
 // An entry's place in the order of arrival. The first is 1, and none is used twice.
 pub type Position = Size
@@ -13,7 +13,7 @@ pub type Position = Size
 pub type MessageNumber = Size where it >= 1
 pub type Content = event(Event) | reading(sensor: Name, reading: Reading)
 pub data Message { number: MessageNumber, content: Content }
-pub type Answer = accepted(MessageNumber) | expected(MessageNumber) | unknown_sensor
+pub type Answer = accepted(MessageNumber) | expected(MessageNumber) | unknown_sensor | full
 
 pub type BatchNumber = Size where it >= 1
 pub type BatchSize = Int where 1 <= it <= 1_000
@@ -22,6 +22,7 @@ pub data Batch { number: BatchNumber, entries: List<Entry> }
 data Sensor { policy: Policy, newest: Reading? = none }
 
 pub type State {
+  pub readonly capacity: Capacity = 1,
   sensors: store.Table<Name, Sensor> = store.Table(),
   backlog: store.Table<Position, Entry> = store.Table(),
   last_position: Position = 0,
@@ -42,6 +43,7 @@ pub State is saved_state.Stored {
 // Takes up the plant's file. The waiting readings of a sensor that it leaves out are still
 // delivered.
 pub fn State.configure(edit self, plant: Plant) {
+  @capacity = plant.capacity
   for name in @sensors.all().keys() {
     if not plant.sensors.has(name) { @sensors.remove(name) }
   }
@@ -52,6 +54,10 @@ pub fn State.configure(edit self, plant: Plant) {
   }
 }
 
+pub fn State.waiting(self) -> Size { @backlog.size() }
+
+fn State.is_full(self) -> Bool { @waiting() >= @capacity }
+
 // ## Messages
 
 pub fn State.next_number(self, producer: Str) -> MessageNumber {
@@ -61,18 +67,22 @@ pub fn State.next_number(self, producer: Str) -> MessageNumber {
 pub fn State.offer(edit self, producer: Str, message: Message) -> Answer {
   next = @next_number(producer)
   if message.number != next { return :expected(next) }
+  if message.content is :reading(name, _) and not @sensors.has(name) { return :unknown_sensor }
+  if @is_full() { return :full }
 
   match message.content {
     :event(event) => @append(:event(event))
-    :reading(name, reading) => {
-      sensor = @sensors.get(name) else return :unknown_sensor
-      @append(:reading(name, curve.stretch_to(reading, sensor.newest)))
-      @sensors.put(name, Sensor { ..sensor, newest: reading })
-    }
+    :reading(name, reading) => @append_reading(name, reading)
   }
 
   @next_numbers.put(producer, next + 1)
   :accepted(next)
+}
+
+fn State.append_reading(edit self, name: Name, reading: Reading) {
+  sensor = @sensors.get(name) else panic("the caller found this sensor")
+  @append(:reading(name, curve.stretch_to(reading, sensor.newest)))
+  @sensors.put(name, Sensor { ..sensor, newest: reading })
 }
 
 fn State.append(edit self, take entry: Entry) {

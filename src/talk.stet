@@ -89,6 +89,7 @@ fn serve_records(edit connection: listener.Connection) {
     reply = match protocol.parse_request(next_line(edit connection)) {
       :fetch(max_size) => fetch(max_size)
       :confirm(number) => confirm(number)
+      :status => status()
     }
 
     connection.send("{reply}\n")
@@ -112,4 +113,9 @@ fn confirm(number: BatchNumber) -> Text {
   })
 
   if is_confirmed { "OK" } else { "ERR batch" }
+}
+
+fn status() -> Text {
+  state = database.state()
+  "OK {state.waiting()} {state.capacity}"
 }
