@@ -192,3 +192,35 @@ test "when two producers want the last place, only one gets it" {
     expect replies is ("OK 6", "ERR full") | ("ERR full", "OK 1")
   })
 }
+
+test "a full backlog is thinned, and the stretch states its error" {
+  with_server(() => {
+    for n, value in ["10", "11", "12.25", "13", "20", "20"] {
+      expect send("plc", "READING {n + 1} flow {n * 1000} {value}") == "OK {n + 1}"
+    }
+
+    expect send("plc", "PUMP 7 p1 5500 on") == "OK 7"
+    expect send("records", "FETCH 10").lines() == [
+      "BATCH 1 5",
+      "READING flow 0 10",
+      "STRETCH flow 0 10 3000 13 2 0.25",
+      "READING flow 4000 20",
+      "READING flow 5000 20",
+      "PUMP p1 5500 on",
+    ]
+  })
+}
+
+test "a batch isn't thinned once it's handed out, but what follows it is" {
+  with_server(() => {
+    for n in 1..=4 { expect send("plc", "READING {n} flow {n} 1") == "OK {n}" }
+
+    batch = send("records", "FETCH 3")
+    expect batch == "BATCH 1 3\nREADING flow 1 1\nREADING flow 2 1\nREADING flow 3 1"
+    for n in 5..=11 { expect send("plc", "READING {n} flow {n} 1") == "OK {n}" }
+
+    expect send("records", "FETCH 10") == batch
+    expect send("records", "CONFIRM 1\nFETCH 10")
+      == "OK\nBATCH 2 2\nSTRETCH flow 3 1 10 1 6 0\nREADING flow 11 1"
+  })
+}

@@ -88,7 +88,12 @@ pub fn batch_text(batch: Batch) -> Text {
 fn entry_line(entry: Entry) -> Text {
   match entry {
     :event(event) => "{event.equipment.name.upper_ascii()} {event.name} {event.time} {event.state}"
-    :reading(sensor, stretch) => "READING {sensor} {reading_text(stretch.end)}"
+    :reading(sensor, stretch) if stretch.removed == 0 =>
+      "READING {sensor} {reading_text(stretch.end)}"
+    :reading(sensor, stretch) => {
+      ends = "{reading_text(stretch.start)} {reading_text(stretch.end)}"
+      "STRETCH {sensor} {ends} {stretch.removed} {amount_text(stretch.error)}"
+    }
   }
 }
 

@@ -1,7 +1,9 @@
 // The saved data.
+part thinning
+
 import server/saved_state
 import server/store
-import ./curve { Reading }
+import ./curve { Reading, Stretch }
 import ./entries { Entry, Event, Name }
 import ./plant { Capacity, Plant, Policy }
 
@@ -13,18 +15,48 @@ pub type Position = Size
 pub type MessageNumber = Size where it >= 1
 pub type Content = event(Event) | reading(sensor: Name, reading: Reading)
 pub data Message { number: MessageNumber, content: Content }
-pub type Answer = accepted(MessageNumber) | expected(MessageNumber) | unknown_sensor | full
+
+pub type Answer =
+  | accepted(MessageNumber)
+  | expected(MessageNumber)  // The message is out of turn, and this is the one that's next.
+  | unknown_sensor
+  | full  // There's no room, and no reading can safely be removed.
 
 pub type BatchNumber = Size where it >= 1
 pub type BatchSize = Int where 1 <= it <= 1_000
 pub data Batch { number: BatchNumber, entries: List<Entry> }
 
-data Sensor { policy: Policy, newest: Reading? = none }
+data Sensor {
+  policy: Policy,
+  newest: Reading? = none,
+  // Up to this position, no two of its neighboring stretches can be joined.
+  settled_through: Position = 0,
+  // That's true of all of its stretches.
+  is_settled: Bool = false,
+}
+
+data SensorIndexes { unsettled: store.Index<(Size, Position)> }
+
+SensorIndexes is store.Indexes<Name, Sensor> {
+  fn add_keys(edit self, _name: Name, sensor: Sensor) {
+    if not sensor.is_settled {
+      @unsettled.add((sensor.policy.importance, sensor.settled_through))
+    }
+  }
+}
+
+data BacklogIndexes { sensor: store.Index<Text> }
+
+BacklogIndexes is store.Indexes<Position, Entry> {
+  fn add_keys(edit self, _position: Position, entry: Entry) {
+    if entry is :reading(name, _) { @sensor.add(name) }
+  }
+}
 
 pub type State {
   pub readonly capacity: Capacity = 1,
-  sensors: store.Table<Name, Sensor> = store.Table(),
-  backlog: store.Table<Position, Entry> = store.Table(),
+  sensors: store.Table<Name, Sensor, store.InMemory, SensorIndexes> = store.Table(),
+  backlog: store.Table<Position, Entry, store.InMemory, BacklogIndexes> = store.Table(),
   last_position: Position = 0,
   next_numbers: store.Table<Text, MessageNumber> = store.Table(),  // by producer
   confirmed_batches: Size = 0,
@@ -58,17 +90,28 @@ pub fn State.waiting(self) -> Size { @backlog.size() }
 
 fn State.is_full(self) -> Bool { @waiting() >= @capacity }
 
+fn State.readings_from(
+  self,
+  name: Name,
+  first: Position,
+) -> store.Iter<Position, Entry, store.InMemory, store.ByIndex<Position>> {
+  @backlog.all_with_key(it => it.sensor, name).from(first)
+}
+
 // ## Messages
 
 pub fn State.next_number(self, producer: Str) -> MessageNumber {
   @next_numbers.get(producer) else 1
 }
 
-pub fn State.offer(edit self, producer: Str, message: Message) -> Answer {
+// Returns none if the backlog is full, but may not be after `make_room`.
+pub fn State.offer(edit self, producer: Str, message: Message) -> Answer? {
   next = @next_number(producer)
   if message.number != next { return :expected(next) }
   if message.content is :reading(name, _) and not @sensors.has(name) { return :unknown_sensor }
-  if @is_full() { return :full }
+  if @is_full() {
+    return if @next_to_thin() is none { :full } else { none }
+  }
 
   match message.content {
     :event(event) => @append(:event(event))
@@ -82,7 +125,7 @@ pub fn State.offer(edit self, producer: Str, message: Message) -> Answer {
 fn State.append_reading(edit self, name: Name, reading: Reading) {
   sensor = @sensors.get(name) else panic("the caller found this sensor")
   @append(:reading(name, curve.stretch_to(reading, sensor.newest)))
-  @sensors.put(name, Sensor { ..sensor, newest: reading })
+  @sensors.put(name, Sensor { ..sensor, newest: reading, is_settled: false })
 }
 
 fn State.append(edit self, take entry: Entry) {

@@ -7,7 +7,7 @@ import server/config
 import server/listener
 import server/rules
 import ./protocol { BadLine }
-import ./state { BatchNumber, BatchSize, database }
+import ./state { Answer, BatchNumber, BatchSize, database, Message }
 
 const max_line_size = 512
 
@@ -76,8 +76,16 @@ fn serve_producer(edit connection: listener.Connection, producer: Str) {
   connection.send("OK {database.state().next_number(producer)}\n")
   loop {
     message = protocol.parse_message(next_line(edit connection))
+    connection.send("{protocol.answer_line(offer(producer, message))}\n")
+  }
+}
+
+// Each round of thinning is a change of its own, so other clients are served between them.
+fn offer(producer: Str, message: Message) -> Answer {
+  loop {
     answer = database.change(rules.no_caller(), (state, _) => state.offer(producer, message))
-    connection.send("{protocol.answer_line(answer)}\n")
+    if answer is some(found) { return found }
+    database.change(rules.no_caller(), (state, _) => state.make_room())
   }
 }
 

@@ -1,0 +1,68 @@
+// Makes room in a full backlog, by removing readings that a straight line describes well enough.
+part of state
+
+// A sensor is thinned this many readings at a time. Joining takes time in the square of it.
+const window_size = 256
+
+// A round looks at about this many readings at most, since other changes wait for it.
+const readings_per_round = 10_000
+
+// Does one round of thinning, if the backlog is full. It aims to free a tenth of the capacity, and
+// not just one place, because errors add up less when many new readings are joined at once.
+pub fn State.make_room(edit self) {
+  if not @is_full() { return }
+
+  target = @capacity - @capacity.ceil_div(10)
+  var examined = 0
+  while @waiting() > target and examined < readings_per_round {
+    name = @next_to_thin() else return
+    examined += 1 + @thin_window(name)
+  }
+}
+
+// The least important sensor that may have a reading to spare. Equals take turns, oldest first.
+fn State.next_to_thin(self) -> Name? { @sensors.all_by(it => it.unsettled).limit(1).keys().first() }
+
+// Joins what it can of a sensor's next window, and returns how many readings it looked at. Each
+// call removes a reading, moves the window on or settles the sensor, so thinning comes to an end.
+fn State.thin_window(edit self, name: Name) -> Size {
+  var sensor = @sensors.get(name) else panic("the index found this sensor")
+  (positions, parts) = @window(name, sensor.settled_through)
+  var untouched = parts.size, at = 0
+  while at < parts.size {
+    joined = curve.join_first(parts[at..], sensor.policy.allowed_error) else {
+      at += 1
+      continue
+    }
+
+    // The stretch takes the place of the reading that ends it.
+    last = at + joined.count - 1
+    for position in positions[at..last] { @backlog.remove(position) }
+    @backlog.put(positions[last], :reading(name, joined.stretch))
+    untouched = min(untouched, at)
+    at = last + 1
+  }
+
+  // A new stretch may join either of its neighbors, so it's left for the next window.
+  if untouched > 0 {
+    sensor.settled_through = max(sensor.settled_through, positions[untouched - 1])
+  }
+
+  sensor.is_settled = untouched == parts.size and parts.size < window_size
+  @sensors.put(name, sensor)
+  parts.size
+}
+
+// Returns the positions and stretches of a sensor's last settled reading and those after it. None
+// of them has been handed out.
+fn State.window(self, name: Name, settled_through: Position) -> (List<Position>, List<Stretch>) {
+  first_free = (@batch_end else 0) + 1
+  settled = @readings_from(name, first_free).through(settled_through).reversed().limit(1).keys()
+  rows = @readings_from(name, settled.first() else first_free).limit(window_size).to_list()
+  stretches = rows.map(((_, entry)) => match entry {
+    :reading(_, stretch) => stretch
+    :event(_) => panic("an event has no sensor")
+  })
+
+  (rows.map(((position, _)) => position), stretches)
+}
