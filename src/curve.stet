@@ -106,6 +106,22 @@ fn Stretch.distance_to(self, reading: Reading) -> i128 {
   (scaled + @duration() - 1) / @duration()
 }
 
+// Whether this stretch's stated error is true of all that the part stands in for.
+pub fn Stretch.encloses(self, part: Stretch) -> Bool {
+  claim if result {
+    every reading: Reading {
+      if covers(part, reading) { covers(self, reading) }
+    }
+  }
+
+  if not (@start.time <= part.start.time < part.end.time <= @end.time) { return false }
+  (first, last) = (@distance_to(part.start), @distance_to(part.end))
+  proof fits_exactly(self, part, first, last)
+  if max(first, last) + part.error.units > @error.units { return false }
+  proof covers_all(self, [part])
+  true
+}
+
 // Whether the stretches follow on from each other, as parts of one curve.
 fn is_chain(parts: [Stretch]) -> Bool {
   parts.all(part => part.duration() > 0)

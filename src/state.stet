@@ -1,5 +1,5 @@
 // The saved data.
-part thinning
+part safeguards, thinning
 
 import server/saved_state
 import server/store
@@ -67,10 +67,6 @@ pub type State {
 pub State is store.Tables
 
 pub const database = saved_state.Database<State>.new()
-
-pub State is saved_state.Stored {
-  fn rules(_before: State, _after: State, edit _tx: saved_state.Tx) {}
-}
 
 // Takes up the plant's file. The waiting readings of a sensor that it leaves out are still
 // delivered.

@@ -102,3 +102,58 @@ test "a sensor that has left the plant's file is no longer thinned, but is still
   expect not state.read("level", 0, 0)
   expect state.hand_out(10)?.entries.size == 5
 }
+
+// ## Safeguards
+// These tests break each rule on purpose, which the server never does.
+
+// Returns whether the rules allow this edit. Positions 1 and 2 have been handed out, 3 is an event,
+// and the reading at 4 is 2 away from the line between its neighbors.
+fn is_allowed(make_edit: fn(edit State), flow_error: ErrorBound = 2) -> Bool {
+  var before = state_of(plant_of(9, flow_error))
+  expect before.send(:event(pump_on)) and before.read("flow", 0, 0) and before.send(:event(pump_on))
+  expect before.read("flow", 1, 2) and before.read("flow", 2, 0)
+  _ = before.hand_out(2)
+
+  var after = copy before, tx = saved_state.fake_tx("", Moment.epoch())
+  make_edit(edit after)
+  saved_state.run_rules(before, after, edit tx)
+  tx.broken_rule is none
+}
+
+const pump_on = Event { equipment: :pump, name: "p1", time: 0, state: "on" }
+
+test "a batch can't be changed before it's confirmed" {
+  expect is_allowed(state => { _ = state.confirm(1) })
+  expect not is_allowed(state => state.backlog.remove(each(1, 2)))
+  expect not is_allowed(state => { state.batch_end = each(none, 1, 3) })
+  expect not is_allowed(state => { state.confirmed_batches = 2 })
+}
+
+test "an event can't be dropped, changed or overtaken" {
+  expect is_allowed(state => state.append(:event(pump_on)))
+  expect not is_allowed(state => state.backlog.remove(3))
+  expect not is_allowed(state => state.backlog.put(3, :event(Event { ..pump_on, state: "off" })))
+  expect not is_allowed(state => { state.last_position = 2 })
+  expect not is_allowed(state => {
+    _ = state.confirm(1)
+    state.backlog.put(0, :event(pump_on))
+  })
+}
+
+// Removes the reading at position 4, as if its sensor allowed an error of 2.
+fn remove_peak(edit state: State) {
+  (_, parts) = state.window("flow", 0)
+  state.backlog.remove(4)
+  state.backlog.put(5, :reading("flow", curve.join(parts, 2) else panic("they join")))
+}
+
+test "a reading can't be removed without stating the error, or beyond the allowed error" {
+  expect is_allowed(state => remove_peak(edit state))
+  expect not is_allowed(state => remove_peak(edit state), flow_error: 1.999999)
+  expect not is_allowed(state => state.backlog.remove(each(4, 5)))
+  expect not is_allowed(state => {
+    exact = curve.stretch_to(Reading { time: 2, value: 0 }, Reading { time: 0, value: 0 })
+    state.backlog.remove(4)
+    state.backlog.put(5, :reading("flow", exact))
+  })
+}

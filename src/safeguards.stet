@@ -1,0 +1,62 @@
+// The rules that every change has to follow, whichever code made it. They're checked before the
+// change is saved, and nothing is saved if one is broken.
+part of state
+
+pub State is saved_state.Stored {
+  fn rules(before: State, after: State, edit tx: saved_state.Tx) {
+    tx.guard_rule("a batch stays as it is until it's confirmed", keeps_batch(before, after))
+    tx.guard_rule("an event leaves only in a confirmed batch", keeps_events(before, after))
+    tx.guard_rule("a new entry goes behind all the others", keeps_order(before, after))
+    tx.guard_rule(
+      "thinning stays within the stated and allowed errors",
+      keeps_curves(before, after),
+    )
+  }
+}
+
+fn State.is_handed_out(self, position: Position) -> Bool {
+  @batch_end is some(end) and position <= end
+}
+
+fn keeps_batch(before: State, after: State) -> Bool {
+  if before.batch_end is none { return after.confirmed_batches == before.confirmed_batches }
+
+  is_confirmed = after.confirmed_batches - 1 == before.confirmed_batches
+  is_still_open =
+    after.confirmed_batches == before.confirmed_batches and after.batch_end == before.batch_end
+  is_confirmed
+    or (is_still_open
+      and after.backlog.all_changes(
+        before.backlog,
+        (position, _, _) => not before.is_handed_out(position),
+      ))
+}
+
+// `keeps_batch` covers the entries that were handed out, here and in `keeps_curves`.
+fn keeps_events(before: State, after: State) -> Bool {
+  after.backlog.all_changes(before.backlog, (position, was, _) => {
+    was is not some(:event(_)) or before.is_handed_out(position)
+  })
+}
+
+fn keeps_order(before: State, after: State) -> Bool {
+  after.last_position >= before.last_position
+    and after.backlog.all_changes(before.backlog, (position, was, _) => {
+      was is not none or before.last_position < position <= after.last_position
+    })
+}
+
+fn keeps_curves(before: State, after: State) -> Bool {
+  after.backlog.all_changes(before.backlog, (position, was, _) => match was {
+    some(:reading(name, part)) =>
+      before.is_handed_out(position) or after.stands_in_for(position, name, part)
+    some(:event(_)) | none => true
+  })
+}
+
+// Whether the sensor's next stretch covers all that this one did, within the allowed error.
+fn State.stands_in_for(self, position: Position, name: Name, part: Stretch) -> Bool {
+  sensor = @sensors.get(name) else return false
+  [:reading(_, whole)] = @readings_from(name, position).limit(1).values() else return false
+  whole.encloses(part) and whole.error <= sensor.policy.allowed_error
+}
