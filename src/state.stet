@@ -68,6 +68,8 @@ pub State is store.Tables
 
 pub const database = saved_state.Database<State>.new()
 
+pub fn State.new() -> State { State {} }
+
 // Takes up the plant's file. The waiting readings of a sensor that it leaves out are still
 // delivered.
 pub fn State.configure(edit self, plant: Plant) {
