@@ -224,3 +224,14 @@ test "a batch isn't thinned once it's handed out, but what follows it is" {
       == "OK\nBATCH 2 2\nSTRETCH flow 3 1 10 1 6 0\nREADING flow 11 1"
   })
 }
+
+test "messages that are sent without waiting are answered in order, through thinning and refusal" {
+  with_server(() => {
+    readings = List.filled_by(600, i => "READING {i + 1} flow {i} 1")
+    events = List.filled_by(6, i => "PUMP {i + 601} p1 {i} on")
+    accepted = List.filled_by(604, i => "OK {i + 1}")
+    expect send("plc", (readings + events).join("\r\n"))
+      == "{accepted.join("\n")}\nERR full\nERR expected 605"
+    expect send("records", "FETCH 2") == "BATCH 1 2\nREADING flow 0 1\nSTRETCH flow 0 1 599 1 598 0"
+  })
+}

@@ -102,6 +102,13 @@ pub fn State.next_number(self, producer: Str) -> MessageNumber {
   @next_numbers.get(producer) else 1
 }
 
+// Answers the messages in order, as far as the first that has to wait for `make_room`.
+pub fn State.offer_all(edit self, producer: Str, messages: [Message]) -> List<Answer> {
+  var answers = List<Answer>()
+  for message in messages { answers.push(@offer(producer, message) else break) }
+  answers
+}
+
 // Returns none if the backlog is full, but may not be after `make_room`.
 pub fn State.offer(edit self, producer: Str, message: Message) -> Answer? {
   next = @next_number(producer)

@@ -7,15 +7,17 @@ import server/config
 import server/listener
 import server/rules
 import ./protocol { BadLine }
-import ./state { Answer, BatchNumber, BatchSize, database, Message }
+import ./state { BatchNumber, BatchSize, database, Message }
 
 const max_line_size = 512
+const max_messages_per_save = 500
 
 pub const options: listener.Options = listener.Options {
   idle_timeout: 10m,
   request_read_timeout: 30s,
   shutdown_timeout: 4s,
   files_per_connection: 0,
+  memory_per_connection: 512 << 10,  // enough for the largest batch
 }
 
 pub data Tokens { producers: config.Tokens, records: config.Tokens }
@@ -75,16 +77,38 @@ fn token_owner(connection: listener.Connection, token: Str, tokens: config.Token
 fn serve_producer(edit connection: listener.Connection, producer: Str) {
   connection.send("OK {database.state().next_number(producer)}\n")
   loop {
-    message = protocol.parse_message(next_line(edit connection))
-    connection.send("{protocol.answer_line(offer(producer, message))}\n")
+    messages = next_messages(edit connection)
+    answer_all(edit connection, producer, messages)
   }
 }
 
-// Each round of thinning is a change of its own, so other clients are served between them.
-fn offer(producer: Str, message: Message) -> Answer {
+// Waits for a message, and returns it with those that have already arrived behind it, so that one
+// sync of the disk serves them all. A bad line is left unread until those before it are answered.
+fn next_messages(edit connection: listener.Connection) -> List<Message> {
+  var messages: List<Message> = [protocol.parse_message(next_line(edit connection))]
+  while messages.size < max_messages_per_save {
+    size = connection.buffered().find('\n') else break
+    if size > max_line_size { break }
+    messages.push(protocol.parse_message(connection.buffered()[..size]) catch _ { break })
+    connection.skip(size + 1)
+  }
+
+  messages
+}
+
+fn answer_all(edit connection: listener.Connection, producer: Str, messages: [Message]) {
+  var answered = 0
   loop {
-    answer = database.change(rules.no_caller(), (state, _) => state.offer(producer, message))
-    if answer is some(found) { return found }
+    answers = database.change(
+      rules.no_caller(),
+      (state, _) => state.offer_all(producer, messages[answered..]),
+    )
+    for answer in answers { connection.send("{protocol.answer_line(answer)}\n") }
+    answered += answers.size
+    if answered == messages.size { return }
+
+    // Each round of thinning is a change of its own, so other clients are served between them.
+    connection.flush()
     database.change(rules.no_caller(), (state, _) => state.make_room())
   }
 }
