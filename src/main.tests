@@ -235,3 +235,78 @@ test "messages that are sent without waiting are answered in order, through thin
     expect send("records", "FETCH 2") == "BATCH 1 2\nREADING flow 0 1\nSTRETCH flow 0 1 599 1 598 0"
   })
 }
+
+test "a fetch that races with thinning gets a batch that then stays as it is" {
+  with_server(() => {
+    for n in 1..=6 { expect send("plc", "READING {n} flow {n} 1") == "OK {n}" }
+
+    (batch, answer) = simulate(only: [], () => {
+      tasks.all(() => send("records", "FETCH 3"), () => send("plc", "READING 7 flow 7 1"))
+    })
+
+    expect answer == "OK 7"
+    expect send("records", "FETCH 10") == batch
+  })
+}
+
+// ## Failures
+// Each of these runs many times, with a different fault inside `simulate`: a crash, a power loss, a
+// full disk or a failed sync, at each write and sync in turn.
+
+test "whatever fails while thinning, an acknowledged event is kept, and a retry adds it once" {
+  with_server(() => {
+    readings = List.filled_by(6, i => "READING {i + 1} flow {i} {i}")
+    expect send("plc", readings.join("\n")).ends_with("OK 6")
+    reply = simulate(() => send("plc", "PUMP 7 p1 6 on"))
+
+    next = sign_in_producer("retry")
+    if next != "OK 8" {
+      expect next == "OK 7" and reply != "OK 7"
+      expect send("retry", "PUMP 7 p1 6 on") == "OK 7"
+    }
+
+    power_loss()
+    start([])
+    sign_in_records("again")
+    expect send("again", "FETCH 10")
+      == "BATCH 1 3\nREADING flow 0 0\nSTRETCH flow 0 0 5 5 4 0\nPUMP p1 6 on"
+  })
+}
+
+test "whatever fails, a batch that was received comes again unchanged" {
+  with_server(() => {
+    expect send("plc", "PUMP 1 p1 1 on") == "OK 1"
+    reply = simulate(() => send("records", "FETCH 10"))
+
+    expect sign_in_producer("later") == "OK 2"
+    expect send("later", "PUMP 2 p1 2 off") == "OK 2"
+    sign_in_records("again")
+    if reply.starts_with("BATCH") { expect send("again", "FETCH 10") == reply }
+  })
+}
+
+test "whatever fails, a confirmation removes its whole batch or none of it" {
+  with_server(() => {
+    expect send("plc", "PUMP 1 p1 1 on\nPUMP 2 p1 2 off\nPUMP 3 p1 3 on").ends_with("OK 3")
+    batch = send("records", "FETCH 2")
+    reply = simulate(() => send("records", "CONFIRM 1"))
+
+    sign_in_records("again")
+    next = send("again", "FETCH 10")
+    expect next == "BATCH 2 1\nPUMP p1 3 on" or (next == batch and reply != "OK")
+  })
+}
+
+test "the server starts on a full disk, and hands out its open batch" {
+  with_server(() => {
+    expect send("plc", "PUMP 1 p1 1 on") == "OK 1"
+    batch = send("records", "FETCH 10")
+    set_disk_fault(:full)
+    expect send("records", "FETCH 10") == batch
+
+    send_sigterm()
+    start([])
+    sign_in_records("again")
+    expect send("again", "FETCH 10") == batch
+  })
+}
