@@ -4,9 +4,14 @@ part of state
 
 pub State is saved_state.Stored {
   fn rules(before: State, after: State, edit tx: saved_state.Tx) {
-    tx.guard_rule("a batch stays as it is until it's confirmed", keeps_batch(before, after))
-    tx.guard_rule("an event leaves only in a confirmed batch", keeps_events(before, after))
-    tx.guard_rule("a new entry goes behind all the others", keeps_order(before, after))
+    batch_kept =
+      tx.keeps_rule("a batch stays as it is until it's confirmed", keeps_batch(before, after))
+    proved require batch_kept
+    events_kept =
+      tx.keeps_rule("an event leaves only in a confirmed batch", keeps_events(before, after))
+    proved require events_kept
+    order_kept = tx.keeps_rule("a new entry goes behind all the others", keeps_order(before, after))
+    proved require order_kept
     tx.guard_rule(
       "thinning stays within the stated and allowed errors",
       keeps_curves(before, after),
@@ -59,4 +64,34 @@ fn State.stands_in_for(self, position: Position, name: Name, part: Stretch) -> B
   sensor = @sensors.get(name) else return false
   [:reading(_, whole)] = @readings_from(name, position).limit(1).values() else return false
   whole.encloses(part) and whole.error <= sensor.policy.allowed_error
+}
+
+// ## What each kind of change may do
+// The proofs of the rules above go through these.
+
+spec fn has_same_batch(before: State, after: State) -> Bool {
+  after.batch_end == before.batch_end and after.confirmed_batches == before.confirmed_batches
+}
+
+spec fn only_appends(before: State, after: State) -> Bool {
+  has_same_batch(before, after)
+    and after.last_position >= before.last_position
+    and every position: Position {
+      after.backlog.row(position) == before.backlog.row(position)
+        or (before.backlog.row(position) is none
+          and before.last_position < position <= after.last_position
+          and not before.is_handed_out(position))
+    }
+}
+
+spec fn may_thin(state: State, position: Position) -> Bool {
+  state.backlog.row(position) is some(:reading(_, _)) and not state.is_handed_out(position)
+}
+
+spec fn only_thins(before: State, after: State) -> Bool {
+  has_same_batch(before, after)
+    and after.last_position == before.last_position
+    and every position: Position {
+      after.backlog.row(position) == before.backlog.row(position) or may_thin(before, position)
+    }
 }

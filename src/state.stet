@@ -104,13 +104,29 @@ pub fn State.next_number(self, producer: Str) -> MessageNumber {
 
 // Answers the messages in order, as far as the first that has to wait for `make_room`.
 pub fn State.offer_all(edit self, producer: Str, messages: [Message]) -> List<Answer> {
+  claim only_appends(old self, self)
+
   var answers = List<Answer>()
-  for message in messages { answers.push(@offer(producer, message) else break) }
+  for message in messages {
+    invariant only_appends(old self, self)
+
+    answers.push(@offer(producer, message) else break)
+  }
+
   answers
 }
 
 // Returns none if the backlog is full, but may not be after `make_room`.
 pub fn State.offer(edit self, producer: Str, message: Message) -> Answer? {
+  claim only_appends(old self, self)
+
+  // An accepted event is the newest entry, and a refused message leaves no trace.
+  claim if result is some(:accepted(_)) and message.content is :event(event) {
+    @last_position == old @last_position + 1 and @backlog.row(@last_position) == :event(event)
+  }
+
+  claim if result is not some(:accepted(_)) { identical(self, old self) }
+
   next = @next_number(producer)
   if message.number != next { return :expected(next) }
   if message.content is :reading(name, _) and not @sensors.has(name) { return :unknown_sensor }
@@ -135,6 +151,7 @@ fn State.append_reading(edit self, name: Name, reading: Reading) {
 
 fn State.append(edit self, take entry: Entry) {
   @last_position += 1
+  if @is_handed_out(@last_position) { panic("a batch ends at a position that has been used") }
   @backlog.insert(@last_position, entry)
 }
 
@@ -155,6 +172,13 @@ pub fn State.hand_out(edit self, max_size: BatchSize) -> Batch? {
 // Returns false if no such batch was handed out. Confirming one again does nothing, so it's safe to
 // retry.
 pub fn State.confirm(edit self, number: BatchNumber) -> Bool {
+  claim every position: Position {
+    @backlog.row(position) == (old @backlog).row(position)
+      or (@backlog.row(position) is none
+        and (old self).is_handed_out(position)
+        and number - 1 == old @confirmed_batches)
+  }
+
   if number <= @confirmed_batches { return true }
   end = @batch_end else return false
   if number != @confirmed_batches + 1 { return false }

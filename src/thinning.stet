@@ -10,11 +10,16 @@ const readings_per_round = 10_000
 // Does one round of thinning, if the backlog is full. It aims to free a tenth of the capacity, and
 // not just one place, because errors add up less when many new readings are joined at once.
 pub fn State.make_room(edit self) {
+  claim only_thins(old self, self)
+  claim if not (old self).is_full() { identical(self, old self) }
+
   if not @is_full() { return }
 
   target = @capacity - @capacity.ceil_div(10)
   var examined = 0
   while @waiting() > target and examined < readings_per_round {
+    invariant only_thins(old self, self)
+
     name = @next_to_thin() else return
     examined += 1 + @thin_window(name)
   }
@@ -26,10 +31,14 @@ fn State.next_to_thin(self) -> Name? { @sensors.all_by(it => it.unsettled).limit
 // Joins what it can of a sensor's next window, and returns how many readings it looked at. Each
 // call removes a reading, moves the window on or settles the sensor, so thinning comes to an end.
 fn State.thin_window(edit self, name: Name) -> Size {
+  claim only_thins(old self, self)
+
   var sensor = @sensors.get(name) else panic("the index found this sensor")
   (positions, parts) = @window(name, sensor.settled_through)
   var untouched = parts.size, at = 0
   while at < parts.size {
+    invariant only_thins(old self, self)
+
     joined = curve.join_first(parts[at..], sensor.policy.allowed_error) else {
       at += 1
       continue
@@ -56,13 +65,19 @@ fn State.thin_window(edit self, name: Name) -> Size {
 // Returns the positions and stretches of a sensor's last settled reading and those after it. None
 // of them has been handed out.
 fn State.window(self, name: Name, settled_through: Position) -> (List<Position>, List<Stretch>) {
-  first_free = (@batch_end else 0) + 1
-  settled = @readings_from(name, first_free).through(settled_through).reversed().limit(1).keys()
-  rows = @readings_from(name, settled.first() else first_free).limit(window_size).to_list()
-  stretches = rows.map(((_, entry)) => match entry {
-    :reading(_, stretch) => stretch
-    :event(_) => panic("an event has no sensor")
-  })
+  claim every position in result.0 { may_thin(self, position) }
 
-  (rows.map(((position, _)) => position), stretches)
+  settled = @readings_from(name, 0).through(settled_through).reversed().limit(1).keys()
+  first = max(settled.first() else 0, (@batch_end else 0) + 1)
+  var positions = List<Position>(), stretches = List<Stretch>()
+  for row in @readings_from(name, first) {
+    invariant every position in positions { may_thin(self, position) }
+
+    if positions.size == window_size { break }
+    :reading(_, stretch) = row.value() else panic("an event has no sensor")
+    positions.push(row.key())
+    stretches.push(stretch)
+  }
+
+  (positions, stretches)
 }
