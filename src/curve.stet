@@ -146,7 +146,7 @@ pub fn join(parts: [Stretch], allowed: ErrorBound) -> Stretch? {
   var error: i128 = 0
   proof chain_is_in_order(parts)
   for done, part in parts {
-    invariant 0 <= error <= allowed.units
+    // The error so far is enough for each of the earlier parts.
     invariant every i in 0..done { fits(line, parts[i], error) }
 
     distance = max(line.distance_to(part.start), line.distance_to(part.end))

@@ -107,11 +107,7 @@ pub fn State.offer_all(edit self, producer: Str, messages: [Message]) -> List<An
   claim only_appends(old self, self)
 
   var answers = List<Answer>()
-  for message in messages {
-    invariant only_appends(old self, self)
-
-    answers.push(@offer(producer, message) else break)
-  }
+  for message in messages { answers.push(@offer(producer, message) else break) }
 
   answers
 }

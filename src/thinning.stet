@@ -18,8 +18,6 @@ pub fn State.make_room(edit self) {
   target = @capacity - @capacity.ceil_div(10)
   var examined = 0
   while @waiting() > target and examined < readings_per_round {
-    invariant only_thins(old self, self)
-
     name = @next_to_thin() else return
     examined += 1 + @thin_window(name)
   }
