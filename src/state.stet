@@ -62,6 +62,7 @@ pub type State {
   confirmed_batches: Size = 0,
   // The batch that has been handed out is the backlog up to and including this position.
   batch_end: Position? = none,
+  is_thinning: Bool = false,  // `make_room` has more rounds to do.
 }
 
 pub State is store.Tables
@@ -112,7 +113,7 @@ pub fn State.offer_all(edit self, producer: Str, messages: [Message]) -> List<An
   answers
 }
 
-// Returns none if the backlog is full, but may not be after `make_room`.
+// Returns none if the message has to wait for `make_room`.
 pub fn State.offer(edit self, producer: Str, message: Message) -> Answer? {
   claim only_appends(old self, self)
 
@@ -126,9 +127,8 @@ pub fn State.offer(edit self, producer: Str, message: Message) -> Answer? {
   next = @next_number(producer)
   if message.number != next { return :expected(next) }
   if message.content is :reading(name, _) and not @sensors.has(name) { return :unknown_sensor }
-  if @is_full() {
-    return if @next_to_thin() is none { :full } else { none }
-  }
+  if @needs_thinning() { return none }
+  if @is_full() { return :full }
 
   match message.content {
     :event(event) => @append(:event(event))

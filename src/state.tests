@@ -66,6 +66,19 @@ test "a reading that can be removed is found behind more than a round of others"
   expect state.waiting() == size
 }
 
+test "thinning goes on for as many rounds as it takes to free a tenth of the capacity" {
+  size = 3 * readings_per_round
+  var state = state_of(plant_of(size))
+
+  // Only one reading in eight can be removed, so one round isn't enough.
+  for time in 0..size {
+    expect state.read("flow", time, if time % 8 == 7 { 0 } else { zigzag(time, 9) })
+  }
+
+  expect state.read("level", 0, 0)
+  expect size * 8 / 10 < state.waiting() <= size * 9 / 10 + 1
+}
+
 test "a reading that can be removed is found at either edge of a window" {
   spare = each(window_size - 3..window_size + 3)
   var state = state_of(plant_of(300))

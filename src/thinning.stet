@@ -5,22 +5,29 @@ part of state
 const window_size = 256
 
 // A round looks at about this many readings at most, since other changes wait for it.
-const readings_per_round = 10_000
+const readings_per_round = 4_000
 
-// Does one round of thinning, if the backlog is full. It aims to free a tenth of the capacity, and
-// not just one place, because errors add up less when many new readings are joined at once.
+// Does one round of thinning. Once the backlog is full, rounds go on until a tenth of its capacity
+// is free, and messages wait for that. Freeing less would leave each sensor only a few new readings
+// to join each time, and errors add up with every join.
 pub fn State.make_room(edit self) {
   claim only_thins(old self, self)
-  claim if not (old self).is_full() { identical(self, old self) }
+  claim if not ((old self).is_full() or old @is_thinning) { identical(self, old self) }
 
-  if not @is_full() { return }
+  if not (@is_full() or @is_thinning) { return }
 
   target = @capacity - @capacity.ceil_div(10)
   var examined = 0
   while @waiting() > target and examined < readings_per_round {
-    name = @next_to_thin() else return
+    name = @next_to_thin() else break
     examined += 1 + @thin_window(name)
   }
+
+  @is_thinning = @waiting() > target and @next_to_thin() is not none
+}
+
+fn State.needs_thinning(self) -> Bool {
+  @is_thinning or (@is_full() and @next_to_thin() is not none)
 }
 
 // The least important sensor that may have a reading to spare. Equals take turns, oldest first.
