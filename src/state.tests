@@ -105,6 +105,17 @@ test "a backlog that's over a lowered capacity is thinned to fit" {
   expect state.waiting() <= 5
 }
 
+test "a sensor's curve carries on through a change of its policy" {
+  var state = state_of(plant_of(4))
+  for time in 0..2 { expect state.read("flow", time, 0) }
+
+  state.configure(plant_of(4, flow_error: 0))
+  for time in 2..4 { expect state.read("flow", time, 0) }
+
+  expect state.send(:event(pump_on))
+  expect state.count("flow") == 2
+}
+
 test "a sensor that has left the plant's file is no longer thinned, but is still delivered" {
   var state = state_of(plant_of(5))
   for time in 0..5 { expect state.read("flow", time, 0) }
