@@ -14,3 +14,15 @@
 5. What was answered with OK survives a crash or a power failure.
 6. Nothing is thinned until space runs short, and a sensor is thinned only when the less important ones have nothing left to give.
 7. A producer is told that the backlog is full only when no more can safely be removed.
+
+## Other rules
+- Once the backlog is full, thinning goes on until a tenth of the capacity is free, or nothing more can go. Producers wait meanwhile, and the records system doesn't.
+- A sensor that's being thinned may lose readings up to its whole allowed error. Sensors of equal importance take turns, oldest readings first.
+- "Safely" is judged from what's still known. A removed reading is assumed to be as far off as its stretch's error permits, so a stretch that was thinned more than once may state more than its true error. Errors are rounded up to a millionth.
+- The backlog counts as full when no single reading can go, even if several together could.
+- A sensor's first and newest readings are never removed. Nor are those on either side of a clock that stood still or went back.
+- An open batch counts toward the capacity. There's one at a time, whichever records token fetched it, and it never expires.
+- An event's name needn't be in the plant's file, and its time doesn't affect its place in the order.
+- A sensor that's taken out of the plant's file has its waiting readings delivered, but no longer thinned.
+- If the capacity is lowered below what's waiting, nothing is dropped. Producers are refused until thinning or confirming makes room.
+- A connection that's silent for ten minutes is closed.
