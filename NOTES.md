@@ -16,7 +16,7 @@
 7. A producer is told that the backlog is full only when no more can safely be removed.
 
 ## Other rules
-- Once the backlog is full, thinning goes on until a tenth of the capacity is free, or nothing more can go. Producers wait meanwhile, and the records system doesn't.
+- Once the backlog is full, thinning goes on until a tenth of the capacity is free, or nothing more can go. Producers wait meanwhile, but the records system is still served.
 - A sensor that's being thinned may lose readings up to its whole allowed error. Sensors of equal importance take turns, oldest readings first.
 - "Safely" is judged from what's still known. A removed reading is assumed to be as far off as its stretch's error permits, so a stretch that was thinned more than once may state more than its true error. Errors are rounded up to a millionth.
 - The backlog counts as full when no single reading can go, even if several together could.
