@@ -25,4 +25,5 @@
 - An event's name needn't be in the plant's file, and its time doesn't affect its place in the order.
 - A sensor that's taken out of the plant's file has its waiting readings delivered, but no longer thinned.
 - If the capacity is lowered below what's waiting, nothing is dropped. Producers are refused until thinning or confirming makes room.
+- After a restart on a full disk, nothing may be saved until some space is freed. The open batch can still be fetched meanwhile, but the server won't start if the plant's file has changed.
 - A connection that's silent for ten minutes is closed.

@@ -21,6 +21,16 @@ data Options is cli.Cli {
   plant: cli.File,      // the JSON file that describes the plant
 }
 
+// A store that's opened on a full disk may refuse every change, even an empty one. So this makes
+// none unless the file has changed, and the server can still start and hand out its open batch.
+fn configure(description: Plant) {
+  if database.state().is_configured_as(description) { return }
+  database.change(rules.no_caller(), (state, tx) => {
+    tx.allow_when_full()
+    state.configure(description)
+  })
+}
+
 fn serve(address: net.Address, tokens: talk.Tokens) {
   has_listened = listener.serve(
     address.host,
@@ -45,12 +55,7 @@ fn main() {
   }
 
   with saved_state.Store = database.open_in(options.data.path()) {
-    // The server has to start on a full disk too, so that the backlog can be fetched.
-    database.change(rules.no_caller(), (state, tx) => {
-      tx.allow_when_full()
-      state.configure(description)
-    })
-
+    configure(description)
     database.upkeep().run(() => serve(options.listen, tokens))
   }
 }

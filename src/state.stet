@@ -71,6 +71,12 @@ pub const database = saved_state.Database<State>.new()
 
 pub fn State.new() -> State { State {} }
 
+pub fn State.is_configured_as(self, plant: Plant) -> Bool {
+  @capacity == plant.capacity
+    and @sensors.size() == plant.sensors.size
+    and plant.sensors.all((name, policy) => @sensors.get(name)?.policy == policy)
+}
+
 // Takes up the plant's file. The waiting readings of a sensor that it leaves out are still
 // delivered.
 pub fn State.configure(edit self, plant: Plant) {

@@ -116,6 +116,19 @@ test "a sensor's curve carries on through a change of its policy" {
   expect state.count("flow") == 2
 }
 
+test "any edit of the plant's file is noticed" {
+  var plant = plant_of(5)
+  state = state_of(plant)
+  expect state.is_configured_as(plant)
+  expect not state.is_configured_as(plant_of(6))
+  expect not state.is_configured_as(plant_of(5, flow_error: 0.5))
+
+  policy = plant.sensors.swap_remove("flow") else panic("it's there")
+  expect not state.is_configured_as(plant)
+  plant.sensors["inflow"] = policy
+  expect not state.is_configured_as(plant)
+}
+
 test "a sensor that has left the plant's file is no longer thinned, but is still delivered" {
   var state = state_of(plant_of(5))
   for time in 0..5 { expect state.read("flow", time, 0) }

@@ -130,6 +130,8 @@ fn serve_records(edit connection: listener.Connection) {
 
 // Fetching and confirming have to work on a full disk, since they're how it gets emptied.
 fn fetch(max_size: BatchSize) -> Text {
+  if database.state().open_batch() is some(open) { return protocol.batch_text(open) }
+
   batch = database.change(rules.no_caller(), (state, tx) => {
     tx.allow_when_full()
     state.hand_out(max_size)
