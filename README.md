@@ -65,7 +65,7 @@ A request is a line of words, of at most 512 bytes. Replies come in order, so a 
 | | `ERR expected m`: it's out of turn, and m is next |
 | | `ERR sensor`: that sensor isn't in the plant's file |
 
-A refused message doesn't use up its number, so nothing that was sent behind it is accepted. After a lost connection, sign in again and go on from the number in the reply.
+A refused message doesn't use up its number, so later ones can't overtake it. After a lost connection, sign in again and go on from the number in the reply, with each message under the number that it had. Some may still have been on their way to the disk, so `ERR expected m` can follow, and means that all before m are saved.
 
 | The records system sends | And gets |
 |-|-|

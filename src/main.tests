@@ -1,6 +1,8 @@
 // These tests run the real main on a simulated network, disk and clock.
 import tasks
-import server/scenarios { checkpoint, power_loss, send_sigterm, set_disk_fault, start, write_bytes }
+import server/scenarios {
+  checkpoint, close, power_loss, send_sigterm, set_disk_fault, start, wait, write_bytes,
+}
 
 with scenarios
 
@@ -259,6 +261,7 @@ test "whatever fails while thinning, an acknowledged event is kept, and a retry 
     expect send("plc", readings.join("\n")).ends_with("OK 6")
     reply = simulate(() => send("plc", "PUMP 7 p1 6 on"))
 
+    wait(10s)  // The next test covers a retry while the message is still being saved.
     next = sign_in_producer("retry")
     if next != "OK 8" {
       expect next == "OK 7" and reply != "OK 7"
@@ -270,6 +273,19 @@ test "whatever fails while thinning, an acknowledged event is kept, and a retry 
     sign_in_records("again")
     expect send("again", "FETCH 10")
       == "BATCH 1 3\nREADING flow 0 0\nSTRETCH flow 0 0 5 5 4 0\nPUMP p1 6 on"
+  })
+}
+
+test "a retry that overtakes the saving of its message is told that the number is used" {
+  with_server(() => {
+    set_disk_fault(:slow(2s))
+    expect write_bytes("plc", "PUMP 1 p1 1 on\n", 100ms).bytes().is_empty()
+    close("plc")
+
+    expect sign_in_producer("retry") == "OK 1"
+    expect send("retry", "PUMP 1 p1 1 on") == "ERR expected 2"
+    set_disk_fault(:ok)
+    expect send("records", "FETCH 10") == "BATCH 1 1\nPUMP p1 1 on"
   })
 }
 
