@@ -1,4 +1,4 @@
-fn at(time: Time, value: Value) -> Reading { Reading { time, value } }
+pub fn at(time: Time, value: Value) -> Reading { Reading { time, value } }
 
 // The stretches between these readings, before any thinning.
 fn chain(readings: [Reading]) -> List<Stretch> {
@@ -57,4 +57,9 @@ test "a noisy level is joined up to a step, without the noise adding up" {
   first = join_first(chain(readings), 0.1) else panic("the level is steady")
   expect first.count == 59 and first.stretch.end == readings[59]
   expect join_first(chain(readings[59..]), 0.1) is none
+}
+
+// A stretch that states whatever a test wants it to.
+pub fn forged(start: Reading, end: Reading, removed: Size, error: ErrorBound) -> Stretch {
+  Stretch { start, end, removed, error }
 }

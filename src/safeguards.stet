@@ -16,6 +16,7 @@ pub State is saved_state.Stored {
       "thinning stays within the stated and allowed errors",
       keeps_curves(before, after),
     )
+    tx.guard_rule("a stretch counts the readings that it replaces", keeps_counts(before, after))
   }
 }
 
@@ -64,6 +65,41 @@ fn State.stands_in_for(self, position: Position, name: Name, part: Stretch) -> B
   sensor = @sensors.get(name) else return false
   [:reading(_, whole)] = @readings_from(name, position).limit(1).values() else return false
   whole.encloses(part) and whole.error <= sensor.policy.allowed_error
+}
+
+// A stretch that counts no removed readings is delivered as a plain reading, with no error stated.
+fn keeps_counts(before: State, after: State) -> Bool {
+  after.backlog.all_changes(before.backlog, (position, was, now) => match (was, now) {
+    (none, some(:reading(_, added))) => added.removed == 0 and added.error == 0
+    (some(:reading(name, last)), some(:reading(new_name, whole))) => {
+      (start, removed) = replaced_at(before, after, position, name, last)
+      new_name == name
+        and whole.start == start
+        and whole.end == last.end
+        and whole.removed == removed
+    }
+    else => true
+  })
+}
+
+// Takes `last` together with the sensor's stretches just before it that the change removed. Returns
+// where they started, and how many readings they stood for between there and the end of `last`.
+fn replaced_at(
+  before: State,
+  after: State,
+  position: Position,
+  name: Name,
+  last: Stretch,
+) -> (Reading, Int) {
+  var start = last.start, removed: Int = last.removed
+  for row in before.readings_from(name, 0).before(position).reversed() {
+    if after.backlog.has(row.key()) or before.is_handed_out(row.key()) { break }
+    :reading(_, part) = row.value() else panic("an event has no sensor")
+    start = part.start
+    removed += part.removed + 1
+  }
+
+  (start, removed)
 }
 
 // ## What each kind of change may do

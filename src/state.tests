@@ -1,4 +1,4 @@
-import ./curve { ErrorBound, Time, Value }
+import ./curve { at, ErrorBound, forged, Time, Value }
 
 fn plant_of(capacity: Capacity, flow_error: ErrorBound = 1) -> Plant {
   sensors = Map<Name, Policy>.of_pairs([
@@ -177,11 +177,15 @@ test "an event can't be dropped, changed or overtaken" {
   })
 }
 
+fn replace_peak(edit state: State, stretch: Stretch) {
+  state.backlog.remove(4)
+  state.backlog.put(5, :reading("flow", stretch))
+}
+
 // Removes the reading at position 4, as if its sensor allowed an error of 2.
 fn remove_peak(edit state: State) {
   (_, parts) = state.window("flow", 0)
-  state.backlog.remove(4)
-  state.backlog.put(5, :reading("flow", curve.join(parts, 2) else panic("they join")))
+  replace_peak(edit state, curve.join(parts, 2) else panic("they join"))
 }
 
 test "a reading can't be removed without stating the error, or beyond the allowed error" {
@@ -193,4 +197,23 @@ test "a reading can't be removed without stating the error, or beyond the allowe
     state.backlog.remove(4)
     state.backlog.put(5, :reading("flow", exact))
   })
+}
+
+test "a stretch has to count the readings that it replaces, and keep their ends" {
+  // Each of these states an error that covers the readings, and that the sensor allows.
+  right = forged(at(0, 0), at(2, 0), removed: 1, error: 9)
+  wrong = each(
+    forged(at(0, 0), at(2, 0), removed: 0, error: 9),
+    forged(at(0, 0), at(2, 0), removed: 2, error: 9),
+    forged(at(0, 1), at(2, 0), removed: 1, error: 9),
+    forged(at(0, 0), at(2, 1), removed: 1, error: 9),
+  )
+  expect is_allowed(state => replace_peak(edit state, right), flow_error: 9)
+  expect not is_allowed(state => replace_peak(edit state, wrong), flow_error: 9)
+}
+
+test "a new reading can't claim to stand for others" {
+  (removed, error): (Size, ErrorBound) = each((0, 0), (1, 0), (0, 1))
+  added = forged(at(2, 0), at(4, 0), removed, error)
+  expect is_allowed(state => state.append(:reading("flow", added))) == (removed == 0 and error == 0)
 }
