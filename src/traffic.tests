@@ -1,0 +1,166 @@
+// Draws a plant's traffic, and judges the replies as the plant would: by the lines that come back,
+// set beside all that was sent. The judging here calls nothing of the server's.
+import random
+import ./curve { Amount }
+
+const unit = 1_000_000  // Values and errors here are in millionths.
+
+pub table Sensor | allowed: Int | importance: Size {
+  rain           | 5 * unit     | 0
+  flow           | 2 * unit     | 1
+  outflow        | 0            | 1
+  level          | 3 * unit     | 2
+}
+
+pub type Producer = plc | lab
+
+pub data Point { time: Int, value: Int }
+pub data Line { from: Point, to: Point, error: Int }
+
+pub fn plant_file(capacity: Size) -> Text {
+  sensors = Sensor.all.map(sensor => {
+    allowed = Amount.units(sensor.allowed).text()
+    "\"{sensor.name}\": \{\"allowed_error\": {allowed}, \"importance\": {sensor.importance}}"
+  })
+
+  "\{\"capacity\": {capacity}, \"sensors\": \{{sensors.join(", ")}}}"
+}
+
+// ## What's sent
+
+pub type Item = event(verb: Text, rest: Text) | reading(Sensor, Point)
+pub data Sent { number: Int, item: Item }
+
+pub fn Sent.line(self) -> Text {
+  match @item {
+    :event(verb, rest) => "{verb} {@number} {rest}"
+    :reading(sensor, point) =>
+      "READING {@number} {sensor.name} {point.time} {Amount.units(point.value).text()}"
+  }
+}
+
+// Values move in multiples of `grain`. Whole ones often land exactly on a limit, and fine ones make
+// errors that have to be rounded.
+pub type Source { rng: random.Rng, grain: Int, points: List<Point>, events: Int = 0 }
+
+pub fn Source.new(seed: u64) -> Source {
+  var rng = random.new(seed)
+  grain = [unit, unit / 4, 1][rng.below(3)]
+  Source { rng, grain, points: List.filled(Sensor.all.size, Point { time: 1_000_000, value: 0 }) }
+}
+
+pub fn Source.below(edit self, limit: Int) -> Int { @rng.below(limit) }
+
+// Each sensor wanders, with uneven gaps and now and then a clock that goes back.
+fn Source.reading(edit self, sensor: Sensor) -> Item {
+  steps = unit / @grain
+  edit point = @points[Int(sensor)]
+  point.time += if @rng.below(100) == 0 { -@rng.below(9) } else { 1 + @rng.below(3) }
+  point.value += (@rng.below(2 * steps + 1) - steps) * @grain
+  :reading(sensor, point)
+}
+
+fn Source.event(edit self) -> Item {
+  @events += 1
+  :event(["PUMP", "VALVE"][@below(2)], "unit-{@events} {@below(9)} on")
+}
+
+// Messages that are sent together, numbered from `first`. Now and then one is out of turn.
+pub fn Source.messages(edit self, first: Int, count: Size) -> List<Sent> {
+  var messages = List<Sent>(), next = first
+  for _ in 0..count {
+    item = if @below(20) == 0 { @event() } else { @reading(Sensor.all[@below(Sensor.all.size)]) }
+    number = if @below(30) == 0 { max(1, next + @below(5) - 2) } else { next }
+    if number == next { next += 1 }
+    messages.push(Sent { number, item })
+  }
+
+  messages
+}
+
+// ## What's owed
+
+// Whether the point is no further than `limit` from the straight line between two others.
+fn is_near(point: Point, from: Point, to: Point, limit: Int) -> Bool {
+  span = to.time - from.time
+  on_line = from.value * (to.time - point.time) + to.value * (point.time - from.time)
+  (point.value * span - on_line).abs() <= limit * span
+}
+
+// Whether the reading between two lines could go, even if what they stand for is as far off as they
+// say it may be.
+pub fn could_remove(first: Line, second: Line, allowed: Int) -> Bool {
+  first.from.time < first.to.time < second.to.time
+    and is_near(first.to, first.from, second.to, allowed - max(first.error, second.error))
+}
+
+// What has been accepted and not yet accounted for by a delivery.
+pub type Owed {
+  accepted: Map<Producer, Int> = Map(),
+  events: Deque<Text> = Deque(),
+  readings: Map<Sensor, Deque<Point>> = Map(),
+  last_delivered: Map<Sensor, Point> = Map(),
+}
+
+pub fn Owed.new() -> Owed { Owed {} }
+
+pub fn Owed.next_number(self, producer: Producer) -> Int { 1 + (@accepted.get(producer) else 0) }
+
+pub fn Owed.is_empty(self) -> Bool {
+  @events.is_empty() and @readings.all((_, points) => points.is_empty())
+}
+
+// Fails the test unless the message can get this reply. The caller has to judge an `ERR full`.
+pub fn Owed.note_reply(edit self, producer: Producer, sent: Sent, reply: Str) {
+  next = @next_number(producer)
+  if sent.number != next {
+    expect reply == "ERR expected {next}"
+  } else if reply != "ERR full" {
+    expect reply == "OK {next}"
+    @accepted.increment(producer)
+    match sent.item {
+      :event(verb, rest) => @events.push_back("{verb} {rest}")
+      :reading(sensor, point) => @readings.get_or_insert(sensor, Deque()).push_back(point)
+    }
+  }
+}
+
+fn parse_amount(word: Str) -> Int { Amount.read(word)?.units else panic("not an amount") }
+
+fn parse_point(time: Str, value: Str) -> Point {
+  Point { time: time.to_int() else panic("not a time"), value: parse_amount(value) }
+}
+
+// Fails the test unless this is what should come next. Returns the piece of curve that it adds.
+pub fn Owed.receive(edit self, text: Str) -> (Sensor, Line)? {
+  words = text.words().list()
+  if words[0] is "PUMP" | "VALVE" {
+    expect @events.pop_front() == text
+    return none
+  }
+
+  sensor = Sensor.from_name(words[1]) else panic("not a sensor")
+  edit originals = @readings.get_or_insert(sensor, Deque())
+  line = match words {
+    ["READING", _, time, value] => {
+      to = parse_point(time, value)
+      Line { from: @last_delivered.get(sensor) else to, to, error: 0 }
+    }
+    ["STRETCH", _, from_time, from_value, time, value, removed, stated] => {
+      (from, to) = (parse_point(from_time, from_value), parse_point(time, value))
+      error = parse_amount(stated)
+      expect @last_delivered.get(sensor) == from and error <= sensor.allowed
+      for _ in 0..(removed.to_int() else panic("not a count")) {
+        original = originals.pop_front() else panic("more were removed than were sent")
+        expect from.time < original.time < to.time and is_near(original, from, to, error)
+      }
+
+      Line { from, to, error }
+    }
+    else => panic("not an entry")
+  }
+
+  expect originals.pop_front() == line.to
+  @last_delivered[sensor] = line.to
+  (sensor, line)
+}
