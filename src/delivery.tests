@@ -4,14 +4,24 @@ import server/saved_state
 import ./plant { Plant }
 import ./protocol
 import ./state { State }
-import ./traffic { could_remove, Line, Owed, plant_file, Producer, Sensor, Sent, Source }
+import ./traffic { could_remove, first_setup, Line, Owed, Producer, Sensor, Sent, Setup, Source }
 
-type Run { state: State, owed: Owed = Owed(), open_batch: Text? = none }
+type Run { state: State, owed: Owed, open_batch: Text? = none }
 
-fn Run.new(capacity: plant.Capacity) -> Run {
-  var state = State()
-  state.configure(json.try_decode<Plant>(plant_file(capacity)) else panic("it's well formed"))
-  Run { state }
+fn Run.new(setup: Setup) -> Run {
+  var run = Run { state: State(), owed: Owed(setup) }
+  run.restart(setup)
+  run
+}
+
+// All of the state is saved, so a restart only takes up the plant's file, as main.stet does.
+fn Run.restart(edit self, setup: Setup) {
+  description = json.try_decode<Plant>(setup.file()) else panic("it's well formed")
+  if not @state.is_configured_as(description) {
+    change(edit @state, (edit state) => state.configure(description))
+  }
+
+  @owed.note_setup(setup)
 }
 
 // Makes a change, which the safeguards have to allow.
@@ -58,21 +68,25 @@ fn Run.waiting_curves(self) -> Map<Sensor, List<Line>> {
 
 // ## Thinning
 
-fn has_spare(curves: Map<Sensor, List<Line>>, sensor: Sensor) -> Bool {
-  lines = curves.get(sensor) else return false
-  any i in 1..lines.size { could_remove(lines[i - 1], lines[i], sensor.allowed) }
+// The importance of each sensor in the plant's file that has a reading to spare.
+fn Run.spare_importances(self, curves: Map<Sensor, List<Line>>) -> List<Int> {
+  @owed.setup.sensors.filter_map((sensor, limits) => {
+    lines = curves[sensor]
+    has_spare = any i in 1..lines.size { could_remove(lines[i - 1], lines[i], limits.allowed) }
+    if has_spare { limits.importance } else { none }
+  })
 }
 
 fn Run.make_room(edit self) {
-  expect @state.waiting() == @state.capacity
+  expect @state.waiting() >= @owed.setup.capacity
   earlier = @waiting_curves()
   change(edit @state, (edit state) => state.make_room())
 
   curves = @waiting_curves()
-  for thinned in Sensor.all.filter(sensor => curves.get(sensor) != earlier.get(sensor)) {
-    expect not Sensor.all.any(
-      other => other.importance < thinned.importance and has_spare(curves, other)
-    )
+  for thinned in Sensor.all.filter(sensor => curves[sensor] != earlier[sensor]) {
+    limits = @owed.setup.sensors.get(thinned) else panic("this sensor has left the plant's file")
+    expect curves[thinned].all(line => line.error <= limits.allowed or earlier[thinned].has(line))
+    expect @spare_importances(curves).all(importance => importance >= limits.importance)
   }
 }
 
@@ -87,11 +101,13 @@ fn Run.offer(edit self, producer: Producer, group: [Sent]) -> Size {
     @owed.note_reply(producer, group[i], protocol.answer_line(answer))
   }
 
-  expect @state.waiting() <= @state.capacity
+  if answers.any(answer => answer is :accepted(_)) {
+    expect @state.waiting() <= @owed.setup.capacity
+  }
+
   if answers.has(:full) {
-    curves = @waiting_curves()
-    expect @state.waiting() == @state.capacity
-    expect not Sensor.all.any(sensor => has_spare(curves, sensor))
+    expect @state.waiting() >= @owed.setup.capacity
+    expect @spare_importances(@waiting_curves()).is_empty()
   }
 
   answers.size
@@ -106,13 +122,21 @@ fn Run.send(edit self, producer: Producer, group: [Sent]) {
   }
 }
 
-// The records system calls about once in `calls_every` steps. Each other step sends 1 to 4
-// messages.
-fn run_traffic(seed: u64, capacity: plant.Capacity, steps: Size, calls_every: Int) {
-  var source = Source(seed), run = Run(capacity)
+// The records system calls, or the server restarts with an edited file.
+fn Run.interrupt(edit self, edit source: Source) {
+  match source.below(3) {
+    0 => @fetch(min(1 + source.below(@owed.setup.capacity), 1_000))
+    1 => _ = @confirm()
+    else => @restart(source.edited(@owed.setup))
+  }
+}
+
+// About one step in `interrupt_every` is an interruption. Each other step sends 1 to 4 messages.
+fn run_traffic(seed: u64, capacity: plant.Capacity, steps: Size, interrupt_every: Int) {
+  var source = Source(seed), run = Run(first_setup(capacity))
   for _ in 0..steps {
-    if source.below(calls_every) == 0 {
-      if source.below(2) == 0 { run.fetch(1 + source.below(capacity)) } else { _ = run.confirm() }
+    if source.below(interrupt_every) == 0 {
+      run.interrupt(edit source)
     } else {
       producer = Producer.all[source.below(2)]
       run.send(producer, source.messages(run.owed.next_number(producer), 1 + source.below(4)))
@@ -128,9 +152,9 @@ test "whatever the traffic, what's delivered accounts for all that was accepted"
   seed: u64,
   capacity: SmallCapacity,
 ) {
-  run_traffic(seed, capacity, steps: 110, calls_every: 16)
+  run_traffic(seed, capacity, steps: 120, interrupt_every: 10)
 }
 
 test "that holds through a long outage, with many windows of each sensor's readings" {
-  run_traffic(1, capacity: 1_000, steps: 1_500, calls_every: 1_000_000)
+  run_traffic(1, capacity: 1_000, steps: 1_500, interrupt_every: 1_000_000)
 }

@@ -5,25 +5,34 @@ import ./curve { Amount }
 
 const unit = 1_000_000  // Values and errors here are in millionths.
 
-pub table Sensor | allowed: Int | importance: Size {
-  rain           | 5 * unit     | 0
-  flow           | 2 * unit     | 1
-  outflow        | 0            | 1
-  level          | 3 * unit     | 2
-}
-
+pub type Sensor = rain | flow | outflow | level
 pub type Producer = plc | lab
 
 pub data Point { time: Int, value: Int }
 pub data Line { from: Point, to: Point, error: Int }
 
-pub fn plant_file(capacity: Size) -> Text {
-  sensors = Sensor.all.map(sensor => {
-    allowed = Amount.units(sensor.allowed).text()
-    "\"{sensor.name}\": \{\"allowed_error\": {allowed}, \"importance\": {sensor.importance}}"
+// ## The plant's file
+
+pub data Limits { allowed: Int, importance: Int }
+pub data Setup { capacity: Int, sensors: Map<Sensor, Limits> }
+
+pub fn first_setup(capacity: Int) -> Setup {
+  sensors = Map<Sensor, Limits>.of_pairs([
+    (:rain, Limits { allowed: 5 * unit, importance: 0 }),
+    (:flow, Limits { allowed: 2 * unit, importance: 1 }),
+    (:outflow, Limits { allowed: 0, importance: 1 }),
+    (:level, Limits { allowed: 3 * unit, importance: 2 }),
+  ])
+  Setup { capacity, sensors }
+}
+
+pub fn Setup.file(self) -> Text {
+  sensors = @sensors.map((sensor, limits) => {
+    allowed = Amount.units(limits.allowed).text()
+    "\"{sensor.name}\": \{\"allowed_error\": {allowed}, \"importance\": {limits.importance}}"
   })
 
-  "\{\"capacity\": {capacity}, \"sensors\": \{{sensors.join(", ")}}}"
+  "\{\"capacity\": {@capacity}, \"sensors\": \{{sensors.join(", ")}}}"
 }
 
 // ## What's sent
@@ -50,6 +59,18 @@ pub fn Source.new(seed: u64) -> Source {
 }
 
 pub fn Source.below(edit self, limit: Int) -> Int { @rng.below(limit) }
+
+// The operator changes the capacity, takes a sensor out, or gives one new limits.
+pub fn Source.edited(edit self, take setup: Setup) -> Setup {
+  sensor = Sensor.all[@below(Sensor.all.size)]
+  match @below(6) {
+    0 | 1 => setup.capacity = 1 + setup.capacity / 2 + @below(setup.capacity)
+    2 => setup.sensors.swap_remove(sensor)
+    else => setup.sensors[sensor] = Limits { allowed: @below(20) * unit / 4, importance: @below(3) }
+  }
+
+  setup
+}
 
 // Each sensor wanders, with uneven gaps and now and then a clock that goes back.
 fn Source.reading(edit self, sensor: Sensor) -> Item {
@@ -90,24 +111,42 @@ fn is_near(point: Point, from: Point, to: Point, limit: Int) -> Bool {
 // Whether the reading between two lines could go, even if what they stand for is as far off as they
 // say it may be.
 pub fn could_remove(first: Line, second: Line, allowed: Int) -> Bool {
-  first.from.time < first.to.time < second.to.time
+  first.to == second.from
+    and first.from.time < first.to.time < second.to.time
     and is_near(first.to, first.from, second.to, allowed - max(first.error, second.error))
 }
 
+// `allowed` is the largest error that its sensor has allowed since it was accepted.
+data Original { point: Point, allowed: Int, starts_curve: Bool }
+
 // What has been accepted and not yet accounted for by a delivery.
 pub type Owed {
+  pub readonly setup: Setup,
   accepted: Map<Producer, Int> = Map(),
   events: Deque<Text> = Deque(),
-  readings: Map<Sensor, Deque<Point>> = Map(),
+  readings: Map<Sensor, Deque<Original>> = Map(),
+  has_curve: Set<Sensor> = Set(),
   last_delivered: Map<Sensor, Point> = Map(),
 }
 
-pub fn Owed.new() -> Owed { Owed {} }
+pub fn Owed.new(take setup: Setup) -> Owed { Owed { setup } }
+
+pub fn Owed.note_setup(edit self, take setup: Setup) {
+  @has_curve.retain(sensor => setup.sensors.has(sensor))
+  for sensor, limits in setup.sensors {
+    edit originals = @readings.get_or_insert(sensor, Deque())
+    for i in 0..originals.size {
+      originals[i].allowed = max(originals[i].allowed, limits.allowed)
+    }
+  }
+
+  @setup = setup
+}
 
 pub fn Owed.next_number(self, producer: Producer) -> Int { 1 + (@accepted.get(producer) else 0) }
 
 pub fn Owed.is_empty(self) -> Bool {
-  @events.is_empty() and @readings.all((_, points) => points.is_empty())
+  @events.is_empty() and @readings.all((_, originals) => originals.is_empty())
 }
 
 // Fails the test unless the message can get this reply. The caller has to judge an `ERR full`.
@@ -115,12 +154,18 @@ pub fn Owed.note_reply(edit self, producer: Producer, sent: Sent, reply: Str) {
   next = @next_number(producer)
   if sent.number != next {
     expect reply == "ERR expected {next}"
+  } else if sent.item is :reading(sensor, _) and not @setup.sensors.has(sensor) {
+    expect reply == "ERR sensor"
   } else if reply != "ERR full" {
     expect reply == "OK {next}"
     @accepted.increment(producer)
     match sent.item {
       :event(verb, rest) => @events.push_back("{verb} {rest}")
-      :reading(sensor, point) => @readings.get_or_insert(sensor, Deque()).push_back(point)
+      :reading(sensor, point) => {
+        allowed = @setup.sensors[sensor].allowed
+        original = Original { point, allowed, starts_curve: @has_curve.add(sensor) }
+        @readings.get_or_insert(sensor, Deque()).push_back(original)
+      }
     }
   }
 }
@@ -141,6 +186,7 @@ pub fn Owed.receive(edit self, text: Str) -> (Sensor, Line)? {
 
   sensor = Sensor.from_name(words[1]) else panic("not a sensor")
   edit originals = @readings.get_or_insert(sensor, Deque())
+  if originals.first()?.starts_curve == true { @last_delivered.swap_remove(sensor) }
   line = match words {
     ["READING", _, time, value] => {
       to = parse_point(time, value)
@@ -149,10 +195,11 @@ pub fn Owed.receive(edit self, text: Str) -> (Sensor, Line)? {
     ["STRETCH", _, from_time, from_value, time, value, removed, stated] => {
       (from, to) = (parse_point(from_time, from_value), parse_point(time, value))
       error = parse_amount(stated)
-      expect @last_delivered.get(sensor) == from and error <= sensor.allowed
+      expect @last_delivered.get(sensor) == from
       for _ in 0..(removed.to_int() else panic("not a count")) {
         original = originals.pop_front() else panic("more were removed than were sent")
-        expect from.time < original.time < to.time and is_near(original, from, to, error)
+        expect from.time < original.point.time < to.time and not original.starts_curve
+        expect is_near(original.point, from, to, error) and error <= original.allowed
       }
 
       Line { from, to, error }
@@ -160,7 +207,7 @@ pub fn Owed.receive(edit self, text: Str) -> (Sensor, Line)? {
     else => panic("not an entry")
   }
 
-  expect originals.pop_front() == line.to
+  expect originals.pop_front()?.point == line.to
   @last_delivered[sensor] = line.to
   (sensor, line)
 }
