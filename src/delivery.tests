@@ -3,13 +3,22 @@ import json
 import server/saved_state
 import ./plant { Plant }
 import ./protocol
-import ./state { State }
+import ./state { Effort, State }
 import ./traffic { could_remove, first_setup, Line, Owed, Producer, Sensor, Sent, Setup, Source }
 
-type Run { state: State, owed: Owed, open_batch: Text? = none }
+type Run {
+  state: State,
+  effort: Effort,
+  source: Source,
+  owed: Owed,
+  open_batch: Text? = none,
+  is_short: Bool = false,  // The backlog was full, and thinning hasn't finished since.
+  interrupted_rounds: Size = 0,
+}
 
-fn Run.new(setup: Setup) -> Run {
-  var run = Run { state: State(), owed: Owed(setup) }
+fn Run.new(seed: u64, capacity: plant.Capacity, effort: Effort = Effort {}) -> Run {
+  setup = first_setup(capacity)
+  var run = Run { state: State(), effort, source: Source(seed), owed: Owed(setup) }
   run.restart(setup)
   run
 }
@@ -77,25 +86,43 @@ fn Run.spare_importances(self, curves: Map<Sensor, List<Line>>) -> List<Int> {
   })
 }
 
+// Whether a producer's next message would be answered without more thinning.
+fn Run.would_answer(self) -> Bool {
+  line = "PUMP {@owed.next_number(:plc)} p1 0 on"
+  var state = copy @state
+  state.offer("plc", parsed(line)) is not none
+}
+
 fn Run.make_room(edit self) {
-  expect @state.waiting() >= @owed.setup.capacity
+  capacity = @owed.setup.capacity
+  if @state.waiting() >= capacity { @is_short = true }
+  may_thin = @is_short and 10 * @state.waiting() > 9 * capacity
   earlier = @waiting_curves()
-  change(edit @state, (edit state) => state.make_room())
+  change(edit @state, (edit state) => state.make_room(@effort))
 
   curves = @waiting_curves()
+  spare = @spare_importances(curves)
   for thinned in Sensor.all.filter(sensor => curves[sensor] != earlier[sensor]) {
     limits = @owed.setup.sensors.get(thinned) else panic("this sensor has left the plant's file")
+    expect may_thin and spare.all(importance => importance >= limits.importance)
     expect curves[thinned].all(line => line.error <= limits.allowed or earlier[thinned].has(line))
-    expect @spare_importances(curves).all(importance => importance >= limits.importance)
+  }
+
+  if @is_short and @would_answer() {
+    expect 10 * @state.waiting() <= 9 * capacity or spare.is_empty()
+    @is_short = false
   }
 }
 
 // ## Producers
 
+fn parsed(line: Str) -> state.Message {
+  protocol.parse_message(line) catch _ { panic("it's well formed") }
+}
+
 // Offers the messages in one change, and returns how many were answered.
 fn Run.offer(edit self, producer: Producer, group: [Sent]) -> Size {
-  messages =
-    group.map(sent => protocol.parse_message(sent.line()) catch _ { panic("it's well formed") })
+  messages = group.map(sent => parsed(sent.line()))
   answers = change(edit @state, (edit state) => state.offer_all(producer.name, messages))
   for i, answer in answers {
     @owed.note_reply(producer, group[i], protocol.answer_line(answer))
@@ -110,51 +137,93 @@ fn Run.offer(edit self, producer: Producer, group: [Sent]) -> Size {
     expect @spare_importances(@waiting_curves()).is_empty()
   }
 
+  if answers.size < group.size { expect @is_short or @state.waiting() >= @owed.setup.capacity }
   answers.size
 }
 
-// Handles a producer's messages as talk.stet does.
-fn Run.send(edit self, producer: Producer, group: [Sent]) {
+fn Run.draw_messages(edit self, producer: Producer) -> List<Sent> {
+  @source.messages(@owed.next_number(producer), 1 + @source.below(4))
+}
+
+// Handles a producer's messages as talk.stet does. Others may act between any two of its changes.
+fn Run.send(edit self, producer: Producer, interrupt_every: Int) {
+  group = @draw_messages(producer)
   var answered = @offer(producer, group)
   while answered < group.size {
+    if @source.below(interrupt_every) == 0 { @interrupt() }
     @make_room()
+
+    // Few rounds leave work for another, so interrupt those more often.
+    if @is_short and @source.below(interrupt_every) < 4 {
+      @interrupted_rounds += 1
+      @interrupt()
+    } else if @source.below(interrupt_every) == 0 {
+      @interrupt()
+    }
+
     answered += @offer(producer, group[answered..])
   }
 }
 
-// The records system calls, or the server restarts with an edited file.
-fn Run.interrupt(edit self, edit source: Source) {
-  match source.below(3) {
-    0 => @fetch(min(1 + source.below(@owed.setup.capacity), 1_000))
-    1 => _ = @confirm()
-    else => @restart(source.edited(@owed.setup))
+// ## Traffic
+
+// The records system calls, the server restarts with an edited file, or a producer
+// sends messages and then hangs up without waiting for any thinning.
+fn Run.interrupt(edit self) {
+  match @source.below(9) {
+    0..=2 => @fetch(min(1 + @source.below(@owed.setup.capacity), 1_000))
+    3..=5 => _ = @confirm()
+    6 | 7 => @restart(@source.edited(@owed.setup))
+    else => _ = @offer(:lab, @draw_messages(:lab))
   }
 }
 
-// About one step in `interrupt_every` is an interruption. Each other step sends 1 to 4 messages.
-fn run_traffic(seed: u64, capacity: plant.Capacity, steps: Size, interrupt_every: Int) {
-  var source = Source(seed), run = Run(first_setup(capacity))
+// Each step sends 1 to 4 messages, or about once in `interrupt_every` is an interruption.
+fn Run.take_steps(edit self, steps: Size, interrupt_every: Int) {
   for _ in 0..steps {
-    if source.below(interrupt_every) == 0 {
-      run.interrupt(edit source)
+    if @source.below(interrupt_every) == 0 {
+      @interrupt()
     } else {
-      producer = Producer.all[source.below(2)]
-      run.send(producer, source.messages(run.owed.next_number(producer), 1 + source.below(4)))
+      @send(Producer.all[@source.below(2)], interrupt_every)
     }
   }
 
-  _ = run.waiting_curves()
+  _ = @waiting_curves()
 }
 
 type SmallCapacity = Int where 1 <= it <= 60
+type SmallEffort = Int where 2 <= it <= 12
 
 test "whatever the traffic, what's delivered accounts for all that was accepted" (
   seed: u64,
   capacity: SmallCapacity,
 ) {
-  run_traffic(seed, capacity, steps: 120, interrupt_every: 10)
+  var run = Run(seed, capacity)
+  run.take_steps(120, interrupt_every: 10)
 }
 
-test "that holds through a long outage, with many windows of each sensor's readings" {
-  run_traffic(1, capacity: 1_000, steps: 1_500, interrupt_every: 1_000_000)
+test "that holds whatever happens between two rounds of thinning" (
+  seed: u64,
+  capacity: SmallCapacity,
+  window: SmallEffort,
+  round: SmallEffort,
+) {
+  var run = Run(seed, capacity, Effort { window, round })
+  run.take_steps(80, interrupt_every: 8)
+}
+
+test "most runs of that traffic do interrupt thinning that hasn't finished" {
+  interrupted = List.filled_by(20, seed => {
+    var run = Run(u64(seed), capacity: 30, effort: Effort { window: 3, round: 2 })
+    run.take_steps(80, interrupt_every: 8)
+    run.interrupted_rounds
+  })
+
+  expect interrupted.count(rounds => rounds > 0) >= 10
+}
+
+test "a long outage, with many windows of each sensor's readings, is accounted for too" {
+  set_time_limit(120s)
+  var run = Run(1, capacity: 1_000)
+  run.take_steps(1_500, interrupt_every: 1_000_000)
 }

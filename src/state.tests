@@ -184,7 +184,7 @@ fn replace_peak(edit state: State, stretch: Stretch) {
 
 // Removes the reading at position 4, as if its sensor allowed an error of 2.
 fn remove_peak(edit state: State) {
-  (_, parts) = state.window("flow", 0)
+  (_, parts) = state.window("flow", 0, window_size)
   replace_peak(edit state, curve.join(parts, 2) else panic("they join"))
 }
 
