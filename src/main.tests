@@ -2,7 +2,9 @@
 import tasks
 import server/scenarios {
   checkpoint, close, power_loss, send_sigterm, set_disk_fault, start, wait, write_bytes,
+  write_bytes_until, write_file,
 }
+import ./traffic { first_setup, Owed, Point, Producer, Sent, Source }
 
 with scenarios
 
@@ -28,8 +30,10 @@ const plant_file = """
   """
 
 // Starts the server, and signs in the connections "plc" and "records".
-fn with_server(scenario: fn()) {
-  scenarios.run(main, settings: arguments, files: [("plant.json", plant_file)], () => {
+fn with_server(scenario: fn()) { with_plant(plant_file, () => scenario()) }
+
+fn with_plant(file: Str, scenario: fn()) {
+  scenarios.run(main, settings: arguments, files: [("plant.json", file)], () => {
     expect sign_in_producer("plc") == "OK 1"
     sign_in_records("records")
     scenario()
@@ -248,6 +252,132 @@ test "a fetch that races with thinning gets a batch that then stays as it is" {
 
     expect answer == "OK 7"
     expect send("records", "FETCH 10") == batch
+  })
+}
+
+// ## Drawn traffic
+// delivery.tests judges each change of the state. These judge the whole server, by its replies.
+
+// Sends lines without waiting, and returns one reply for each.
+fn send_all(connection: Str, lines: [Text]) -> List<Text> {
+  reply = write_bytes_until(connection, "{lines.join("\n")}\n", 60s, so_far => {
+    so_far.bytes().count(byte => byte == '\n') >= lines.size
+  })
+
+  replies = reply.bytes().utf8_lossy().lines().map(line => "{line}")
+  expect replies.size == lines.size
+  replies
+}
+
+fn note_replies(edit owed: Owed, producer: Producer, group: [Sent], replies: [Text]) {
+  for i, sent in group { owed.note_reply(producer, sent, replies[i]) }
+}
+
+// Confirms what a FETCH returned, and judges its lines.
+fn confirm_batch(edit owed: Owed, batch: Str) {
+  if batch == "EMPTY" { return }
+  lines = batch.lines()
+  header = lines[0].words().list()
+  expect header[0] == "BATCH" and header[2] == "{lines.size - 1}"
+  expect send("records", "CONFIRM {header[1]}") == "OK"
+  for line in lines[1..] { _ = owed.receive(line) }
+}
+
+fn receive_the_rest(edit owed: Owed) {
+  loop {
+    batch = send("records", "FETCH 1000")
+    if batch == "EMPTY" { break }
+    confirm_batch(edit owed, batch)
+  }
+
+  expect owed.is_empty()
+}
+
+// Cuts the power, starts the server with the plant's file as it now is, and signs everyone in
+// again.
+fn restart(owed: Owed) {
+  power_loss()
+  set_disk_fault(:ok)
+  write_file("plant.json", owed.setup.file())
+  start([])
+  for connection in ["plc", "lab", "records"] { close(connection) }
+  for producer in Producer.all {
+    expect sign_in_producer(producer.name, producer.name) == "OK {owed.next_number(producer)}"
+  }
+
+  sign_in_records("records")
+}
+
+test "two producers and the records system at once lose nothing, through restarts" (seed: u64) {
+  var source = Source(seed), owed = Owed(first_setup(20))
+  with_plant(owed.setup.file(), () => {
+    expect sign_in_producer("lab", "lab") == "OK 1"
+    var open_batch = "EMPTY"
+    for _ in 0..8 {
+      // Each sensor, and the events, come from one producer, so that their order is known.
+      plc = source.messages(owed.next_number(:plc), 1 + source.below(30), [:flow, :outflow])
+      lab = source.messages(
+        owed.next_number(:lab),
+        1 + source.below(30),
+        [:rain, :level],
+        has_events: false,
+      )
+      size = 1 + source.below(10)
+      (plc_replies, lab_replies, batch) = simulate(
+        only: [],
+        () => tasks.all(
+          () => send_all("plc", plc.map(sent => sent.line())),
+          () => send_all("lab", lab.map(sent => sent.line())),
+          () => send("records", "FETCH {size}"),
+        ),
+      )
+
+      note_replies(edit owed, :plc, plc, plc_replies)
+      note_replies(edit owed, :lab, lab, lab_replies)
+      expect open_batch == "EMPTY" or batch == open_batch
+      open_batch = batch
+      if source.below(2) == 0 { confirm_batch(edit owed, replace(edit open_batch, "EMPTY")) }
+      if source.below(3) == 0 {
+        owed.note_setup(source.edited(owed.setup))
+        restart(owed)
+      }
+    }
+
+    receive_the_rest(edit owed)
+  })
+}
+
+test "a fetch and a power loss between two rounds of thinning lose nothing" {
+  set_time_limit(120s)
+  capacity = 9_000
+  var owed = Owed(first_setup(capacity))
+  with_plant(owed.setup.file(), () => {
+    expect sign_in_producer("lab", "lab") == "OK 1"
+
+    // Only one reading in eight can be removed, so freeing a tenth takes more than one round.
+    readings = List.filled_by(capacity + 1, time => {
+      value = if time % 2 == 0 or time % 8 == 7 { 0 } else { 9_000_000 }
+      Sent { number: time + 1, item: :reading(:flow, Point { time, value }) }
+    })
+
+    for group in readings[..capacity].chunks(500) {
+      note_replies(edit owed, :plc, group, send_all("plc", group.map(sent => sent.line())))
+    }
+
+    // The fetch arrives while the first round is being saved.
+    set_disk_fault(:slow(2s))
+    last = readings[capacity]
+    expect write_bytes("plc", "{last.line()}\n", 1s).bytes().is_empty()
+    batch = send("records", "FETCH 1000")
+    restart(owed)
+
+    waiting = send("records", "STATUS").words().list()[1].to_int() else panic("not a number")
+    expect capacity * 9 / 10 < waiting < capacity
+    owed.note_reply(:plc, last, send("plc", last.line()))
+    expect owed.next_number(:plc) == capacity + 2
+    expect send("records", "STATUS") != "OK {waiting + 1} {capacity}"
+    expect batch.contains("STRETCH") and send("records", "FETCH 1") == batch
+    receive_the_rest(edit owed)
   })
 }
 

@@ -87,10 +87,17 @@ fn Source.event(edit self) -> Item {
 }
 
 // Messages that are sent together, numbered from `first`. Now and then one is out of turn.
-pub fn Source.messages(edit self, first: Int, count: Size) -> List<Sent> {
+pub fn Source.messages(
+  edit self,
+  first: Int,
+  count: Size,
+  sensors: [Sensor] = Sensor.all,
+  has_events: Bool = true,
+) -> List<Sent> {
   var messages = List<Sent>(), next = first
   for _ in 0..count {
-    item = if @below(20) == 0 { @event() } else { @reading(Sensor.all[@below(Sensor.all.size)]) }
+    is_event = has_events and @below(20) == 0
+    item = if is_event { @event() } else { @reading(sensors[@below(sensors.size)]) }
     number = if @below(30) == 0 { max(1, next + @below(5) - 2) } else { next }
     if number == next { next += 1 }
     messages.push(Sent { number, item })
