@@ -4,8 +4,10 @@ part of state
 
 pub State is saved_state.Stored {
   fn rules(before: State, after: State, edit tx: saved_state.Tx) {
-    batch_kept =
-      tx.keeps_rule("a batch stays as it is until it's confirmed", keeps_batch(before, after))
+    batch_kept = tx.keeps_rule(
+      "a batch stays as it is until it's confirmed, and then all goes",
+      keeps_batch(before, after),
+    )
     proved require batch_kept
     events_kept =
       tx.keeps_rule("an event leaves only in a confirmed batch", keeps_events(before, after))
@@ -25,9 +27,11 @@ fn State.is_handed_out(self, position: Position) -> Bool {
 }
 
 fn keeps_batch(before: State, after: State) -> Bool {
-  if before.batch_end is none { return after.confirmed_batches == before.confirmed_batches }
+  end = before.batch_end else return after.confirmed_batches == before.confirmed_batches
 
   is_confirmed = after.confirmed_batches - 1 == before.confirmed_batches
+    and after.batch_end is none
+    and after.backlog.all().through(end).limit(1).keys().is_empty()
   is_still_open =
     after.confirmed_batches == before.confirmed_batches and after.batch_end == before.batch_end
   is_confirmed
@@ -117,6 +121,17 @@ spec fn only_appends(before: State, after: State) -> Bool {
         or (before.backlog.row(position) is none
           and before.last_position < position <= after.last_position
           and not before.is_handed_out(position))
+    }
+}
+
+// The whole of the open batch goes, and nothing else.
+spec fn only_confirms(before: State, after: State) -> Bool {
+  after.batch_end is none
+    and after.confirmed_batches == before.confirmed_batches + 1
+    and after.last_position == before.last_position
+    and every position: Position {
+      after.backlog.row(position)
+        == if before.is_handed_out(position) { none } else { before.backlog.row(position) }
     }
 }
 

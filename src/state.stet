@@ -1,5 +1,5 @@
 // The saved data.
-part safeguards, thinning
+part safeguards, thinning, proofs/state
 
 import server/saved_state
 import server/store
@@ -159,33 +159,71 @@ fn State.append(edit self, take entry: Entry) {
 
 // ## Batches
 
+// Every entry that has been handed out, once each and in the order of their arrival.
+spec fn State.handed_out(self) -> [(Position, Entry)] {
+  @backlog.entries().filter(row => @is_handed_out(row.0))
+}
+
 // Returns the batch that has been handed out and not confirmed.
 pub fn State.open_batch(self) -> Batch? {
+  claim (result is none) == (@batch_end is none)
+  claim if result is some(batch) {
+    batch.number == @confirmed_batches + 1 and batch.entries == @handed_out().map(row => row.1)
+  }
+
   end = try @batch_end
-  Batch { number: @confirmed_batches + 1, entries: @backlog.all().through(end).values() }
+  rows = @backlog.all().through(end).to_list()
+  proof are_all_handed_out(self, rows.map(row => row.0))
+  prove rows == @handed_out()
+  Batch { number: @confirmed_batches + 1, entries: rows.map(row => row.1) }
 }
 
 // Makes a batch of the oldest entries, unless there's one open already or nothing is waiting.
 pub fn State.hand_out(edit self, max_size: BatchSize) -> Batch? {
-  if @batch_end is none { @batch_end = @backlog.all().limit(max_size).keys().last() }
+  claim identical(self, State { ..old self, batch_end: @batch_end })
+  claim if old @batch_end is not none { @batch_end == old @batch_end }
+  claim (result is none) == (old @batch_end is none and @waiting() == 0)
+  claim if result is some(batch) {
+    batch.number == @confirmed_batches + 1 and batch.entries == @handed_out().map(row => row.1)
+  }
+
+  claim if old @batch_end is none and result is some(batch) {
+    batch.entries.size == min(max_size, @waiting())
+  }
+
+  if @batch_end is none {
+    oldest = @backlog.all().limit(max_size).keys()
+    @batch_end = oldest.last()
+    proof are_all_handed_out(self, oldest)
+  }
+
   @open_batch()
 }
 
 // Returns false if no such batch was handed out. Confirming one again does nothing, so it's safe to
 // retry.
 pub fn State.confirm(edit self, number: BatchNumber) -> Bool {
-  claim every position: Position {
-    @backlog.row(position) == (old @backlog).row(position)
-      or (@backlog.row(position) is none
-        and (old self).is_handed_out(position)
-        and number - 1 == old @confirmed_batches)
-  }
+  spec is_open = old @batch_end is not none and number == old @confirmed_batches + 1
+
+  claim result == (is_open or number <= old @confirmed_batches)
+  claim if not is_open { identical(self, old self) }
+  claim if is_open { only_confirms(old self, self) }
 
   if number <= @confirmed_batches { return true }
   end = @batch_end else return false
   if number != @confirmed_batches + 1 { return false }
 
-  for position in @backlog.all().through(end).keys() { @backlog.remove(position) }
+  positions = @backlog.all().through(end).keys()
+  for done, position in positions {
+    invariant every i in 0..done { @backlog.row(positions[i]) is none }
+    invariant every other: Position {
+      @backlog.row(other) == (old @backlog).row(other)
+        or (other <= end and @backlog.row(other) is none)
+    }
+
+    @backlog.remove(position)
+  }
+
   @confirmed_batches = number
   @batch_end = none
   true

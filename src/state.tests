@@ -166,6 +166,18 @@ test "a batch can't be changed before it's confirmed" {
   expect not is_allowed(state => { state.confirmed_batches = 2 })
 }
 
+test "a confirmation can't leave any of its batch behind" {
+  expect not is_allowed(state => {
+    _ = state.confirm(1)
+    state.backlog.put(each(1, 2), :event(pump_on))
+  })
+
+  expect not is_allowed(state => {
+    _ = state.confirm(1)
+    state.batch_end = 3
+  })
+}
+
 test "an event can't be dropped, changed or overtaken" {
   expect is_allowed(state => state.append(:event(pump_on)))
   expect not is_allowed(state => state.backlog.remove(3))
