@@ -14,6 +14,9 @@ pub State is saved_state.Stored {
     proved require events_kept
     order_kept = tx.keeps_rule("a new entry goes behind all the others", keeps_order(before, after))
     proved require order_kept
+    numbers_kept =
+      tx.keeps_rule("a message's number is used only once", keeps_numbers(before, after))
+    proved require numbers_kept
     tx.guard_rule(
       "thinning stays within the stated and allowed errors",
       keeps_curves(before, after),
@@ -54,6 +57,10 @@ fn keeps_order(before: State, after: State) -> Bool {
     and after.backlog.all_changes(before.backlog, (position, was, _) => {
       was is not none or before.last_position < position <= after.last_position
     })
+}
+
+fn keeps_numbers(before: State, after: State) -> Bool {
+  after.next_numbers.all_changes(before.next_numbers, (_, was, now) => (now else 1) >= (was else 1))
 }
 
 fn keeps_curves(before: State, after: State) -> Bool {
@@ -113,8 +120,15 @@ spec fn has_same_batch(before: State, after: State) -> Bool {
   after.batch_end == before.batch_end and after.confirmed_batches == before.confirmed_batches
 }
 
+spec fn has_same_plant(before: State, after: State) -> Bool {
+  after.capacity == before.capacity and every name: Name {
+    after.sensors.row(name)?.policy == before.sensors.row(name)?.policy
+  }
+}
+
 spec fn only_appends(before: State, after: State) -> Bool {
   has_same_batch(before, after)
+    and has_same_plant(before, after)
     and after.last_position >= before.last_position
     and every position: Position {
       after.backlog.row(position) == before.backlog.row(position)

@@ -109,12 +109,87 @@ pub fn State.next_number(self, producer: Str) -> MessageNumber {
   @next_numbers.get(producer) else 1
 }
 
+// Whether this is the message's answer, once `earlier` others of its producer's have been accepted.
+spec fn State.is_answer(
+  self,
+  producer: Str,
+  earlier: Int,
+  message: Message,
+  answer: Answer,
+) -> Bool {
+  next = @next_number(producer) + earlier
+  if message.number != next {
+    answer is :expected(number) and number == next
+  } else if message.content is :reading(name, _) and @sensors.row(name) is none {
+    answer is :unknown_sensor
+  } else if @waiting() + earlier >= @capacity {
+    answer is :full
+  } else {
+    answer == :accepted(message.number)
+  }
+}
+
+// Whether the backlog has this at the position, just as it was sent.
+spec fn State.has_as_sent(self, position: Int, content: Content) -> Bool {
+  at = Position.of(position) else return false
+  match content {
+    :event(event) => @backlog.row(at) == :event(event)
+    :reading(name, reading) => @backlog.row(at) is some(:reading(sensor, stretch))
+      and sensor == name
+      and stretch.end == reading
+      and stretch.removed == 0
+      and stretch.error == 0
+  }
+}
+
+spec fn count_accepted(answers: [Answer]) -> Int { answers.count(answer => answer is :accepted(_)) }
+
+// The backlog has this many more entries, and the producer alone has used as many numbers.
+spec fn has_accepted(before: State, after: State, producer: Str, count: Int) -> Bool {
+  after.last_position == before.last_position + count
+    and after.waiting() == before.waiting() + count
+    and after.next_number(producer) == before.next_number(producer) + count
+    and every other: Text {
+      other == producer or after.next_numbers.row(other) == before.next_numbers.row(other)
+    }
+}
+
 // Answers the messages in order, as far as the first that has to wait for `make_room`.
 pub fn State.offer_all(edit self, producer: Str, messages: [Message]) -> List<Answer> {
   claim only_appends(old self, self)
+  claim result.size <= messages.size
+  claim result.size == messages.size or @is_thinning or @waiting() >= @capacity
+
+  // Each answer is the one for its own message.
+  claim every i, answer in result {
+    (old self).is_answer(producer, count_accepted(result[..i]), messages[i], answer)
+  }
+
+  // The accepted messages go in the backlog in their order, and nothing else does.
+  claim has_accepted(old self, self, producer, count_accepted(result))
+  claim every i, answer in result {
+    if answer is :accepted(_) {
+      @has_as_sent(old @last_position + count_accepted(result[..i]) + 1, messages[i].content)
+    }
+  }
 
   var answers = List<Answer>()
-  for message in messages { answers.push(@offer(producer, message) else break) }
+  for done, message in messages {
+    invariant answers.size == done
+    invariant only_appends(old self, self)
+    invariant has_accepted(old self, self, producer, count_accepted(answers))
+    invariant every i, answer in answers {
+      (old self).is_answer(producer, count_accepted(answers[..i]), messages[i], answer)
+    }
+
+    invariant every i, answer in answers {
+      if answer is :accepted(_) {
+        @has_as_sent(old @last_position + count_accepted(answers[..i]) + 1, messages[i].content)
+      }
+    }
+
+    answers.push(@offer(producer, message) else break)
+  }
 
   answers
 }
@@ -122,10 +197,12 @@ pub fn State.offer_all(edit self, producer: Str, messages: [Message]) -> List<An
 // Returns none if the message has to wait for `make_room`.
 pub fn State.offer(edit self, producer: Str, message: Message) -> Answer? {
   claim only_appends(old self, self)
+  claim result is not none or @is_thinning or @waiting() >= @capacity
+  claim if result is some(answer) { (old self).is_answer(producer, 0, message, answer) }
 
-  // An accepted event is the newest entry, and a refused message leaves no trace.
-  claim if result is some(:accepted(_)) and message.content is :event(event) {
-    @last_position == old @last_position + 1 and @backlog.row(@last_position) == :event(event)
+  // An accepted message is the newest entry, and a refused one leaves no trace.
+  claim if result is some(:accepted(_)) {
+    has_accepted(old self, self, producer, 1) and @has_as_sent(@last_position, message.content)
   }
 
   claim if result is not some(:accepted(_)) { identical(self, old self) }

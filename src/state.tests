@@ -189,6 +189,12 @@ test "an event can't be dropped, changed or overtaken" {
   })
 }
 
+test "a producer's next number can't go back" {
+  expect is_allowed(state => state.next_numbers.put("plc", 7))
+  expect not is_allowed(state => state.next_numbers.put("plc", 5))
+  expect not is_allowed(state => state.next_numbers.remove("plc"))
+}
+
 fn replace_peak(edit state: State, stretch: Stretch) {
   state.backlog.remove(4)
   state.backlog.put(5, :reading("flow", stretch))
