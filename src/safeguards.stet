@@ -22,8 +22,22 @@ pub State is saved_state.Stored {
       keeps_curves(before, after),
     )
     tx.guard_rule("a stretch counts the readings that it replaces", keeps_counts(before, after))
+
+    // These never run. Tests skip them, since they break rules on purpose.
+    if not tx.skips_proof {
+      proved require if before.is_valid() { after.is_valid() }
+      proved require if before.is_valid() { keeps_originals(before, after) }
+    }
   }
 }
+
+// What's true of every state that the server can reach.
+spec fn State.is_valid(self) -> Bool {
+  (@batch_end else 0) <= @last_position
+    and every position: Position { position <= @last_position or @backlog.row(position) is none }
+}
+
+pub proof fn new_state_is_valid() { claim State {}.is_valid() }
 
 fn State.is_handed_out(self, position: Position) -> Bool {
   @batch_end is some(end) and position <= end
@@ -155,6 +169,7 @@ spec fn may_thin(state: State, position: Position) -> Bool {
 
 spec fn only_thins(before: State, after: State) -> Bool {
   has_same_batch(before, after)
+    and has_same_plant(before, after)
     and after.last_position == before.last_position
     and every position: Position {
       after.backlog.row(position) == before.backlog.row(position) or may_thin(before, position)

@@ -1,5 +1,5 @@
 // The saved data.
-part safeguards, thinning, proofs/state
+part originals, safeguards, thinning, proofs/state
 
 import server/saved_state
 import server/store
@@ -71,7 +71,15 @@ pub const database = saved_state.Database<State>.new()
 
 pub fn State.new() -> State { State {} }
 
+// The capacity, and the policy of each sensor in the plant's file, are as the file has them.
+spec fn State.follows(self, plant: Plant) -> Bool {
+  @capacity == plant.capacity
+    and every name, policy in plant.sensors { @sensors.row(name)?.policy == policy }
+}
+
 pub fn State.is_configured_as(self, plant: Plant) -> Bool {
+  claim if result { @follows(plant) }
+
   @capacity == plant.capacity
     and @sensors.size() == plant.sensors.size
     and plant.sensors.all((name, policy) => @sensors.get(name)?.policy == policy)
@@ -80,6 +88,8 @@ pub fn State.is_configured_as(self, plant: Plant) -> Bool {
 // Takes up the plant's file. The waiting readings of a sensor that it leaves out are still
 // delivered.
 pub fn State.configure(edit self, plant: Plant) {
+  claim @follows(plant)
+
   @capacity = plant.capacity
   for name in @sensors.all().keys() {
     if not plant.sensors.has(name) { @sensors.remove(name) }
@@ -100,6 +110,17 @@ fn State.readings_from(
   name: Name,
   first: Position,
 ) -> store.Iter<Position, Entry, store.InMemory, store.ByIndex<Position>> {
+  claim not result.has_started and result.rows_allowed() >= window_size
+  claim result.plan.is_exact and not result.plan.is_reversed and not result.plan.is_limited
+  claim every position: Position {
+    result.plan.rows.get(position)
+      == if position >= first and @stretch_at(name, position) is not none {
+        @backlog.row(position)
+      } else {
+        none
+      }
+  }
+
   @backlog.all_with_key(it => it.sensor, name).from(first)
 }
 

@@ -9,7 +9,7 @@ const readings_per_round = 4_000
 
 // Tests pass less, to get many windows and rounds from a small backlog.
 pub data Effort { window: WindowSize = window_size, round: RoundSize = readings_per_round }
-pub type WindowSize = Size where it >= 2
+pub type WindowSize = Size where 2 <= it <= window_size
 pub type RoundSize = Size where it >= 1
 
 // Does one round of thinning. Once the backlog is full, rounds go on until a tenth of its capacity
@@ -17,6 +17,7 @@ pub type RoundSize = Size where it >= 1
 // to join each time, and errors add up with every join.
 pub fn State.make_room(edit self, effort: Effort = Effort {}) {
   claim only_thins(old self, self)
+  claim keeps_originals(old self, self)
   claim if not ((old self).is_full() or old @is_thinning) { identical(self, old self) }
 
   if not (@is_full() or @is_thinning) { return }
@@ -24,6 +25,9 @@ pub fn State.make_room(edit self, effort: Effort = Effort {}) {
   target = @capacity - @capacity.ceil_div(10)
   var examined = 0
   while @waiting() > target and examined < effort.round {
+    invariant only_thins(old self, self)
+    invariant keeps_originals(old self, self)
+
     name = @next_to_thin() else break
     examined += 1 + @thin_window(name, effort.window)
   }
@@ -42,24 +46,46 @@ fn State.next_to_thin(self) -> Name? { @sensors.all_by(it => it.unsettled).limit
 // call removes a reading, moves the window on or settles the sensor, so thinning comes to an end.
 fn State.thin_window(edit self, name: Name, max_size: WindowSize) -> Size {
   claim only_thins(old self, self)
+  claim keeps_originals(old self, self)
 
   var sensor = @sensors.get(name) else panic("the index found this sensor")
   (positions, parts) = @window(name, sensor.settled_through, max_size)
   var untouched = parts.size, at = 0
   while at < parts.size {
     invariant only_thins(old self, self)
+    invariant identical(@sensors, old @sensors)
+    invariant keeps_originals(old self, self)
+    invariant 0 <= at <= parts.size
+    invariant @has_run(name, positions[at..], parts[at..])
 
     joined = curve.join_first(parts[at..], sensor.policy.allowed_error) else {
       at += 1
       continue
     }
 
-    // The stretch takes the place of the reading that ends it.
-    last = at + joined.count - 1
-    for position in positions[at..last] { @backlog.remove(position) }
-    @backlog.put(positions[last], :reading(name, joined.stretch))
+    end = at + joined.count
+    spec earlier = self
+    proof splits_run(self, name, positions[at..], parts[at..], joined.count)
+    @replace(name, positions[at..end], joined.stretch)
+    proof join_keeps_originals(
+      earlier,
+      self,
+      name,
+      positions[at..end],
+      parts[at..end],
+      joined.stretch,
+    )
+    proof keeps_later_run(
+      earlier,
+      self,
+      name,
+      positions[at..end],
+      joined.stretch,
+      positions[end..],
+      parts[end..],
+    )
     untouched = min(untouched, at)
-    at = last + 1
+    at = end
   }
 
   // A new stretch may join either of its neighbors, so it's left for the next window.
@@ -72,25 +98,103 @@ fn State.thin_window(edit self, name: Name, max_size: WindowSize) -> Size {
   parts.size
 }
 
-// Returns the positions and stretches of a sensor's last settled reading and those after it. None
+// Removes a sensor's readings. The stretch takes the place of the last, which ends it.
+fn State.replace(edit self, name: Name, positions: [Position], stretch: Stretch) {
+  require positions.size >= 1
+  claim identical(self, State { ..old self, backlog: @backlog })
+  claim has_replaced(old self, self, name, positions, stretch)
+
+  last = positions.size - 1
+  for done, position in positions[..last] {
+    invariant every other: Position {
+      @backlog.row(other)
+        == if positions[..done].has(other) { none } else { (old @backlog).row(other) }
+    }
+
+    @backlog.remove(position)
+  }
+
+  @backlog.put(positions[last], :reading(name, stretch))
+}
+
+spec fn has_replaced(
+  before: State,
+  after: State,
+  name: Name,
+  positions: [Position],
+  stretch: Stretch,
+) -> Bool {
+  positions.size >= 1 and every position: Position {
+    after.backlog.row(position)
+      == if position == positions[positions.size - 1] {
+        some(Entry.reading(name, stretch))
+      } else if positions.has(position) {
+        none
+      } else {
+        before.backlog.row(position)
+      }
+  }
+}
+
+// The sensor has these stretches at these positions, in order and with no others among them. None
 // of them has been handed out.
+spec fn State.has_run(self, name: Name, positions: [Position], parts: [Stretch]) -> Bool {
+  positions.size == parts.size
+    and every i in 0..positions.size {
+      @stretch_at(name, positions[i]) == parts[i] and not @is_handed_out(positions[i])
+    }
+    and every j in 0..positions.size {
+      every i in 0..j { positions[i] < positions[j] }
+    }
+    and every i in 1..positions.size { @has_none_in(name, positions[i - 1] + 1, positions[i]) }
+}
+
+// Returns the positions and stretches of a sensor's last settled reading and those after it.
 fn State.window(
   self,
   name: Name,
   settled_through: Position,
   max_size: WindowSize,
 ) -> (List<Position>, List<Stretch>) {
-  claim every position in result.0 { may_thin(self, position) }
+  claim @has_run(name, result.0, result.1)
 
   settled = @readings_from(name, 0).through(settled_through).reversed().limit(1).keys()
   first = max(settled.first() else 0, (@batch_end else 0) + 1)
-  var positions = List<Position>(), stretches = List<Stretch>()
-  for row in @readings_from(name, first) {
-    invariant every position in positions { may_thin(self, position) }
+  @first_readings(name, first, max_size)
+}
 
-    if positions.size == max_size { break }
-    :reading(_, stretch) = row.value() else panic("an event has no sensor")
-    positions.push(row.key())
+fn State.first_readings(
+  self,
+  name: Name,
+  first: Position,
+  max_size: WindowSize,
+) -> (List<Position>, List<Stretch>) {
+  claim if not @is_handed_out(first) { @has_run(name, result.0, result.1) }
+
+  rows = @readings_from(name, first).limit(max_size).to_list()
+  positions = rows.map(row => row.0)
+  prove every position in positions {
+    position >= first and @stretch_at(name, position) is not none
+  }
+
+  prove every j in 0..positions.size {
+    every i in 0..j { positions[i] < positions[j] }
+  }
+
+  prove every position: Position {
+    if position >= first
+        and @stretch_at(name, position) is not none
+        and (positions.size < max_size or position <= positions[positions.size - 1]) {
+      positions.has(position)
+    }
+  }
+
+  var stretches = List<Stretch>()
+  for done, row in rows {
+    invariant stretches.size == done
+    invariant every i in 0..done { @stretch_at(name, positions[i]) == stretches[i] }
+
+    :reading(_, stretch) = row.1 else panic("an event has no sensor")
     stretches.push(stretch)
   }
 

@@ -28,3 +28,105 @@ proof fn are_all_handed_out(state: State, positions: [Position]) {
   prove every position in positions { keys.has(position) }
   same_members_sorted(positions, keys, (a, b) => a < b)
 }
+
+// ## Thinning
+
+proof fn splits_run(state: State, name: Name, positions: [Position], parts: [Stretch], at: Int) {
+  require state.has_run(name, positions, parts), 0 <= at <= positions.size
+  claim state.has_run(name, positions[..at], parts[..at])
+  claim state.has_run(name, positions[at..], parts[at..])
+  claim every earlier in positions[..at] {
+    every later in positions[at..] { earlier < later }
+  }
+}
+
+proof fn keeps_later_run(
+  before: State,
+  after: State,
+  name: Name,
+  replaced: [Position],
+  whole: Stretch,
+  positions: [Position],
+  parts: [Stretch],
+) {
+  require has_replaced(before, after, name, replaced, whole), has_same_batch(before, after)
+  require before.has_run(name, positions, parts)
+  require every earlier in replaced {
+    every later in positions { earlier < later }
+  }
+
+  claim after.has_run(name, positions, parts)
+}
+
+proof fn run_misses_none(state: State, name: Name, positions: [Position], parts: [Stretch]) {
+  require state.has_run(name, positions, parts), positions.size >= 1
+  claim every position: Position {
+    if positions[0] <= position <= positions[positions.size - 1]
+        and state.stretch_at(name, position) is not none {
+      positions.has(position)
+    }
+  }
+
+  if positions.size > 1 {
+    splits_run(state, name, positions, parts, positions.size - 1)
+    run_misses_none(state, name, positions[..positions.size - 1], parts[..positions.size - 1])
+  }
+}
+
+proof fn join_keeps_originals(
+  before: State,
+  after: State,
+  name: Name,
+  positions: [Position],
+  parts: [Stretch],
+  whole: Stretch,
+) {
+  require before.has_run(name, positions, parts), curve.stands_in_for(whole, parts)
+  require has_replaced(before, after, name, positions, whole)
+  require before.sensors.row(name) is some(sensor) and whole.error <= sensor.policy.allowed_error
+  claim keeps_originals(before, after)
+
+  prove every original: Original {
+    every position: Position {
+      if before.accounts_at(position, original) and before.is_strict_enough(original) {
+        after.accounts_for(original)
+      }
+    }
+  } by {
+    if before.accounts_at(position, original) and before.is_strict_enough(original) {
+      join_keeps_original(before, after, name, positions, parts, whole, original, position)
+    }
+  }
+}
+
+// If the original's entry was one of the parts, the whole accounts for it now.
+proof fn join_keeps_original(
+  before: State,
+  after: State,
+  name: Name,
+  positions: [Position],
+  parts: [Stretch],
+  whole: Stretch,
+  original: Original,
+  position: Position,
+) {
+  require before.has_run(name, positions, parts), curve.stands_in_for(whole, parts)
+  require has_replaced(before, after, name, positions, whole)
+  require before.sensors.row(name) is some(sensor) and whole.error <= sensor.policy.allowed_error
+  require before.accounts_at(position, original), before.is_strict_enough(original)
+  claim after.accounts_for(original)
+
+  last = positions[positions.size - 1]
+  if positions.find(position) is some(i) {
+    run_misses_none(before, name, positions, parts)
+    prove original.sensor == name
+    prove curve.covers(parts[i], original.reading)
+    prove curve.covers(whole, original.reading)
+    prove whole.removed > 0
+    prove after.has_none_in(name, original.position, last)
+    prove after.accounts_at(last, original)
+  } else {
+    prove after.has_none_in(original.sensor, original.position, position)
+    prove after.accounts_at(position, original)
+  }
+}

@@ -1,0 +1,73 @@
+// What the backlog promises about each reading that was accepted, even once that reading is gone.
+// `State.rules` has every change prove it, so it holds through any number of them.
+part of state
+
+// A reading as it was accepted, and an error in millionths that it has to stay within.
+pub spec data Original { position: Position, sensor: Name, reading: Reading, limit: Int }
+
+spec fn State.stretch_at(self, name: Name, position: Position) -> Stretch? {
+  :reading(sensor, stretch) = try @backlog.row(position) else return none
+  if sensor == name { stretch } else { none }
+}
+
+// The sensor has no entry from `first` up to, but not including, `end`.
+spec fn State.has_none_in(self, name: Name, first: Int, end: Int) -> Bool {
+  every position: Position {
+    if first <= position < end { @stretch_at(name, position) is none }
+  }
+}
+
+// The entry at this position is the sensor's first since the original. It's the original itself, or
+// it says that readings were removed, so that it's delivered with its error. That error is true of
+// the original, and within the limit.
+spec fn State.accounts_at(self, position: Position, original: Original) -> Bool {
+  original.position <= position
+    and @has_none_in(original.sensor, original.position, position)
+    and @stretch_at(original.sensor, position) is some(stretch)
+    and curve.covers(stretch, original.reading)
+    and stretch.error.units <= original.limit
+    and if position == original.position {
+      stretch.end == original.reading
+    } else {
+      stretch.removed > 0
+    }
+}
+
+spec fn State.accounts_for(self, original: Original) -> Bool {
+  any position: Position { @accounts_at(position, original) }
+}
+
+spec fn State.batch_accounts_for(self, original: Original) -> Bool {
+  any position: Position {
+    @is_handed_out(position) and @accounts_at(position, original)
+  }
+}
+
+// The plant's file doesn't allow the original's sensor a larger error than its limit.
+spec fn State.is_strict_enough(self, original: Original) -> Bool {
+  if @sensors.row(original.sensor) is some(sensor) {
+    sensor.policy.allowed_error.units <= original.limit
+  } else {
+    true
+  }
+}
+
+// Each original stays accounted for, until a batch that accounts for it is confirmed.
+spec fn keeps_originals(before: State, after: State) -> Bool {
+  every original: Original {
+    if before.accounts_for(original) and before.is_strict_enough(original) {
+      after.accounts_for(original)
+        or (after.confirmed_batches > before.confirmed_batches
+          and before.batch_accounts_for(original))
+    }
+  }
+}
+
+// That's where each accepted reading starts (see `offer_all`), whatever its limit.
+pub proof fn starts_accounted_for(state: State, original: Original) {
+  require state.has_as_sent(original.position, :reading(original.sensor, original.reading))
+  require original.limit >= 0
+  claim state.accounts_for(original)
+
+  prove state.accounts_at(original.position, original)
+}
