@@ -71,3 +71,32 @@ pub proof fn starts_accounted_for(state: State, original: Original) {
 
   prove state.accounts_at(original.position, original)
 }
+
+// ## Counts
+
+// How many of a sensor's originals its entries before `end` say that they stand for.
+spec fn State.total_before(self, name: Name, end: Int) -> Int {
+  decreases max(end, 0)
+
+  if end <= 0 { return 0 }
+  @total_before(name, end - 1) + @count_at(name, end - 1)
+}
+
+spec fn State.count_at(self, name: Name, position: Int) -> Int {
+  at = Position.of(position) else return 0
+  stretch = @stretch_at(name, at) else return 0
+  stretch.removed + 1
+}
+
+// Each stretch that's left ends at the reading that it did, and that reading is as far along its
+// sensor's count as it was. So a stretch counts exactly the readings that it replaces.
+spec fn keeps_totals(before: State, after: State) -> Bool {
+  every name: Name {
+    every position: Position {
+      if after.stretch_at(name, position) is some(stretch) {
+        before.stretch_at(name, position)?.end == stretch.end
+          and after.total_before(name, position + 1) == before.total_before(name, position + 1)
+      }
+    }
+  }
+}

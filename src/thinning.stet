@@ -18,6 +18,7 @@ pub type RoundSize = Size where it >= 1
 pub fn State.make_room(edit self, effort: Effort = Effort {}) {
   claim only_thins(old self, self)
   claim keeps_originals(old self, self)
+  claim keeps_totals(old self, self)
   claim if not ((old self).is_full() or old @is_thinning) { identical(self, old self) }
 
   if not (@is_full() or @is_thinning) { return }
@@ -27,12 +28,15 @@ pub fn State.make_room(edit self, effort: Effort = Effort {}) {
   while @waiting() > target and examined < effort.round {
     invariant only_thins(old self, self)
     invariant keeps_originals(old self, self)
+    invariant keeps_totals(old self, self)
 
     name = @next_to_thin() else break
     examined += 1 + @thin_window(name, effort.window)
   }
 
+  spec thinned = self
   @is_thinning = @waiting() > target and @next_to_thin() is not none
+  proof same_backlog_keeps_totals(thinned, self)
 }
 
 fn State.needs_thinning(self) -> Bool {
@@ -47,6 +51,7 @@ fn State.next_to_thin(self) -> Name? { @sensors.all_by(it => it.unsettled).limit
 fn State.thin_window(edit self, name: Name, max_size: WindowSize) -> Size {
   claim only_thins(old self, self)
   claim keeps_originals(old self, self)
+  claim keeps_totals(old self, self)
 
   var sensor = @sensors.get(name) else panic("the index found this sensor")
   (positions, parts) = @window(name, sensor.settled_through, max_size)
@@ -55,6 +60,7 @@ fn State.thin_window(edit self, name: Name, max_size: WindowSize) -> Size {
     invariant only_thins(old self, self)
     invariant identical(@sensors, old @sensors)
     invariant keeps_originals(old self, self)
+    invariant keeps_totals(old self, self)
     invariant 0 <= at <= parts.size
     invariant @has_run(name, positions[at..], parts[at..])
 
@@ -75,6 +81,7 @@ fn State.thin_window(edit self, name: Name, max_size: WindowSize) -> Size {
       parts[at..end],
       joined.stretch,
     )
+    proof join_keeps_totals(earlier, self, name, positions[at..end], parts[at..end], joined.stretch)
     proof keeps_later_run(
       earlier,
       self,
@@ -94,7 +101,9 @@ fn State.thin_window(edit self, name: Name, max_size: WindowSize) -> Size {
   }
 
   sensor.is_settled = untouched == parts.size and parts.size < max_size
+  spec thinned = self
   @sensors.put(name, sensor)
+  proof same_backlog_keeps_totals(thinned, self)
   parts.size
 }
 

@@ -130,3 +130,89 @@ proof fn join_keeps_original(
     prove after.accounts_at(position, original)
   }
 }
+
+// ## Counts
+
+proof fn same_counts(before: State, after: State, name: Name, first: Int, end: Int) {
+  require 0 <= first <= end
+  require every position: Position {
+    if first <= position < end {
+      after.stretch_at(name, position) == before.stretch_at(name, position)
+    }
+  }
+
+  claim after.total_before(name, end) - after.total_before(name, first)
+    == before.total_before(name, end) - before.total_before(name, first)
+  decreases end - first
+
+  if end > first { same_counts(before, after, name, first, end - 1) }
+}
+
+proof fn same_backlog_keeps_totals(before: State, after: State) {
+  require identical(before.backlog, after.backlog)
+  claim keeps_totals(before, after)
+
+  prove every name: Name {
+    every position: Position {
+      after.total_before(name, position + 1) == before.total_before(name, position + 1)
+    }
+  } by {
+    same_counts(before, after, name, 0, position + 1)
+  }
+}
+
+proof fn gap_counts_nothing(state: State, name: Name, first: Int, end: Int) {
+  require 0 <= first <= end, state.has_none_in(name, first, end)
+  claim state.total_before(name, end) == state.total_before(name, first)
+  decreases end - first
+
+  if end > first { gap_counts_nothing(state, name, first, end - 1) }
+}
+
+proof fn run_total(state: State, name: Name, positions: [Position], parts: [Stretch]) {
+  require state.has_run(name, positions, parts), positions.size >= 1
+  claim state.total_before(name, positions[positions.size - 1] + 1)
+      - state.total_before(name, positions[0])
+    == parts.sum(part => part.removed) + parts.size
+
+  last = positions.size - 1
+  if last > 0 {
+    splits_run(state, name, positions, parts, last)
+    run_total(state, name, positions[..last], parts[..last])
+    gap_counts_nothing(state, name, positions[last - 1] + 1, positions[last])
+  }
+}
+
+proof fn join_keeps_totals(
+  before: State,
+  after: State,
+  name: Name,
+  positions: [Position],
+  parts: [Stretch],
+  whole: Stretch,
+) {
+  require before.has_run(name, positions, parts), curve.stands_in_for(whole, parts)
+  require has_replaced(before, after, name, positions, whole)
+  claim keeps_totals(before, after)
+
+  (first, last) = (positions[0], positions[positions.size - 1])
+  run_misses_none(before, name, positions, parts)
+  prove after.has_none_in(name, first, last)
+  same_counts(before, after, name, 0, first)
+  gap_counts_nothing(after, name, first, last)
+  run_total(before, name, positions, parts)
+  prove after.total_before(name, last + 1) == before.total_before(name, last + 1)
+  prove every sensor: Name {
+    every position: Position {
+      if after.stretch_at(sensor, position) is not none {
+        after.total_before(sensor, position + 1) == before.total_before(sensor, position + 1)
+      }
+    }
+  } by {
+    if sensor != name or position < first {
+      same_counts(before, after, sensor, 0, position + 1)
+    } else if position >= last {
+      same_counts(before, after, name, last + 1, position + 1)
+    }
+  }
+}
