@@ -34,7 +34,10 @@ pub State is saved_state.Stored {
 // What's true of every state that the server can reach.
 spec fn State.is_valid(self) -> Bool {
   (@batch_end else 0) <= @last_position
-    and every position: Position { position <= @last_position or @backlog.row(position) is none }
+    and every position: Position {
+      1 <= position <= @last_position or @backlog.row(position) is none
+    }
+    and every name: Name { @has_true_marks(name) }
 }
 
 pub proof fn new_state_is_valid() { claim State {}.is_valid() }

@@ -1,5 +1,5 @@
 // The saved data.
-part originals, safeguards, thinning, proofs/state
+part originals, safeguards, spare, thinning, proofs/state
 
 import server/saved_state
 import server/store
@@ -89,6 +89,7 @@ pub fn State.is_configured_as(self, plant: Plant) -> Bool {
 // delivered.
 pub fn State.configure(edit self, plant: Plant) {
   claim @follows(plant)
+  claim if (old self).is_valid() { @is_valid() }
 
   @capacity = plant.capacity
   for name in @sensors.all().keys() {
@@ -178,6 +179,7 @@ spec fn has_accepted(before: State, after: State, producer: Str, count: Int) -> 
 // Answers the messages in order, as far as the first that has to wait for `make_room`.
 pub fn State.offer_all(edit self, producer: Str, messages: [Message]) -> List<Answer> {
   claim only_appends(old self, self)
+  claim if (old self).is_valid() { @is_valid() }
   claim result.size <= messages.size
   claim result.size == messages.size or @is_thinning or @waiting() >= @capacity
 
@@ -194,9 +196,17 @@ pub fn State.offer_all(edit self, producer: Str, messages: [Message]) -> List<An
     }
   }
 
+  // The backlog is called full only when no reading can safely be removed.
+  claim if (old self).is_valid() and result.has(:full) { @has_nothing_to_spare() }
+
   var answers = List<Answer>()
   for done, message in messages {
     invariant answers.size == done
+    invariant if (old self).is_valid() { @is_valid() }
+    invariant if (old self).is_valid() and answers.has(:full) {
+      @is_full() and @has_nothing_to_spare()
+    }
+
     invariant only_appends(old self, self)
     invariant has_accepted(old self, self, producer, count_accepted(answers))
     invariant every i, answer in answers {
@@ -218,6 +228,8 @@ pub fn State.offer_all(edit self, producer: Str, messages: [Message]) -> List<An
 // Returns none if the message has to wait for `make_room`.
 pub fn State.offer(edit self, producer: Str, message: Message) -> Answer? {
   claim only_appends(old self, self)
+  claim if (old self).is_valid() { @is_valid() }
+  claim if (old self).is_valid() and result is some(:full) { @has_nothing_to_spare() }
   claim result is not none or @is_thinning or @waiting() >= @capacity
   claim if result is some(answer) { (old self).is_answer(producer, 0, message, answer) }
 

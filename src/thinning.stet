@@ -19,7 +19,19 @@ pub fn State.make_room(edit self, effort: Effort = Effort {}) {
   claim only_thins(old self, self)
   claim keeps_originals(old self, self)
   claim keeps_totals(old self, self)
+  claim if (old self).is_valid() { @is_valid() }
   claim if not ((old self).is_full() or old @is_thinning) { identical(self, old self) }
+
+  // A sensor is thinned only when the less important ones have nothing left to give.
+  claim if (old self).is_valid() {
+    every name: Name {
+      every lesser: Name {
+        if @is_less_important(lesser, name) and @has_spare(lesser) {
+          has_same_curve(old self, self, name)
+        }
+      }
+    }
+  }
 
   if not (@is_full() or @is_thinning) { return }
 
@@ -29,14 +41,22 @@ pub fn State.make_room(edit self, effort: Effort = Effort {}) {
     invariant only_thins(old self, self)
     invariant keeps_originals(old self, self)
     invariant keeps_totals(old self, self)
+    invariant if (old self).is_valid() { @is_valid() }
+    invariant every thinned: Name {
+      every lesser: Name {
+        if @is_less_important(lesser, thinned) and @is_unsettled(lesser) {
+          has_same_curve(old self, self, thinned)
+        }
+      }
+    }
 
     name = @next_to_thin() else break
     examined += 1 + @thin_window(name, effort.window)
   }
 
-  spec thinned = self
+  spec finished = self
   @is_thinning = @waiting() > target and @next_to_thin() is not none
-  proof same_backlog_keeps_totals(thinned, self)
+  proof same_backlog_keeps_totals(finished, self)
 }
 
 fn State.needs_thinning(self) -> Bool {
@@ -44,7 +64,14 @@ fn State.needs_thinning(self) -> Bool {
 }
 
 // The least important sensor that may have a reading to spare. Equals take turns, oldest first.
-fn State.next_to_thin(self) -> Name? { @sensors.all_by(it => it.unsettled).limit(1).keys().first() }
+fn State.next_to_thin(self) -> Name? {
+  claim if result is some(name) { @is_unsettled(name) }
+  claim every other: Name {
+    if @is_unsettled(other) { result is some(name) and not @is_less_important(other, name) }
+  }
+
+  @sensors.all_by(it => it.unsettled).limit(1).keys().first()
+}
 
 // Joins what it can of a sensor's next window, and returns how many readings it looked at. Each
 // call removes a reading, moves the window on or settles the sensor, so thinning comes to an end.
@@ -52,6 +79,12 @@ fn State.thin_window(edit self, name: Name, max_size: WindowSize) -> Size {
   claim only_thins(old self, self)
   claim keeps_originals(old self, self)
   claim keeps_totals(old self, self)
+  claim if (old self).is_valid() { @is_valid() }
+  claim every other: Name {
+    other == name
+      or (has_same_curve(old self, self, other)
+        and @sensors.row(other) == (old @sensors).row(other))
+  }
 
   var sensor = @sensors.get(name) else panic("the index found this sensor")
   (positions, parts) = @window(name, sensor.settled_through, max_size)
@@ -62,9 +95,17 @@ fn State.thin_window(edit self, name: Name, max_size: WindowSize) -> Size {
     invariant keeps_originals(old self, self)
     invariant keeps_totals(old self, self)
     invariant 0 <= at <= parts.size
+    invariant every other: Name { other == name or has_same_curve(old self, self, other) }
+    invariant untouched == parts.size or 0 <= untouched <= at - 2
+    invariant is_untouched_before(old self, self, name, positions, untouched)
+    invariant every i in 1..parts.size {
+      if i <= min(untouched, at) { not can_pair(parts[i - 1], parts[i], sensor.policy) }
+    }
+
     invariant @has_run(name, positions[at..], parts[at..])
 
     joined = curve.join_first(parts[at..], sensor.policy.allowed_error) else {
+      proof cannot_pair(parts[at..], sensor.policy)
       at += 1
       continue
     }
@@ -101,9 +142,21 @@ fn State.thin_window(edit self, name: Name, max_size: WindowSize) -> Size {
   }
 
   sensor.is_settled = untouched == parts.size and parts.size < max_size
-  spec thinned = self
+  spec finished = self
   @sensors.put(name, sensor)
-  proof same_backlog_keeps_totals(thinned, self)
+  proof same_backlog_keeps_totals(finished, self)
+  prove if (old self).is_valid() { @has_true_marks(name) } by {
+    marks_stay_true(old self, self, name, positions, parts, untouched, max_size)
+  }
+
+  prove if (old self).is_valid() {
+    every other: Name { @has_true_marks(other) }
+  } by {
+    prove every other: Name { other == name or @has_true_marks(other) } by {
+      if other != name { same_curve_keeps_marks(old self, self, other) }
+    }
+  }
+
   parts.size
 }
 
@@ -158,6 +211,46 @@ spec fn State.has_run(self, name: Name, positions: [Position], parts: [Stretch])
     and every i in 1..positions.size { @has_none_in(name, positions[i - 1] + 1, positions[i]) }
 }
 
+// Only the first position can be settled, and no unsettled pair of neighbors is left out, unless
+// it's beyond the end of a full window.
+spec fn State.is_window(
+  self,
+  name: Name,
+  settled_through: Position,
+  max_size: WindowSize,
+  positions: [Position],
+) -> Bool {
+  every i in 1..positions.size { positions[i] > settled_through } and every position: Position {
+    every next: Position {
+      if @are_neighbors(name, position, next)
+          and next > settled_through
+          and reaches(positions, max_size, next) {
+        positions.has(position) and positions.has(next)
+      }
+    }
+  }
+}
+
+spec fn reaches(positions: [Position], max_size: WindowSize, position: Position) -> Bool {
+  positions.size < max_size or position <= positions[positions.size - 1]
+}
+
+// The first of the window's readings to be removed, if any was, is at this index.
+spec fn is_untouched_before(
+  before: State,
+  after: State,
+  name: Name,
+  positions: [Position],
+  untouched: Int,
+) -> Bool {
+  removed = positions.get(untouched) else return has_same_curve(before, after, name)
+  after.stretch_at(name, removed) is none and every position: Position {
+    if position < removed {
+      after.stretch_at(name, position) == before.stretch_at(name, position)
+    }
+  }
+}
+
 // Returns the positions and stretches of a sensor's last settled reading and those after it.
 fn State.window(
   self,
@@ -166,10 +259,18 @@ fn State.window(
   max_size: WindowSize,
 ) -> (List<Position>, List<Stretch>) {
   claim @has_run(name, result.0, result.1)
+  claim if @backlog.row(0) is none { @is_window(name, settled_through, max_size, result.0) }
 
-  settled = @readings_from(name, 0).through(settled_through).reversed().limit(1).keys()
-  first = max(settled.first() else 0, (@batch_end else 0) + 1)
+  first = max(@last_reading(name, settled_through) else 0, (@batch_end else 0) + 1)
   @first_readings(name, first, max_size)
+}
+
+// The position of a sensor's last reading that isn't after `end`.
+fn State.last_reading(self, name: Name, end: Position) -> Position? {
+  claim if result is some(last) { last <= end and @stretch_at(name, last) is not none }
+  claim @has_none_in(name, (result else -1) + 1, end + 1)
+
+  @readings_from(name, 0).through(end).reversed().limit(1).keys().first()
 }
 
 fn State.first_readings(
@@ -179,6 +280,14 @@ fn State.first_readings(
   max_size: WindowSize,
 ) -> (List<Position>, List<Stretch>) {
   claim if not @is_handed_out(first) { @has_run(name, result.0, result.1) }
+  claim every position in result.0 { position >= first }
+  claim every position: Position {
+    if position >= first
+        and @stretch_at(name, position) is not none
+        and reaches(result.0, max_size, position) {
+      result.0.has(position)
+    }
+  }
 
   rows = @readings_from(name, first).limit(max_size).to_list()
   positions = rows.map(row => row.0)

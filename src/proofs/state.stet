@@ -216,3 +216,101 @@ proof fn join_keeps_totals(
     }
   }
 }
+
+// ## Marks
+
+proof fn cannot_pair(parts: [Stretch], policy: Policy) {
+  claim if parts.size >= 2 {
+    can_pair(parts[0], parts[1], policy) == curve.can_join(parts[..2], policy.allowed_error.units)
+  }
+
+  if parts.size >= 2 { prove parts[..2] == [parts[0], parts[1]] }
+}
+
+proof fn same_curve_keeps_marks(before: State, after: State, name: Name) {
+  require before.has_true_marks(name),
+    has_same_curve(before, after, name),
+    has_same_batch(before, after)
+  require after.sensors.row(name) == before.sensors.row(name),
+    after.last_position >= before.last_position
+  claim after.has_true_marks(name)
+
+  prove every position: Position {
+    every next: Position {
+      if after.can_remove(name, position, next) { before.can_remove(name, position, next) }
+    }
+  }
+}
+
+proof fn neighbors_are_adjacent(
+  state: State,
+  name: Name,
+  positions: [Position],
+  parts: [Stretch],
+  i: Int,
+  j: Int,
+) {
+  require state.has_run(name, positions, parts), 0 <= i < positions.size, 0 <= j < positions.size
+  require state.are_neighbors(name, positions[i], positions[j])
+  claim j == i + 1
+
+  if i + 1 < j {
+    prove positions[i] < positions[i + 1] < positions[j]
+      and state.stretch_at(name, positions[i + 1]) is not none
+  }
+}
+
+// A pair of neighbors that the new marks cover is untouched. Either the old marks covered it, or it
+// was in the window and couldn't be joined.
+proof fn marks_stay_true(
+  before: State,
+  after: State,
+  name: Name,
+  positions: [Position],
+  parts: [Stretch],
+  untouched: Int,
+  max_size: WindowSize,
+) {
+  require before.is_valid(),
+    has_same_batch(before, after),
+    after.last_position == before.last_position
+  require before.has_run(name, positions, parts), 0 <= untouched <= positions.size
+  require untouched == positions.size or untouched + 2 <= positions.size
+  require keeps_totals(before, after)
+  require is_untouched_before(before, after, name, positions, untouched)
+  require before.sensors.row(name) is some(was)
+    and after.sensors.row(name) is some(now)
+    and now.policy == was.policy
+    and before.is_window(name, was.settled_through, max_size, positions)
+    and every i in 1..parts.size {
+      if i <= untouched { not can_pair(parts[i - 1], parts[i], was.policy) }
+    }
+    and now.settled_through == max(was.settled_through, positions.get(untouched - 1) else 0)
+    and now.is_settled == (untouched == parts.size and parts.size < max_size)
+  claim after.has_true_marks(name)
+
+  if before.sensors.row(name) is some(was) and after.sensors.row(name) is some(now) {
+    prove before.has_true_marks(name)
+    prove now.settled_through <= after.last_position
+    prove every position: Position {
+      every next: Position {
+        if now.is_settled or next <= now.settled_through {
+          not after.can_remove(name, position, next)
+        }
+      }
+    } by {
+      if (now.is_settled or next <= now.settled_through)
+          and after.can_remove(name, position, next) {
+        prove untouched == positions.size or next < positions[untouched]
+        prove before.can_remove(name, position, next)
+        prove next > was.settled_through
+        prove reaches(positions, max_size, next)
+        prove positions.has(position) and positions.has(next)
+        if positions.find(position) is some(i) and positions.find(next) is some(j) {
+          neighbors_are_adjacent(before, name, positions, parts, i, j)
+          prove j < untouched
+        }
+      }
+    }
+  }
+}

@@ -1,0 +1,62 @@
+// What it means for a sensor to have a reading to spare, and how the marks that thinning leaves on
+// a sensor tell that it has none.
+part of state
+
+// The sensor's entries at these positions follow each other, and haven't been handed out.
+spec fn State.are_neighbors(self, name: Name, position: Position, next: Position) -> Bool {
+  position < next
+    and not @is_handed_out(position)
+    and @stretch_at(name, position) is not none
+    and @stretch_at(name, next) is not none
+    and @has_none_in(name, position + 1, next)
+}
+
+spec fn can_pair(first: Stretch, second: Stretch, policy: Policy) -> Bool {
+  opaque
+  curve.can_join([first, second], policy.allowed_error.units)
+}
+
+// The reading at the position could go, within its sensor's allowed error.
+spec fn State.can_remove(self, name: Name, position: Position, next: Position) -> Bool {
+  @are_neighbors(name, position, next)
+    and @sensors.row(name) is some(sensor)
+    and @stretch_at(name, position) is some(first)
+    and @stretch_at(name, next) is some(second)
+    and can_pair(first, second, sensor.policy)
+}
+
+spec fn State.has_spare(self, name: Name) -> Bool {
+  any position: Position {
+    any next: Position { @can_remove(name, position, next) }
+  }
+}
+
+spec fn State.has_nothing_to_spare(self) -> Bool {
+  every name: Name { not @has_spare(name) }
+}
+
+// Nothing can be removed from the part of a sensor's curve that's marked as settled.
+spec fn State.has_true_marks(self, name: Name) -> Bool {
+  sensor = @sensors.row(name) else return true
+  sensor.settled_through <= @last_position and every position: Position {
+    every next: Position {
+      if @can_remove(name, position, next) {
+        not sensor.is_settled and next > sensor.settled_through
+      }
+    }
+  }
+}
+
+spec fn State.is_less_important(self, name: Name, other: Name) -> Bool {
+  @sensors.row(name) is some(sensor)
+    and @sensors.row(other) is some(rival)
+    and sensor.policy.importance < rival.policy.importance
+}
+
+spec fn State.is_unsettled(self, name: Name) -> Bool { @sensors.row(name)?.is_settled == false }
+
+spec fn has_same_curve(before: State, after: State, name: Name) -> Bool {
+  every position: Position {
+    after.stretch_at(name, position) == before.stretch_at(name, position)
+  }
+}
