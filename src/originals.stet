@@ -68,8 +68,6 @@ pub proof fn starts_accounted_for(state: State, original: Original) {
   require state.has_as_sent(original.position, :reading(original.sensor, original.reading))
   require original.limit >= 0
   claim state.accounts_for(original)
-
-  prove state.accounts_at(original.position, original)
 }
 
 // ## Counts

@@ -23,7 +23,8 @@ pub State is saved_state.Stored {
     )
     tx.guard_rule("a stretch counts the readings that it replaces", keeps_counts(before, after))
 
-    // These never run. Tests skip them, since they break rules on purpose.
+    // These are proved of every change, and never run. Only the tests that break a rule on purpose
+    // skip them.
     if not tx.skips_proof {
       proved require if before.is_valid() { after.is_valid() }
       proved require if before.is_valid() { keeps_originals(before, after) }
@@ -131,7 +132,7 @@ fn replaced_at(
 }
 
 // ## What each kind of change may do
-// The proofs of the rules above go through these.
+// The proofs of the rules above go through these, and those in originals.stet and spare.stet.
 
 spec fn has_same_batch(before: State, after: State) -> Bool {
   after.batch_end == before.batch_end and after.confirmed_batches == before.confirmed_batches

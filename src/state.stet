@@ -1,5 +1,5 @@
 // The saved data.
-part originals, safeguards, spare, thinning, proofs/state
+part originals, safeguards, spare, thinning, proofs/state, proofs/thinning
 
 import server/saved_state
 import server/store
@@ -207,17 +207,7 @@ pub fn State.offer_all(edit self, producer: Str, messages: [Message]) -> List<An
       @is_full() and @has_nothing_to_spare()
     }
 
-    invariant only_appends(old self, self)
     invariant has_accepted(old self, self, producer, count_accepted(answers))
-    invariant every i, answer in answers {
-      (old self).is_answer(producer, count_accepted(answers[..i]), messages[i], answer)
-    }
-
-    invariant every i, answer in answers {
-      if answer is :accepted(_) {
-        @has_as_sent(old @last_position + count_accepted(answers[..i]) + 1, messages[i].content)
-      }
-    }
 
     answers.push(@offer(producer, message) else break)
   }

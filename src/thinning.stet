@@ -38,10 +38,6 @@ pub fn State.make_room(edit self, effort: Effort = Effort {}) {
   target = @capacity - @capacity.ceil_div(10)
   var examined = 0
   while @waiting() > target and examined < effort.round {
-    invariant only_thins(old self, self)
-    invariant keeps_originals(old self, self)
-    invariant keeps_totals(old self, self)
-    invariant if (old self).is_valid() { @is_valid() }
     invariant every thinned: Name {
       every lesser: Name {
         if @is_less_important(lesser, thinned) and @is_unsettled(lesser) {
@@ -54,9 +50,7 @@ pub fn State.make_room(edit self, effort: Effort = Effort {}) {
     examined += 1 + @thin_window(name, effort.window)
   }
 
-  spec finished = self
   @is_thinning = @waiting() > target and @next_to_thin() is not none
-  proof same_backlog_keeps_totals(finished, self)
 }
 
 fn State.needs_thinning(self) -> Bool {
@@ -91,10 +85,7 @@ fn State.thin_window(edit self, name: Name, max_size: WindowSize) -> Size {
   var untouched = parts.size, at = 0
   while at < parts.size {
     invariant only_thins(old self, self)
-    invariant identical(@sensors, old @sensors)
-    invariant keeps_originals(old self, self)
     invariant keeps_totals(old self, self)
-    invariant 0 <= at <= parts.size
     invariant every other: Name { other == name or has_same_curve(old self, self, other) }
     invariant untouched == parts.size or 0 <= untouched <= at - 2
     invariant is_untouched_before(old self, self, name, positions, untouched)
@@ -105,33 +96,14 @@ fn State.thin_window(edit self, name: Name, max_size: WindowSize) -> Size {
     invariant @has_run(name, positions[at..], parts[at..])
 
     joined = curve.join_first(parts[at..], sensor.policy.allowed_error) else {
-      proof cannot_pair(parts[at..], sensor.policy)
       at += 1
       continue
     }
 
     end = at + joined.count
     spec earlier = self
-    proof splits_run(self, name, positions[at..], parts[at..], joined.count)
-    @replace(name, positions[at..end], joined.stretch)
-    proof join_keeps_originals(
-      earlier,
-      self,
-      name,
-      positions[at..end],
-      parts[at..end],
-      joined.stretch,
-    )
-    proof join_keeps_totals(earlier, self, name, positions[at..end], parts[at..end], joined.stretch)
-    proof keeps_later_run(
-      earlier,
-      self,
-      name,
-      positions[at..end],
-      joined.stretch,
-      positions[end..],
-      parts[end..],
-    )
+    @replace_run(name, positions[at..end], joined.stretch)
+    proof join_keeps_promises(earlier, self, name, positions[at..], parts[at..], joined)
     untouched = min(untouched, at)
     at = end
   }
@@ -142,26 +114,17 @@ fn State.thin_window(edit self, name: Name, max_size: WindowSize) -> Size {
   }
 
   sensor.is_settled = untouched == parts.size and parts.size < max_size
-  spec finished = self
   @sensors.put(name, sensor)
-  proof same_backlog_keeps_totals(finished, self)
-  prove if (old self).is_valid() { @has_true_marks(name) } by {
+  prove if (old self).is_valid() { @is_valid() } by {
     marks_stay_true(old self, self, name, positions, parts, untouched, max_size)
-  }
-
-  prove if (old self).is_valid() {
-    every other: Name { @has_true_marks(other) }
-  } by {
-    prove every other: Name { other == name or @has_true_marks(other) } by {
-      if other != name { same_curve_keeps_marks(old self, self, other) }
-    }
+    others_keep_marks(old self, self, name)
   }
 
   parts.size
 }
 
 // Removes a sensor's readings. The stretch takes the place of the last, which ends it.
-fn State.replace(edit self, name: Name, positions: [Position], stretch: Stretch) {
+fn State.replace_run(edit self, name: Name, positions: [Position], stretch: Stretch) {
   require positions.size >= 1
   claim identical(self, State { ..old self, backlog: @backlog })
   claim has_replaced(old self, self, name, positions, stretch)
@@ -177,78 +140,6 @@ fn State.replace(edit self, name: Name, positions: [Position], stretch: Stretch)
   }
 
   @backlog.put(positions[last], :reading(name, stretch))
-}
-
-spec fn has_replaced(
-  before: State,
-  after: State,
-  name: Name,
-  positions: [Position],
-  stretch: Stretch,
-) -> Bool {
-  positions.size >= 1 and every position: Position {
-    after.backlog.row(position)
-      == if position == positions[positions.size - 1] {
-        some(Entry.reading(name, stretch))
-      } else if positions.has(position) {
-        none
-      } else {
-        before.backlog.row(position)
-      }
-  }
-}
-
-// The sensor has these stretches at these positions, in order and with no others among them. None
-// of them has been handed out.
-spec fn State.has_run(self, name: Name, positions: [Position], parts: [Stretch]) -> Bool {
-  positions.size == parts.size
-    and every i in 0..positions.size {
-      @stretch_at(name, positions[i]) == parts[i] and not @is_handed_out(positions[i])
-    }
-    and every j in 0..positions.size {
-      every i in 0..j { positions[i] < positions[j] }
-    }
-    and every i in 1..positions.size { @has_none_in(name, positions[i - 1] + 1, positions[i]) }
-}
-
-// Only the first position can be settled, and no unsettled pair of neighbors is left out, unless
-// it's beyond the end of a full window.
-spec fn State.is_window(
-  self,
-  name: Name,
-  settled_through: Position,
-  max_size: WindowSize,
-  positions: [Position],
-) -> Bool {
-  every i in 1..positions.size { positions[i] > settled_through } and every position: Position {
-    every next: Position {
-      if @are_neighbors(name, position, next)
-          and next > settled_through
-          and reaches(positions, max_size, next) {
-        positions.has(position) and positions.has(next)
-      }
-    }
-  }
-}
-
-spec fn reaches(positions: [Position], max_size: WindowSize, position: Position) -> Bool {
-  positions.size < max_size or position <= positions[positions.size - 1]
-}
-
-// The first of the window's readings to be removed, if any was, is at this index.
-spec fn is_untouched_before(
-  before: State,
-  after: State,
-  name: Name,
-  positions: [Position],
-  untouched: Int,
-) -> Bool {
-  removed = positions.get(untouched) else return has_same_curve(before, after, name)
-  after.stretch_at(name, removed) is none and every position: Position {
-    if position < removed {
-      after.stretch_at(name, position) == before.stretch_at(name, position)
-    }
-  }
 }
 
 // Returns the positions and stretches of a sensor's last settled reading and those after it.
@@ -273,6 +164,7 @@ fn State.last_reading(self, name: Name, end: Position) -> Position? {
   @readings_from(name, 0).through(end).reversed().limit(1).keys().first()
 }
 
+// Returns the positions and stretches of a sensor's readings from `first` on, up to a full window.
 fn State.first_readings(
   self,
   name: Name,
