@@ -160,6 +160,7 @@ spec fn only_appends(before: State, after: State) -> Bool {
 spec fn only_confirms(before: State, after: State) -> Bool {
   after.batch_end is none
     and after.confirmed_batches == before.confirmed_batches + 1
+    and has_same_plant(before, after)
     and after.last_position == before.last_position
     and every position: Position {
       after.backlog.row(position)
