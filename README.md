@@ -83,13 +83,27 @@ A refused message doesn't use up its number, so later ones can't overtake it. Af
 Four replies close the connection: `ERR bad` for a malformed line, `ERR denied` for a wrong token, `ERR busy` for too many connections, and `ERR down` if a change couldn't be saved. After `ERR down`, the change may or may not have happened.
 
 ## What's proved, and what isn't
-**Proved,** taking the store library's word for how its tables work:
-- When stretches are joined, the error that's stated is within the allowed error, and is true of every reading that any of them stood for, however often they were joined before.
+**Proved of every change that the server makes,** so that code which is added later has to prove them too:
+- However often it's thinned, each accepted reading stays accounted for until its batch is confirmed. Its sensor's next entry is either that very reading, or a stretch that says readings were removed and whose stated error is true of it. That error is within the sensor's allowed error, or if that was edited while the reading waited, the largest that it has been.
+- No waiting event is altered or removed, except by confirming its batch, and a new entry always goes behind all the others.
+- A batch that has been handed out isn't altered until it's confirmed, and then none of it stays behind.
+- A producer's next number never goes back.
+
+**Proved of the functions that handle each request:**
+- Of messages that are sent together, each answer is the one for its own message. A message is accepted if it's in turn, any sensor that it names is known, and there's room, though it may have to wait for thinning first. The accepted ones go in the backlog as they were parsed, in order, and each uses up its number. A refused one changes nothing, though it may have set off thinning first.
+- A new batch is the oldest entries, as many as were asked for or are waiting. A batch holds, once each and in order, just the entries that its confirmation removes. Any other confirmation changes nothing.
+- `ERR full` is the answer only when the backlog is at its capacity and no single reading outside the open batch can safely be removed.
+- A round of thinning touches a sensor only if it leaves the less important ones with nothing to spare. Each stretch that it makes counts exactly the readings that it replaces.
 - A join is refused only if the stretches don't follow on from each other, or their stated errors leave room for a reading that would be too far from the new line.
-- No change alters or removes a waiting event, except by confirming its batch, and a new entry always goes behind all the others.
-- No change alters a batch that has been handed out, until it's confirmed. One part of that, that a new entry doesn't land inside the batch, is checked on every call.
-- A refused message changes nothing, though it may have set off thinning first. An accepted event goes in the backlog as it was parsed.
 
-**Checked on every change,** which isn't saved otherwise: each reading that thinning removes is covered by its sensor's next stretch, within that sensor's allowed error.
+**Where the proofs stop.** They're about the saved state, from a parsed message to the entries of a batch, and not about the lines on a connection. They take the store library's word for how its tables work. They cover the calls that return, so they don't say that thinning ever finishes. They follow a store from when it was empty, and nothing checks the rows that are already on disk at startup.
 
-**Only tested:** that the least important sensors go first, that `ERR full` comes only when nothing can be removed, that a retry adds nothing twice, that what's acknowledged survives crashes and disk faults, sign-in, and the reading and writing of lines. src/delivery.tests and test/outage.py set all that's delivered beside all that was sent.
+**Checked on every change,** which isn't saved otherwise: that a new stretch starts where the first of those that it replaces did. The rules above about errors, counts, events, batches and numbers are checked on the changed rows too.
+
+**Only tested:**
+- that thinning starts only when the backlog is full, and goes on until a tenth is free or nothing more can go
+- that what's acknowledged survives crashes and disk faults
+- sign-in, the reading and writing of lines, and that each answer is sent to its client in order
+- reading the plant's file, and forgetting a sensor that has left it
+
+src/traffic.tests draws traffic, and sets all that's delivered beside all that was sent. It has two producers, groups of messages, fractions and edits of the plant's file. src/delivery.tests runs it on the state, with fetches, confirmations and restarts between rounds of thinning, and src/main.tests runs it on the whole server, with clients at once and power losses. test/outage.py takes the built server through a long outage.
