@@ -140,6 +140,18 @@ test "a sensor that has left the plant's file is no longer thinned, but is still
   expect state.hand_out(10)?.entries.size == 5
 }
 
+test "a sensor that's put back in the plant's file carries on from its last waiting reading" {
+  var state = state_of(plant_of(4))
+  for time in 0..2 { expect state.read("flow", time, 0) }
+
+  state.configure(Plant { capacity: 4, sensors: Map() })
+  state.configure(plant_of(4))
+  for time in 2..4 { expect state.read("flow", time, 0) }
+
+  expect state.send(:event(pump_on))
+  expect state.count("flow") == 2
+}
+
 // ## Safeguards
 // These tests break each rule on purpose, which the server never does.
 
