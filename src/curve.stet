@@ -64,9 +64,11 @@ pub spec fn can_join(parts: [Stretch], limit: Int) -> Bool {
 }
 
 // The whole has the parts' ends, counts their readings, and covers whatever any of them covers. A
-// new reading is covered, and each join keeps it so, however many there are.
+// new reading is covered, and each join keeps it so, however many there are. The reading that
+// starts a curve is never one of the parts.
 pub spec fn stands_in_for(whole: Stretch, parts: [Stretch]) -> Bool {
   parts.size >= 2
+    and parts[0].start != parts[0].end
     and whole.start == parts[0].start
     and whole.end == parts[parts.size - 1].end
     and whole.removed == parts.sum(part => part.removed) + parts.size - 1

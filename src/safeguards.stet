@@ -35,10 +35,15 @@ pub State is saved_state.Stored {
 // What's true of every state that the server can reach.
 spec fn State.is_valid(self) -> Bool {
   (@batch_end else 0) <= @last_position
-    and every position: Position {
-      1 <= position <= @last_position or @backlog.row(position) is none
-    }
+    and @is_in_range()
     and every name: Name { @has_true_marks(name) }
+    and every name: Name { @has_unbroken_curve(name) and @knows_newest(name) }
+}
+
+spec fn State.is_in_range(self) -> Bool {
+  every position: Position {
+    1 <= position <= @last_position or @backlog.row(position) is none
+  }
 }
 
 pub proof fn new_state_is_valid() { claim State {}.is_valid() }

@@ -35,6 +35,41 @@ spec fn State.has_nothing_to_spare(self) -> Bool {
   every name: Name { not @has_spare(name) }
 }
 
+// The stretch starts at the previous reading, unless the sensor's clock stood still or went back.
+spec fn carries_on(stretch: Stretch, previous: Reading) -> Bool {
+  stretch.start == previous or (stretch.start == stretch.end and stretch.end.time <= previous.time)
+}
+
+// Each of a sensor's waiting stretches carries on from the one before it. Without this, a curve
+// that was saved in pieces would count as having nothing to spare.
+spec fn State.has_unbroken_curve(self, name: Name) -> Bool {
+  every position: Position {
+    every next: Position {
+      if position < next
+          and @stretch_at(name, position) is some(first)
+          and @stretch_at(name, next) is some(second)
+          and @has_none_in(name, position + 1, next) {
+        carries_on(second, first.end)
+      }
+    }
+  }
+}
+
+// If any of a sensor's readings are waiting, this is the last of them.
+spec fn State.is_newest(self, name: Name, newest: Reading?) -> Bool {
+  every position: Position {
+    if @stretch_at(name, position) is some(last)
+        and @has_none_in(name, position + 1, @last_position + 1) {
+      newest == last.end
+    }
+  }
+}
+
+spec fn State.knows_newest(self, name: Name) -> Bool {
+  sensor = @sensors.row(name) else return true
+  @is_newest(name, sensor.newest)
+}
+
 // Nothing can be removed from the part of a sensor's curve that's marked as settled.
 spec fn State.has_true_marks(self, name: Name) -> Bool {
   sensor = @sensors.row(name) else return true

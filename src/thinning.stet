@@ -86,6 +86,7 @@ fn State.thin_window(edit self, name: Name, max_size: WindowSize) -> Size {
   while at < parts.size {
     invariant only_thins(old self, self)
     invariant keeps_totals(old self, self)
+    invariant keeps_links(old self, self, name, sensor.newest)
     invariant every other: Name { other == name or has_same_curve(old self, self, other) }
     invariant untouched == parts.size or 0 <= untouched <= at - 2
     invariant is_untouched_before(old self, self, name, positions, untouched)
@@ -104,6 +105,15 @@ fn State.thin_window(edit self, name: Name, max_size: WindowSize) -> Size {
     spec earlier = self
     @replace_run(name, positions[at..end], joined.stretch)
     proof join_keeps_promises(earlier, self, name, positions[at..], parts[at..], joined)
+    proof join_keeps_links(
+      earlier,
+      self,
+      name,
+      positions[at..end],
+      parts[at..end],
+      joined.stretch,
+      sensor.newest,
+    )
     untouched = min(untouched, at)
     at = end
   }
@@ -118,6 +128,7 @@ fn State.thin_window(edit self, name: Name, max_size: WindowSize) -> Size {
   prove if (old self).is_valid() { @is_valid() } by {
     marks_stay_true(old self, self, name, positions, parts, untouched, max_size)
     others_keep_marks(old self, self, name)
+    others_keep_links(old self, self, name)
   }
 
   parts.size

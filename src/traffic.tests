@@ -139,9 +139,11 @@ pub type Owed {
 pub fn Owed.new(take setup: Setup) -> Owed { Owed { setup } }
 
 pub fn Owed.note_setup(edit self, take setup: Setup) {
-  @has_curve.retain(sensor => setup.sensors.has(sensor))
   for sensor, limits in setup.sensors {
     edit originals = @readings.get_or_insert(sensor, Deque())
+
+    // A sensor that comes back with nothing waiting is as good as new.
+    if not @setup.sensors.has(sensor) and originals.is_empty() { @has_curve.swap_remove(sensor) }
     for i in 0..originals.size {
       originals[i].allowed = max(originals[i].allowed, limits.allowed)
     }

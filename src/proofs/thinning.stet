@@ -227,6 +227,73 @@ proof fn join_keeps_totals(
   }
 }
 
+// ## Links
+
+spec fn keeps_links(before: State, after: State, name: Name, newest: Reading?) -> Bool {
+  if before.is_in_range() and before.has_unbroken_curve(name) and before.is_newest(name, newest) {
+    after.is_in_range() and after.has_unbroken_curve(name) and after.is_newest(name, newest)
+  } else {
+    true
+  }
+}
+
+// The whole carries on from what its first part did, and ends where its last part did.
+proof fn join_keeps_links(
+  before: State,
+  after: State,
+  name: Name,
+  positions: [Position],
+  parts: [Stretch],
+  whole: Stretch,
+  newest: Reading?,
+) {
+  require before.has_run(name, positions, parts), curve.stands_in_for(whole, parts)
+  require has_replaced(before, after, name, positions, whole)
+  require after.last_position == before.last_position
+  claim keeps_links(before, after, name, newest)
+
+  (first, last) = (positions[0], positions[positions.size - 1])
+  prove after.has_none_in(name, first, last)
+  prove every position: Position {
+    if position < first or position > last {
+      after.stretch_at(name, position) == before.stretch_at(name, position)
+    }
+  }
+
+  if before.has_unbroken_curve(name) {
+    prove every position: Position {
+      every next: Position {
+        if position < next
+            and after.stretch_at(name, position) is some(earlier)
+            and after.stretch_at(name, next) is some(later)
+            and after.has_none_in(name, position + 1, next) {
+          carries_on(later, earlier.end)
+        }
+      }
+    } by {
+      if position < next
+          and after.stretch_at(name, position) is not none
+          and after.stretch_at(name, next) is not none
+          and after.has_none_in(name, position + 1, next) {
+        prove before.has_none_in(name, position + 1, if next == last { first } else { next })
+      }
+    }
+  }
+}
+
+proof fn others_keep_links(before: State, after: State, name: Name) {
+  require before.is_valid(), after.last_position == before.last_position
+  require every other: Name {
+    other == name
+      or (has_same_curve(before, after, other)
+        and after.sensors.row(other) == before.sensors.row(other))
+  }
+
+  claim every other: Name {
+    other == name or (after.has_unbroken_curve(other) and after.knows_newest(other))
+  }
+}
+
 // ## Marks
 
 proof fn others_keep_marks(before: State, after: State, name: Name) {
