@@ -23,7 +23,7 @@
 - A sensor's first and newest readings are never removed. Nor are those on either side of a clock that stood still or went back.
 - An open batch counts toward the capacity. There's one at a time, whichever records token fetched it, and it never expires.
 - An event's name needn't be in the plant's file, and its time doesn't affect its place in the order.
-- A sensor that's taken out of the plant's file has its waiting readings delivered, but no longer thinned. If it's put back, its next reading starts a new curve, so the readings on either side of the gap are never removed.
+- A sensor that's taken out of the plant's file has its waiting readings delivered, but no longer thinned. If it's put back, its curve carries on from them. If none is left by then, it counts as a new sensor.
 - If the capacity is lowered below what's waiting, nothing is dropped. Producers are refused until thinning or confirming makes room.
 - After a restart on a full disk, nothing may be saved until some space is freed. The open batch can still be fetched meanwhile, but the server won't start if the plant's file has changed.
 - A connection that's silent for ten minutes is closed.

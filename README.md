@@ -85,6 +85,7 @@ Four replies close the connection: `ERR bad` for a malformed line, `ERR denied` 
 ## What's proved, and what isn't
 **Proved of every change that the server makes,** so that code which is added later has to prove them too:
 - However often it's thinned, each accepted reading stays accounted for until its batch is confirmed. Its sensor's next entry is either that very reading, or a stretch that says readings were removed and whose stated error is true of it. That error is within the sensor's allowed error, or if that was edited while the reading waited, the largest that it has been.
+- A sensor's waiting readings form one unbroken curve, except where its clock stood still or went back. So none is kept from thinning by the way that it was saved.
 - No waiting event is altered or removed, except by confirming its batch, and a new entry always goes behind all the others.
 - A batch that has been handed out isn't altered until it's confirmed, and then none of it stays behind.
 - A producer's next number never goes back.

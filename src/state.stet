@@ -86,7 +86,7 @@ pub fn State.is_configured_as(self, plant: Plant) -> Bool {
 }
 
 // Takes up the plant's file. The waiting readings of a sensor that it leaves out are still
-// delivered.
+// delivered, and if the sensor is put back meanwhile, its curve carries on from them.
 pub fn State.configure(edit self, plant: Plant) {
   claim @follows(plant)
   claim if (old self).is_valid() { @is_valid() }
@@ -97,9 +97,21 @@ pub fn State.configure(edit self, plant: Plant) {
   }
 
   for name, policy in plant.sensors {
+    invariant if (old self).is_valid() { @is_valid() }
+
     known = @sensors.get(name)
-    if known?.policy != policy { @sensors.put(name, Sensor { policy, newest: known?.newest }) }
+    if known?.policy != policy {
+      @sensors.put(name, Sensor { policy, newest: known?.newest else @newest_waiting(name) })
+    }
   }
+}
+
+fn State.newest_waiting(self, name: Name) -> Reading? {
+  claim if @is_in_range() { @is_newest(name, result) }
+
+  position = try @last_reading(name, @last_position)
+  some(:reading(_, stretch)) = @backlog.get(position) else panic("the index found this reading")
+  stretch.end
 }
 
 pub fn State.waiting(self) -> Size { @backlog.size() }
