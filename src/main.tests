@@ -255,6 +255,33 @@ test "a fetch that races with thinning gets a batch that then stays as it is" {
   })
 }
 
+// Sends a line from "plc" partway through 400 steady readings from "lab". Returns its reply, and
+// how long that took.
+fn send_during_stream(line: Str, delay: Duration) -> (Text, Duration) {
+  readings = List.filled_by(400, i => "READING {i + 1} flow {i} 1")
+  (_, reply) = tasks.all(
+    () => send_all("lab", readings),
+    () => {
+      _ = tasks.sleep(delay)
+      since = Clock.monotonic()
+      (send("plc", line), Clock.monotonic() - since)
+    },
+  )
+
+  reply
+}
+
+test "a busy producer doesn't keep taking the place that thinning frees for an event" {
+  with_server(() => {
+    expect sign_in_producer("lab", "lab") == "OK 1"
+    for n in 1..=3 { expect send("plc", "PUMP {n} p1 {n} on") == "OK {n}" }
+
+    set_disk_fault(:slow(10ms))
+    (reply, wait_time) = send_during_stream("PUMP 4 p1 4 off", each(100ms, 105ms, 110ms, 115ms))
+    expect reply == "OK 4" and wait_time < 200ms
+  })
+}
+
 // ## Drawn traffic
 // delivery.tests judges each change of the state. These judge the whole server, by its replies.
 
