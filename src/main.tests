@@ -282,6 +282,31 @@ test "a busy producer doesn't keep taking the place that thinning frees for an e
   })
 }
 
+type EventCount = Int where 0 <= it <= 30
+type FreePlaces = Int where 1 <= it <= 8
+type DelayMs = Int where 0 <= it <= 400
+
+test "however little room there is, a busy producer delays another by only a few saves" (
+  events: EventCount,
+  free: FreePlaces,
+  delay: DelayMs,
+  is_event: Bool,
+) {
+  with_plant(first_setup(events + 2 + free).file(), () => {
+    expect sign_in_producer("lab", "lab") == "OK 1"
+    for n in 1..=events { expect send("plc", "PUMP {n} p1 {n} on") == "OK {n}" }
+
+    save_time = 50ms
+    set_disk_fault(:slow(save_time))
+    next = events + 1
+    line = if is_event { "VALVE {next} v1 0 open" } else { "READING {next} level 0 1" }
+    (reply, wait_time) = send_during_stream(line, Duration.from_ms(delay))
+
+    // `send` listens for another 100 ms after the reply.
+    expect reply == "OK {next}" and wait_time - 100ms < save_time * 4
+  })
+}
+
 // ## Drawn traffic
 // delivery.tests judges each change of the state. These judge the whole server, by its replies.
 
