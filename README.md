@@ -92,6 +92,7 @@ Four replies close the connection: `ERR bad` for a malformed line, `ERR denied` 
 
 **Proved of the functions that handle each request:**
 - Of messages that are sent together, each answer is the one for its own message. A message is accepted if it's in turn, any sensor that it names is known, and there's room, though it may have to wait for thinning first. The accepted ones go in the backlog as they were parsed, in order, and each uses up its number. A refused one changes nothing, though it may have set off thinning first.
+- A producer's turn answers at least one of its messages, unless thinning still has rounds to do. So if its round finishes the thinning, no other producer can take that room first.
 - A new batch is the oldest entries, as many as were asked for or are waiting. A batch holds, once each and in order, just the entries that its confirmation removes. Any other confirmation changes nothing.
 - `ERR full` is the answer only when the backlog is at its capacity and no single reading outside the open batch can safely be removed.
 - A round of thinning touches a sensor only if it leaves the less important ones with nothing to spare. Each stretch that it makes counts exactly the readings that it replaces.

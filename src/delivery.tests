@@ -145,7 +145,8 @@ fn Run.draw_messages(edit self, producer: Producer) -> List<Sent> {
   @source.messages(@owed.next_number(producer), 1 + @source.below(4))
 }
 
-// Handles a producer's messages as talk.stet does. Others may act between any two of its changes.
+// Handles a producer's messages by the steps of `take_turn`. Each is a change of its own here, so
+// that it can be judged alone, and others may act between any two.
 fn Run.send(edit self, producer: Producer, interrupt_every: Int) {
   group = @draw_messages(producer)
   var answered = @offer(producer, group)

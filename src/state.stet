@@ -188,12 +188,37 @@ spec fn has_accepted(before: State, after: State, producer: Str, count: Int) -> 
     }
 }
 
+// Answers what it can of a producer's messages, after a round of thinning if the first needs one.
+// Both are one change, or a busier producer could take the freed room every time.
+pub fn State.take_turn(edit self, producer: Str, messages: [Message]) -> List<Answer> {
+  claim if (old self).is_valid() { @is_valid() and keeps_originals(old self, self) }
+  claim result.size <= messages.size
+
+  // A producer is kept waiting only by thinning that has more rounds to do.
+  claim messages.is_empty() or not result.is_empty() or @is_thinning
+
+  claim every i, answer in result {
+    if answer is :accepted(number) {
+      number == messages[i].number
+        and @has_as_sent(old @last_position + count_accepted(result[..i]) + 1, messages[i].content)
+    }
+  }
+
+  claim if (old self).is_valid() and result.has(:full) { @has_nothing_to_spare() }
+
+  answers = @offer_all(producer, messages)
+  if not answers.is_empty() { return answers }
+  @make_room()
+  @offer_all(producer, messages)
+}
+
 // Answers the messages in order, as far as the first that has to wait for `make_room`.
 pub fn State.offer_all(edit self, producer: Str, messages: [Message]) -> List<Answer> {
   claim only_appends(old self, self)
   claim if (old self).is_valid() { @is_valid() }
   claim result.size <= messages.size
-  claim result.size == messages.size or @is_thinning or @waiting() >= @capacity
+  claim result.size == messages.size or @needs_thinning()
+  claim if result.is_empty() { identical(self, old self) }
 
   // Each answer is the one for its own message.
   claim every i, answer in result {
@@ -214,6 +239,7 @@ pub fn State.offer_all(edit self, producer: Str, messages: [Message]) -> List<An
   var answers = List<Answer>()
   for done, message in messages {
     invariant answers.size == done
+    invariant if done == 0 { identical(self, old self) }
     invariant if (old self).is_valid() { @is_valid() }
     invariant if (old self).is_valid() and answers.has(:full) {
       @is_full() and @has_nothing_to_spare()
@@ -232,7 +258,7 @@ pub fn State.offer(edit self, producer: Str, message: Message) -> Answer? {
   claim only_appends(old self, self)
   claim if (old self).is_valid() { @is_valid() }
   claim if (old self).is_valid() and result is some(:full) { @has_nothing_to_spare() }
-  claim result is not none or @is_thinning or @waiting() >= @capacity
+  claim result is not none or @needs_thinning()
   claim if result is some(answer) { (old self).is_answer(producer, 0, message, answer) }
 
   // An accepted message is the newest entry, and a refused one leaves no trace.

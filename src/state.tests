@@ -17,9 +17,8 @@ fn state_of(plant: Plant) -> State {
 // Handles a producer's next message as talk.stet does, and returns whether it was accepted.
 fn State.send(edit self, content: Content) -> Bool {
   loop {
-    answer = @offer("plc", Message { number: @next_number("plc"), content })
-    if answer is not none { return answer is some(:accepted(_)) }
-    @make_room()
+    answers = @take_turn("plc", [Message { number: @next_number("plc"), content }])
+    if answers is [answer] { return answer is :accepted(_) }
   }
 }
 

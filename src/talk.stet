@@ -101,15 +101,14 @@ fn answer_all(edit connection: listener.Connection, producer: Str, messages: [Me
   loop {
     answers = database.change(
       rules.no_caller(),
-      (state, _) => state.offer_all(producer, messages[answered..]),
+      (state, _) => state.take_turn(producer, messages[answered..]),
     )
     for answer in answers { connection.send("{protocol.answer_line(answer)}\n") }
     answered += answers.size
     if answered == messages.size { return }
 
-    // Each round of thinning is a change of its own, so other clients are served between them.
+    // A turn has one round of thinning at most, so other clients are served between rounds.
     connection.flush()
-    database.change(rules.no_caller(), (state, _) => state.make_room())
   }
 }
 

@@ -21,6 +21,7 @@ pub fn State.make_room(edit self, effort: Effort = Effort {}) {
   claim keeps_totals(old self, self)
   claim if (old self).is_valid() { @is_valid() }
   claim if not ((old self).is_full() or old @is_thinning) { identical(self, old self) }
+  claim @needs_thinning() == @is_thinning
 
   // A sensor is thinned only when the less important ones have nothing left to give.
   claim if (old self).is_valid() {
