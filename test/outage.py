@@ -106,7 +106,7 @@ def millionths(text):
     return int(Decimal(text).scaleb(6))
 
 
-def check(delivered):
+def check(sent, delivered):
     owed, previous = {}, {}
     for messages in sent.values():
         for message in reversed(messages):
@@ -134,37 +134,38 @@ def report(step):
     since = time.monotonic()
 
 
-sent = {producer: traffic(producer) for producer in PRODUCERS}
-policies = {
-    sensor: {"allowed_error": ALLOWED / 1e6, "importance": i}
-    for producer in PRODUCERS for i, sensor in enumerate(sensors_of(producer))
-}
-with open("plant.json", "w") as file:
-    json.dump({"capacity": CAPACITY, "sensors": policies}, file)
+if __name__ == "__main__":
+    sent = {producer: traffic(producer) for producer in PRODUCERS}
+    policies = {
+        sensor: {"allowed_error": ALLOWED / 1e6, "importance": i}
+        for producer in PRODUCERS for i, sensor in enumerate(sensors_of(producer))
+    }
+    with open("plant.json", "w") as file:
+        json.dump({"capacity": CAPACITY, "sensors": policies}, file)
 
-since = time.monotonic()
-server = start_server()
-try:
-    produce_all(0.5)
-    report("sent half")
-    first_batch = fetch(sign_in_records())
-    server.kill()
-    server.wait()
+    since = time.monotonic()
     server = start_server()
-    report("restarted")
-    produce_all(1)
-    report("sent the rest")
+    try:
+        produce_all(0.5)
+        report("sent half")
+        first_batch = fetch(sign_in_records())
+        server.kill()
+        server.wait()
+        server = start_server()
+        report("restarted")
+        produce_all(1)
+        report("sent the rest")
 
-    records, delivered = sign_in_records(), []
-    assert fetch(records) == first_batch
-    while batch := fetch(records):
-        delivered += batch[1]
-        assert records.ask(f"CONFIRM {batch[0]}") == ["OK"]
-    report(f"got {len(delivered)} entries for {sum(map(len, sent.values()))} messages")
-    assert len(delivered) <= CAPACITY
-    check(delivered)
+        records, delivered = sign_in_records(), []
+        assert fetch(records) == first_batch
+        while batch := fetch(records):
+            delivered += batch[1]
+            assert records.ask(f"CONFIRM {batch[0]}") == ["OK"]
+        report(f"got {len(delivered)} entries for {sum(map(len, sent.values()))} messages")
+        assert len(delivered) <= CAPACITY
+        check(sent, delivered)
 
-    server.terminate()
-    assert server.wait(10) == 0
-finally:
-    server.kill()
+        server.terminate()
+        assert server.wait(10) == 0
+    finally:
+        server.kill()
