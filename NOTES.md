@@ -1,7 +1,7 @@
 # Notes
 
 ## Open questions about the spec
-- **How much is "storage"?** The operator gives a capacity, counted in waiting readings and events. Thinning starts when that's reached. If the disk or the memory runs out first, producers are refused and nothing is thinned, so the capacity has to fit the machine.
+- **Should a full disk start thinning too?** It doesn't. The backlog is full when it reaches the operator's capacity, or when memory runs short. If the disk fills first, producers get `ERR down`, so the capacity has to fit the disk. Thinning has to write before it frees anything, and would use up the small reserve that lets batches be confirmed.
 - **Do events get room of their own?** No. When nothing can be thinned, a new event is refused just as a reading is, and its producer has to keep it.
 - **What if a sensor's allowed error is lowered?** Removed readings can't be brought back. A stretch that was thinned earlier keeps its error, and states it. The new limit binds all later thinning.
 - **What if a sensor's clock goes back?** The reading is kept, and starts a new curve. Refusing it would let one wrong date, far in the future, shut the sensor out for good.
@@ -17,6 +17,7 @@
 
 ## Other rules
 - Once the backlog is full, thinning goes on until a tenth of the capacity is free, or nothing more can go. Producers wait meanwhile, but the records system is still served.
+- Memory is short at 70% of its limit, less 8 MB. Thinning then goes on until it no longer is, and not just for a tenth. Memory comes back slowly while only a few sensors are thinned, so that may take most of the readings that can go.
 - A sensor that's being thinned may lose readings up to its whole allowed error. Sensors of equal importance take turns, oldest readings first.
 - "Safely" is judged from what's still known. A removed reading is assumed to be as far off as its stretch's error permits, so a stretch that was thinned more than once may state more than its true error. Errors are rounded up to a millionth.
 - The backlog counts as full when no single reading can go, even if several together could.

@@ -18,7 +18,7 @@ Give each client a `name:token` pair, with commas between pairs. Use random toke
     export PRODUCER_TOKENS=plc:change-this-plc-token RECORDS_TOKENS=records:change-this-other-token
     tmp/main --listen 127.0.0.1:7000 --data data --plant plant.json
 
-A capacity of 6 is for the example below. A million entries with the longest names took 220 MB of memory, up to 640 MB of disk, and 4 seconds to start. Allow twice that memory and disk, since producers get `ERR down` if either runs out first.
+A capacity of 6 is for the example below. A million entries with the longest names took 220 MB of memory, up to 640 MB of disk, and 4 seconds to start. Allow twice that memory and disk. If memory runs short first, the backlog counts as full, and is thinned. If the disk does, producers get `ERR down`. The memory limit is the machine's, or `STET_MEMORY`. Give it 32 MB at least, and don't lower it below what the waiting entries need.
 
 ## An example
 A producer sends seven messages, one more than fits:
@@ -94,7 +94,7 @@ Four replies close the connection: `ERR bad` for a malformed line, `ERR denied` 
 - Of messages that are sent together, each answer is the one for its own message. A message is accepted if it's in turn, any sensor that it names is known, and there's room, though it may have to wait for thinning first. The accepted ones go in the backlog as they were parsed, in order, and each uses up its number. A refused one changes nothing, though it may have set off thinning first.
 - A producer's turn answers at least one of its messages, unless thinning still has rounds to do. So if its round finishes the thinning, no other producer can take that room first.
 - A new batch is the oldest entries, as many as were asked for or are waiting. A batch holds, once each and in order, just the entries that its confirmation removes. Any other confirmation changes nothing.
-- `ERR full` is the answer only when the backlog is at its capacity and no single reading outside the open batch can safely be removed.
+- `ERR full` is the answer only when the backlog is at its capacity or memory is short, and no single reading outside the open batch can safely be removed.
 - A round of thinning touches a sensor only if it leaves the less important ones with nothing to spare. Each stretch that it makes counts exactly the readings that it replaces.
 - A join is refused only if the stretches don't follow on from each other, or their stated errors leave room for a reading that would be too far from the new line.
 
@@ -104,8 +104,9 @@ Four replies close the connection: `ERR bad` for a malformed line, `ERR denied` 
 
 **Only tested:**
 - that thinning starts only when the backlog is full, and goes on until a tenth is free or nothing more can go
+- telling when memory is short, and that thinning then frees some
 - that what's acknowledged survives crashes and disk faults
 - sign-in, the reading and writing of lines, and that each answer is sent to its client in order
 - reading the plant's file, and forgetting a sensor that has left it
 
-src/traffic.tests draws traffic, and sets all that's delivered beside all that was sent. It has two producers, groups of messages, fractions and edits of the plant's file. src/delivery.tests runs it on the state, with fetches, confirmations and restarts between rounds of thinning, and src/main.tests runs it on the whole server, with clients at once and power losses. test/outage.py takes the built server through a long outage.
+src/traffic.tests draws traffic, and sets all that's delivered beside all that was sent. It has two producers, groups of messages, fractions and edits of the plant's file. src/delivery.tests runs it on the state, with fetches, confirmations and restarts between rounds of thinning, and src/main.tests runs it on the whole server, with clients at once and power losses. test/outage.py takes the built server through a long outage, and test/memory.py fills its memory.

@@ -98,7 +98,7 @@ fn Run.make_room(edit self) {
   if @state.waiting() >= capacity { @is_short = true }
   may_thin = @is_short and 10 * @state.waiting() > 9 * capacity
   earlier = @waiting_curves()
-  change(edit @state, (edit state) => state.make_room(@effort))
+  change(edit @state, (edit state) => state.make_room(effort: @effort))
 
   curves = @waiting_curves()
   spare = @spare_importances(curves)

@@ -116,7 +116,15 @@ fn State.newest_waiting(self, name: Name) -> Reading? {
 
 pub fn State.waiting(self) -> Size { @backlog.size() }
 
-fn State.is_full(self) -> Bool { @waiting() >= @capacity }
+pub type Memory = enough | short
+
+// How many entries fit while there's enough memory.
+const any_number: Capacity = Size.largest()
+
+// How many entries may wait, if the memory holds only `fits`.
+fn State.room(self, fits: Capacity) -> Capacity { min(@capacity, fits) }
+
+fn State.is_full(self, fits: Capacity) -> Bool { @waiting() >= @room(fits) }
 
 fn State.readings_from(
   self,
@@ -149,6 +157,7 @@ spec fn State.is_answer(
   producer: Str,
   earlier: Int,
   message: Message,
+  fits: Capacity,
   answer: Answer,
 ) -> Bool {
   next = @next_number(producer) + earlier
@@ -156,7 +165,7 @@ spec fn State.is_answer(
     answer is :expected(number) and number == next
   } else if message.content is :reading(name, _) and @sensors.row(name) is none {
     answer is :unknown_sensor
-  } else if @waiting() + earlier >= @capacity {
+  } else if @waiting() + earlier >= min(@capacity, fits) {
     answer is :full
   } else {
     answer == :accepted(message.number)
@@ -190,7 +199,12 @@ spec fn has_accepted(before: State, after: State, producer: Str, count: Int) -> 
 
 // Answers what it can of a producer's messages, after a round of thinning if the first needs one.
 // Both are one change, or a busier producer could take the freed room every time.
-pub fn State.take_turn(edit self, producer: Str, messages: [Message]) -> List<Answer> {
+pub fn State.take_turn(
+  edit self,
+  producer: Str,
+  messages: [Message],
+  memory: Memory = :enough,
+) -> List<Answer> {
   claim if (old self).is_valid() { @is_valid() and keeps_originals(old self, self) }
   claim result.size <= messages.size
 
@@ -205,24 +219,36 @@ pub fn State.take_turn(edit self, producer: Str, messages: [Message]) -> List<An
   }
 
   claim if (old self).is_valid() and result.has(:full) { @has_nothing_to_spare() }
+  claim if result.has(:full) { memory is :short or @waiting() >= @capacity }
 
-  answers = @offer_all(producer, messages)
+  // While memory is short, the backlog can't grow, and only a small round is sure to fit.
+  (fits, effort): (Capacity, Effort) = match memory {
+    :enough => (any_number, Effort {})
+    :short => (max(@waiting(), 1), Effort { round: window_size })
+  }
+
+  answers = @offer_all(producer, messages, fits)
   if not answers.is_empty() { return answers }
-  @make_room()
-  @offer_all(producer, messages)
+  @make_room(fits, effort)
+  @offer_all(producer, messages, fits)
 }
 
 // Answers the messages in order, as far as the first that has to wait for `make_room`.
-pub fn State.offer_all(edit self, producer: Str, messages: [Message]) -> List<Answer> {
+pub fn State.offer_all(
+  edit self,
+  producer: Str,
+  messages: [Message],
+  fits: Capacity = any_number,
+) -> List<Answer> {
   claim only_appends(old self, self)
   claim if (old self).is_valid() { @is_valid() }
   claim result.size <= messages.size
-  claim result.size == messages.size or @needs_thinning()
+  claim result.size == messages.size or @needs_thinning(fits)
   claim if result.is_empty() { identical(self, old self) }
 
   // Each answer is the one for its own message.
   claim every i, answer in result {
-    (old self).is_answer(producer, count_accepted(result[..i]), messages[i], answer)
+    (old self).is_answer(producer, count_accepted(result[..i]), messages[i], fits, answer)
   }
 
   // The accepted messages go in the backlog in their order, and nothing else does.
@@ -242,24 +268,29 @@ pub fn State.offer_all(edit self, producer: Str, messages: [Message]) -> List<An
     invariant if done == 0 { identical(self, old self) }
     invariant if (old self).is_valid() { @is_valid() }
     invariant if (old self).is_valid() and answers.has(:full) {
-      @is_full() and @has_nothing_to_spare()
+      @is_full(fits) and @has_nothing_to_spare()
     }
 
     invariant has_accepted(old self, self, producer, count_accepted(answers))
 
-    answers.push(@offer(producer, message) else break)
+    answers.push(@offer(producer, message, fits) else break)
   }
 
   answers
 }
 
 // Returns none if the message has to wait for `make_room`.
-pub fn State.offer(edit self, producer: Str, message: Message) -> Answer? {
+pub fn State.offer(
+  edit self,
+  producer: Str,
+  message: Message,
+  fits: Capacity = any_number,
+) -> Answer? {
   claim only_appends(old self, self)
   claim if (old self).is_valid() { @is_valid() }
   claim if (old self).is_valid() and result is some(:full) { @has_nothing_to_spare() }
-  claim result is not none or @needs_thinning()
-  claim if result is some(answer) { (old self).is_answer(producer, 0, message, answer) }
+  claim result is not none or @needs_thinning(fits)
+  claim if result is some(answer) { (old self).is_answer(producer, 0, message, fits, answer) }
 
   // An accepted message is the newest entry, and a refused one leaves no trace.
   claim if result is some(:accepted(_)) {
@@ -271,8 +302,8 @@ pub fn State.offer(edit self, producer: Str, message: Message) -> Answer? {
   next = @next_number(producer)
   if message.number != next { return :expected(next) }
   if message.content is :reading(name, _) and not @sensors.has(name) { return :unknown_sensor }
-  if @needs_thinning() { return none }
-  if @is_full() { return :full }
+  if @needs_thinning(fits) { return none }
+  if @is_full(fits) { return :full }
 
   match message.content {
     :event(event) => @append(:event(event))

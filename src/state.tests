@@ -15,9 +15,9 @@ fn state_of(plant: Plant) -> State {
 }
 
 // Handles a producer's next message as talk.stet does, and returns whether it was accepted.
-fn State.send(edit self, content: Content) -> Bool {
+fn State.send(edit self, content: Content, memory: Memory = :enough) -> Bool {
   loop {
-    answers = @take_turn("plc", [Message { number: @next_number("plc"), content }])
+    answers = @take_turn("plc", [Message { number: @next_number("plc"), content }], memory)
     if answers is [answer] { return answer is :accepted(_) }
   }
 }
@@ -102,6 +102,16 @@ test "a backlog that's over a lowered capacity is thinned to fit" {
   state.configure(plant_of(5))
   expect state.read("flow", 1_000, 0)
   expect state.waiting() <= 5
+}
+
+test "while memory is short, the backlog is thinned below its capacity, and doesn't grow" {
+  var state = state_of(plant_of(1_000))
+  for time in 0..3 { expect state.read("flow", time, 0) }
+
+  expect state.send(:event(pump_on), :short)
+  expect not state.send(:event(pump_on), :short)
+  expect state.count("flow") == 2 and state.waiting() == 3
+  expect state.send(:event(pump_on), :enough)
 }
 
 test "a sensor's curve carries on through a change of its policy" {

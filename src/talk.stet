@@ -7,10 +7,13 @@ import server/config
 import server/listener
 import server/rules
 import ./protocol { BadLine }
-import ./state { BatchNumber, BatchSize, database, Message }
+import ./state { BatchNumber, BatchSize, database, Memory, Message }
 
 const max_line_size = 512
 const max_messages_per_save = 500
+
+// The memory that's kept free for a round of thinning, which copies the rows around those it edits.
+const thinning_memory = 8 << 20
 
 pub const options: listener.Options = listener.Options {
   idle_timeout: 10m,
@@ -99,9 +102,10 @@ fn next_messages(edit connection: listener.Connection) -> List<Message> {
 fn answer_all(edit connection: listener.Connection, producer: Str, messages: [Message]) {
   var answered = 0
   loop {
+    memory: Memory = if config.has_memory_for_growth(thinning_memory) { :enough } else { :short }
     answers = database.change(
       rules.no_caller(),
-      (state, _) => state.take_turn(producer, messages[answered..]),
+      (state, _) => state.take_turn(producer, messages[answered..], memory),
     )
     for answer in answers { connection.send("{protocol.answer_line(answer)}\n") }
     answered += answers.size

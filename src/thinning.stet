@@ -12,16 +12,16 @@ pub data Effort { window: WindowSize = window_size, round: RoundSize = readings_
 pub type WindowSize = Size where 2 <= it <= window_size
 pub type RoundSize = Size where it >= 1
 
-// Does one round of thinning. Once the backlog is full, rounds go on until a tenth of its capacity
+// Does one round of thinning. Once the backlog is full, rounds go on until a tenth of its room
 // is free, and messages wait for that. Freeing less would leave each sensor only a few new readings
 // to join each time, and errors add up with every join.
-pub fn State.make_room(edit self, effort: Effort = Effort {}) {
+pub fn State.make_room(edit self, fits: Capacity = any_number, effort: Effort = Effort {}) {
   claim only_thins(old self, self)
   claim keeps_originals(old self, self)
   claim keeps_totals(old self, self)
   claim if (old self).is_valid() { @is_valid() }
-  claim if not ((old self).is_full() or old @is_thinning) { identical(self, old self) }
-  claim @needs_thinning() == @is_thinning
+  claim if not ((old self).is_full(fits) or old @is_thinning) { identical(self, old self) }
+  claim @needs_thinning(fits) == @is_thinning
 
   // A sensor is thinned only when the less important ones have nothing left to give.
   claim if (old self).is_valid() {
@@ -34,9 +34,9 @@ pub fn State.make_room(edit self, effort: Effort = Effort {}) {
     }
   }
 
-  if not (@is_full() or @is_thinning) { return }
+  if not (@is_full(fits) or @is_thinning) { return }
 
-  target = @capacity - @capacity.ceil_div(10)
+  target = @room(fits) - @room(fits).ceil_div(10)
   var examined = 0
   while @waiting() > target and examined < effort.round {
     invariant every thinned: Name {
@@ -54,8 +54,8 @@ pub fn State.make_room(edit self, effort: Effort = Effort {}) {
   @is_thinning = @waiting() > target and @next_to_thin() is not none
 }
 
-fn State.needs_thinning(self) -> Bool {
-  @is_thinning or (@is_full() and @next_to_thin() is not none)
+fn State.needs_thinning(self, fits: Capacity) -> Bool {
+  @is_thinning or (@is_full(fits) and @next_to_thin() is not none)
 }
 
 // The least important sensor that may have a reading to spare. Equals take turns, oldest first.

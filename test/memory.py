@@ -37,7 +37,11 @@ def send(messages):
 
 def steady_readings_make_room():
     sensor = "x" * 64
-    messages = [("READING", sensor, time, 0) for time in range(300_000)] + [("PUMP", "p1", 0, "on")]
+    messages = [("READING", sensor, time, 0) for time in range(200_000)] + [("PUMP", "p1", 0, "on")]
+
+    # It restarts with less memory, on nearly all that the store permits, so a whole round won't fit.
+    with running(200, [sensor]):
+        assert send(messages[:150_000]) == (150_000, None)
     with running(32, [sensor]):
         outcome = send(messages)
         assert outcome == (len(messages), None), outcome
@@ -77,12 +81,13 @@ def refused_only_when_nothing_can_go(seed):
     messages = [
         ("PUMP", "p1", time, "on") if rng.random() < 0.05
         else ("READING", rng.choice(sensors), time, rng.randint(-noise, noise))
-        for time in range(400_000)
+        for time in range(150_000)
     ]
 
     with running(megabytes, sensors):
         accepted, refusal = send(messages)
         assert refusal == ["ERR", "full"] and accepted > 30_000, (seed, accepted, refusal)
+        print(f"seed {seed}: {megabytes} MB took {accepted} messages for {len(sensors)} sensors")
 
     # It can restart on all that it took in, and once that's delivered, there's room again.
     with running(megabytes, sensors):
