@@ -77,9 +77,15 @@ fn keeps_events(before: State, after: State) -> Bool {
 
 fn keeps_order(before: State, after: State) -> Bool {
   after.last_position >= before.last_position
-    and after.backlog.all_changes(before.backlog, (position, was, _) => {
-      was is not none or before.last_position < position <= after.last_position
+    and after.backlog.all_changes(before.backlog, (position, was, now) => {
+      before.last_position < position <= after.last_position or keeps_place(was, now)
     })
+}
+
+// An entry's place is left empty, or goes to a stretch of the same sensor.
+fn keeps_place(was: Entry?, now: Entry?) -> Bool {
+  now is none
+    or (was is some(:reading(name, _)) and now is some(:reading(new_name, _)) and new_name == name)
 }
 
 fn keeps_numbers(before: State, after: State) -> Bool {
@@ -182,6 +188,8 @@ spec fn only_thins(before: State, after: State) -> Bool {
     and has_same_plant(before, after)
     and after.last_position == before.last_position
     and every position: Position {
-      after.backlog.row(position) == before.backlog.row(position) or may_thin(before, position)
+      after.backlog.row(position) == before.backlog.row(position)
+        or (may_thin(before, position)
+          and keeps_place(before.backlog.row(position), after.backlog.row(position)))
     }
 }

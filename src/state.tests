@@ -227,6 +227,14 @@ fn remove_peak(edit state: State) {
   replace_peak(edit state, curve.join(parts, 2) else panic("they join"))
 }
 
+test "a new entry can't jump the queue by taking a removed reading's place" {
+  intruder: Entry = each(:event(pump_on), :reading("level", curve.stretch_to(at(1, 0), none)))
+  expect not is_allowed(state => {
+    remove_peak(edit state)
+    state.backlog.put(4, intruder)
+  })
+}
+
 test "a reading can't be removed without stating the error, or beyond the allowed error" {
   expect is_allowed(state => remove_peak(edit state))
   expect not is_allowed(state => remove_peak(edit state), flow_error: 1.999999)
