@@ -88,7 +88,7 @@ Four replies close the connection: `ERR bad` for a malformed line, `ERR denied` 
 - A sensor's waiting readings form one unbroken curve, except where its clock stood still or went back. So none is kept from thinning by the way that it was saved.
 - No waiting event is altered or removed, except by confirming its batch, and a new entry always goes behind all the others.
 - A batch that has been handed out isn't altered until it's confirmed, and then none of it stays behind.
-- A producer's next number never goes back.
+- A producer's next number never goes back, and never moves on by more than the entries that were added.
 
 **Proved of the functions that handle each request:**
 - Of messages that are sent together, each answer is the one for its own message. A message is accepted if it's in turn, any sensor that it names is known, and there's room, though it may have to wait for thinning first. The accepted ones go in the backlog as they were parsed, in order, and each uses up its number. A refused one changes nothing, though it may have set off thinning first.
@@ -100,7 +100,7 @@ Four replies close the connection: `ERR bad` for a malformed line, `ERR denied` 
 
 **Where the proofs stop.** They're about the saved state, from a parsed message to the entries of a batch, and not about the lines on a connection. They take the store library's word for how its tables work. They cover the calls that return, so they don't say that thinning ever finishes. They follow a store from when it was empty, and nothing checks the rows that are already on disk at startup.
 
-**Checked on every change,** which isn't saved otherwise: that a new stretch starts where the first of those that it replaces did. The rules above about errors, counts, events, batches and numbers are checked on the changed rows too.
+**Checked on every change,** which isn't saved otherwise: that a new stretch starts where the first of those that it replaces did. The rules above about errors, counts, events, batches and numbers going back are checked on the changed rows too.
 
 **Only tested:**
 - that thinning starts only when the backlog is full, and goes on until a tenth is free or nothing more can go

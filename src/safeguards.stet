@@ -28,6 +28,7 @@ pub State is saved_state.Stored {
     if not tx.skips_proof {
       proved require if before.is_valid() { after.is_valid() }
       proved require if before.is_valid() { keeps_originals(before, after) }
+      proved require skips_no_number(before, after)
     }
   }
 }
@@ -90,6 +91,15 @@ fn keeps_place(was: Entry?, now: Entry?) -> Bool {
 
 fn keeps_numbers(before: State, after: State) -> Bool {
   after.next_numbers.all_changes(before.next_numbers, (_, was, now) => (now else 1) >= (was else 1))
+}
+
+// A producer takes a used number to mean that its message is saved. So none moves on by more than
+// the entries that were added.
+spec fn skips_no_number(before: State, after: State) -> Bool {
+  every producer: Text {
+    (after.next_numbers.row(producer) else 1) - (before.next_numbers.row(producer) else 1)
+      <= after.last_position - before.last_position
+  }
 }
 
 fn keeps_curves(before: State, after: State) -> Bool {
@@ -155,6 +165,12 @@ spec fn has_same_plant(before: State, after: State) -> Bool {
   }
 }
 
+spec fn has_same_numbers(before: State, after: State) -> Bool {
+  every producer: Text {
+    after.next_numbers.row(producer) == before.next_numbers.row(producer)
+  }
+}
+
 spec fn only_appends(before: State, after: State) -> Bool {
   has_same_batch(before, after)
     and has_same_plant(before, after)
@@ -172,6 +188,7 @@ spec fn only_confirms(before: State, after: State) -> Bool {
   after.batch_end is none
     and after.confirmed_batches == before.confirmed_batches + 1
     and has_same_plant(before, after)
+    and has_same_numbers(before, after)
     and after.last_position == before.last_position
     and every position: Position {
       after.backlog.row(position)
@@ -186,6 +203,7 @@ spec fn may_thin(state: State, position: Position) -> Bool {
 spec fn only_thins(before: State, after: State) -> Bool {
   has_same_batch(before, after)
     and has_same_plant(before, after)
+    and has_same_numbers(before, after)
     and after.last_position == before.last_position
     and every position: Position {
       after.backlog.row(position) == before.backlog.row(position)

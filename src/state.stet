@@ -211,10 +211,20 @@ pub fn State.take_turn(
   // A producer is kept waiting only by thinning that has more rounds to do.
   claim messages.is_empty() or not result.is_empty() or @is_thinning
 
+  // Each answer is true of its own message, and just those that get an OK use up numbers.
+  claim @next_number(producer) == (old self).next_number(producer) + count_accepted(result)
+  claim @last_position == old @last_position + count_accepted(result)
   claim every i, answer in result {
-    if answer is :accepted(number) {
-      number == messages[i].number
-        and @has_as_sent(old @last_position + count_accepted(result[..i]) + 1, messages[i].content)
+    earlier = count_accepted(result[..i])
+    next = (old self).next_number(producer) + earlier
+    match answer {
+      :accepted(number) => number == next
+        and messages[i].number == next
+        and @has_as_sent(old @last_position + earlier + 1, messages[i].content)
+      :expected(number) => number == next and messages[i].number != next
+      :unknown_sensor =>
+        messages[i].content is :reading(name, _) and (old @sensors).row(name) is none
+      :full => messages[i].number == next
     }
   }
 
