@@ -55,7 +55,7 @@ Later, the records system calls. Two readings have gone, and neither was more th
     OK
 
 ## The protocol
-A request is a line of words, of at most 512 bytes. Replies come in order, so a client may send many lines without waiting. A time is in milliseconds since 1970. A value is a decimal from -1000000000 to 1000000000, with at most six places. A name or a state is 1 to 64 letters, digits, `-`, `_` or `.`.
+A request is a line of words, of at most 512 bytes. Replies come in order, so a client may send 500 lines without waiting, or any number if it reads the replies as they come. One that leaves too many unread for a minute is disconnected. A time is in milliseconds since 1970. A value is a decimal from -1000000000 to 1000000000, with at most six places. A name or a state is 1 to 64 letters, digits, `-`, `_` or `.`.
 
 | A producer sends | And gets |
 |-|-|
@@ -79,6 +79,8 @@ A refused message doesn't use up its number, so later ones can't overtake it. Af
 | `PUMP name time state`, `VALVE name time state` | An event, as it was sent |
 | `READING sensor time value` | A reading, with none removed since the sensor's last |
 | `STRETCH sensor time0 value0 time1 value1 removed error` | A new reading at time1. Since the last, at time0, `removed` readings have gone, and none was more than `error` above or below the straight line between the two |
+
+A `READING` whose time isn't after its sensor's last starts a new curve. The errors are true of each curve by itself, so draw the lines in the order of delivery, and don't sort a late reading into an earlier stretch.
 
 Four replies close the connection: `ERR bad` for a malformed line, `ERR denied` for a wrong token, `ERR busy` for too many connections, and `ERR down` if a change couldn't be saved. After `ERR down`, the change may or may not have happened.
 

@@ -508,3 +508,31 @@ test "the server starts on a full disk, and hands out its open batch" {
     expect send("again", "FETCH 10") == batch
   })
 }
+
+test "after a stop or a kill with no free space on the disk, batches can be fetched and confirmed" {
+  with_server(() => {
+    expect send("plc", "PUMP 1 p1 1 on\nPUMP 2 p1 2 off") == "OK 1\nOK 2"
+    if each(true, false) { send_sigterm() } else { scenarios.kill() }
+    scenarios.main_host().edit_disk(disk => { disk.free_bytes = 0 })
+    start([])
+    sign_in_records("again")
+    expect send("again", "FETCH 1\nCONFIRM 1") == "BATCH 1 1\nPUMP p1 1 on\nOK"
+    expect send("again", "FETCH 1\nCONFIRM 2") == "BATCH 2 1\nPUMP p1 2 off\nOK"
+  })
+}
+
+test "after a power loss with no free space, nothing is saved until some is freed" {
+  with_server(() => {
+    expect send("plc", "PUMP 1 p1 1 on") == "OK 1"
+    power_loss()
+    scenarios.main_host().edit_disk(disk => { disk.free_bytes = 0 })
+    start([])
+    sign_in_records("full")
+    expect send("full", "FETCH 1") == "ERR down"
+
+    scenarios.main_host().edit_disk(disk => { disk.free_bytes = 1 << 30 })
+    wait(1m)
+    sign_in_records("freed")
+    expect send("freed", "FETCH 1\nCONFIRM 1") == "BATCH 1 1\nPUMP p1 1 on\nOK"
+  })
+}

@@ -58,7 +58,7 @@ fn State.needs_thinning(self, fits: Capacity) -> Bool {
   @is_thinning or (@is_full(fits) and @next_to_thin() is not none)
 }
 
-// The least important sensor that may have a reading to spare. Equals take turns, oldest first.
+// The least important sensor that may have a reading to spare, and of equals, the furthest behind.
 fn State.next_to_thin(self) -> Name? {
   claim if result is some(name) { @is_unsettled(name) }
   claim every other: Name {
