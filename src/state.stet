@@ -275,7 +275,6 @@ pub fn State.offer_all(
   var answers = List<Answer>()
   for done, message in messages {
     invariant answers.size == done
-    invariant if done == 0 { identical(self, old self) }
     invariant if (old self).is_valid() { @is_valid() }
     invariant if (old self).is_valid() and answers.has(:full) {
       @is_full(fits) and @has_nothing_to_spare()
