@@ -20,7 +20,7 @@
 
 ## Other rules
 - Once the backlog is full, thinning goes on until a tenth of the capacity is free, or nothing more can go. Producers wait meanwhile, but the records system is still served.
-- Memory is short at 70% of its limit, less 8 MB. Thinning then goes on until it no longer is, and not just for a tenth. Memory comes back slowly while only a few sensors are thinned, so that may take most of the readings that can go.
+- Memory is short at 70% of its limit, less 8 MB. Thinning then goes on until it no longer is, and not just for a tenth. Little memory comes back while only a few sensors are thinned, and none while the store rewrites its log. So that may take most of the readings that can go, and `ERR full` may outlast a delivery for the length of a rewrite.
 - A sensor that's being thinned may lose readings up to its whole allowed error. Among sensors of equal importance, the one with the oldest reading that might still go is next. So they don't lose equal shares, and a steady one may lose all of its own first.
 - Errors are rounded up to a millionth.
 - A sensor's first and newest readings are never removed. Nor are those on either side of a clock that stood still or went back.

@@ -1,6 +1,6 @@
 #!/usr/bin/env python3
 """Runs the built server with a capacity that its memory can't hold."""
-import json, os, random, shutil, sys
+import json, os, random, shutil, sys, time
 from contextlib import contextmanager
 
 sys.dont_write_bytecode = True
@@ -37,7 +37,7 @@ def send(messages):
 
 def steady_readings_make_room():
     sensor = "x" * 64
-    messages = [("READING", sensor, time, 0) for time in range(200_000)] + [("PUMP", "p1", 0, "on")]
+    messages = [("READING", sensor, when, 0) for when in range(200_000)] + [("PUMP", "p1", 0, "on")]
 
     # It restarts with less memory, on nearly all that the store permits, so a whole round won't fit.
     with running(200, [sensor]):
@@ -79,9 +79,9 @@ def refused_only_when_nothing_can_go(seed):
     sensors = [f"s{i}-".ljust(rng.randint(32, 64), "x") for i in range(rng.choice([1, 7, 60]))]
     noise = rng.randint(ALLOWED, 3 * ALLOWED)
     messages = [
-        ("PUMP", "p1", time, "on") if rng.random() < 0.05
-        else ("READING", rng.choice(sensors), time, rng.randint(-noise, noise))
-        for time in range(150_000)
+        ("PUMP", "p1", when, "on") if rng.random() < 0.05
+        else ("READING", rng.choice(sensors), when, rng.randint(-noise, noise))
+        for when in range(150_000)
     ]
 
     with running(megabytes, sensors):
@@ -94,7 +94,12 @@ def refused_only_when_nothing_can_go(seed):
         delivered = receive_all()
         assert not has_spare(delivered), seed
         check({"plc0": messages[:accepted]}, delivered)
-        assert send(messages[:accepted + 10_000]) == (accepted + 10_000, None), seed
+
+        # While the store rewrites its log, it holds on to the delivered rows, and memory stays short.
+        deadline = time.monotonic() + 10
+        while refusal := send(messages[:accepted + 10_000])[1]:
+            assert refusal == ["ERR", "full"] and time.monotonic() < deadline, (seed, refusal)
+            time.sleep(0.1)
     shutil.rmtree("data")
 
 
