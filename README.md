@@ -94,7 +94,7 @@ Four replies close the connection: `ERR bad` for a malformed line, `ERR denied` 
 
 **Proved of the functions that handle each request:**
 - Of messages that are sent together, each answer is the one for its own message. A message is accepted if it's in turn, any sensor that it names is known, and there's room, though it may have to wait for thinning first. The accepted ones go in the backlog as they were parsed, in order, and each uses up its number. A refused one changes nothing, though it may have set off thinning first.
-- A producer's turn answers at least one of its messages, unless thinning still has rounds to do. So if its round finishes the thinning, no other producer can take that room first.
+- A producer's turn answers at least one of its messages, unless thinning still has rounds to do. So if its round finishes the thinning, its next message is answered before another producer can take the room.
 - A new batch is the oldest entries, as many as were asked for or are waiting. A batch holds, once each and in order, just the entries that its confirmation removes. Any other confirmation changes nothing.
 - `ERR full` is the answer only when the backlog is at its capacity or memory is short, and no single reading outside the open batch can safely be removed.
 - A round of thinning touches a sensor only if it leaves the less important ones with nothing to spare. Each stretch that it makes counts exactly the readings that it replaces.
@@ -107,6 +107,7 @@ Four replies close the connection: `ERR bad` for a malformed line, `ERR denied` 
 **Only tested:**
 - that thinning starts only when the backlog is full, and goes on until a tenth is free or nothing more can go
 - telling when memory is short, and that thinning then frees some
+- that producers get their turns in order, so that a busy one delays another by only a few saves
 - that what's acknowledged survives crashes and disk faults
 - sign-in, the reading and writing of lines, and that each answer is sent to its client in order
 - reading the plant's file, and forgetting a sensor that has left it
