@@ -1,12 +1,7 @@
 # Notes
 
 ## Open questions about the spec
-- **Should a full disk start thinning too?** It doesn't. The backlog is full when it reaches the operator's capacity, or when memory runs short. If the disk fills first, producers get `ERR down`, so the capacity has to fit the disk. Thinning has to write before it frees anything, and would use up the small reserve that lets batches be confirmed.
-- **Do events get room of their own?** No. When nothing can be thinned, a new event is refused just as a reading is, and its producer has to keep it.
-- **What if a sensor's allowed error is lowered?** Removed readings can't be brought back. A stretch that was thinned earlier keeps its error, and states it. The new limit binds all later thinning.
-- **What if a sensor's clock goes back?** The reading is kept, and starts a new curve. Refusing it would let one wrong date, far in the future, shut the sensor out for good. But if the records system sorts a late reading into a stretch that was already thinned, its curve there can be beyond the allowed error. And a sensor that sends each time twice is never thinned.
-- **Should a run of readings go when no single one can?** It doesn't, since the spec speaks of a line between a reading's neighbors. With 0.5 allowed, 0, 0.4, -0.4, 0 counts as full, though the middle two could go together. Searching for such runs would make each refusal slower.
-- **Is a cautious error good enough?** A removed reading is assumed to be as far off as its stretch's error permits. So a stretch that was thinned more than once may state more than its true error, and producers may be refused while the true curve has slack. Knowing better means saving more for each stretch.
+- **Should signing in close a producer's earlier connections?** It doesn't, since answers have to stay as they were. So a line from a lost connection may still be accepted later, and until that's ruled out, it isn't safe to reuse its number for another message. README.md says how long to wait, and how to do without.
 
 ## Rules that must always hold
 1. However often my readings are thinned, the curve that I get is never further from any of them than its sensor's allowed error.
@@ -14,19 +9,28 @@
 3. I get every pump and valve event that was accepted, once, and in the order in which it was accepted.
 4. A batch that I've been handed stays exactly as it is until I confirm it.
 5. What was answered with OK survives a crash or a power failure.
-6. Nothing is thinned until space runs short, and a sensor is thinned only when the less important ones have nothing left to give.
-7. A producer is told that the backlog is full only when no more can safely be removed.
+6. Nothing is thinned until a message has no room. Of the sensors that may be thinned for it, one is thinned only when the less important ones have nothing left to give.
+7. A message is refused as full only when it has no room, and no sensor that may be thinned for it has a reading that can safely go.
 8. A busy producer can't keep my message waiting by taking the room that thinning frees.
+9. While a sensor or the events hold less than their reserve, their next message is never refused as full, whatever others have sent, unless memory is short or an edit has overdrawn the shared room.
+10. Unless memory is short, no sensor is thinned below its reserve for another's sake.
+11. With no reserves, every answer is as it was before there were reserves.
 
 ## Other rules
-- Once the backlog is full, thinning goes on until a tenth of the capacity is free, or nothing more can go. Producers wait meanwhile, but the records system is still served.
-- Memory is short at 70% of its limit, less 8 MB. Thinning then goes on until it no longer is, and not just for a tenth. Little memory comes back while only a few sensors are thinned, and none while the store rewrites its log. So that may take most of the readings that can go, and `ERR full` may outlast a delivery for the length of a rewrite.
+- Each sensor is a holder, and so are all events together. A holder's waiting entries fill its reserve first, and then use the shared room. A message has room if the backlog is below its capacity, and either its holder is under its reserve or the shared room has a free place.
+- For a message with no room, its own sensor may be thinned, and any other down to its reserve. That goes on until its holder has room for a tenth of its reserve and the shared room together, rounded up, or nothing more can go.
+- All producers wait meanwhile, even those with room, but the records system is still served. Thinning that has begun is finished for the same holder, even if its producer hangs up or the server restarts.
+- Memory is short at 70% of its limit, less 8 MB. That counts as full for everyone, and any sensor may be thinned, whatever its reserve. Thinning then goes on until it no longer is, and not just for a tenth. Little memory comes back while only a few sensors are thinned, and none while the store rewrites its log. So that may take most of the readings that can go, and `ERR full` may outlast a delivery for the length of a rewrite.
+- A full disk doesn't start thinning. Producers get `ERR down`, so the capacity has to fit the disk.
 - A sensor that's being thinned may lose readings up to its whole allowed error. Among sensors of equal importance, the one with the oldest reading that might still go is next. So they don't lose equal shares, and a steady one may lose all of its own first.
-- Errors are rounded up to a millionth.
+- A reading goes only if it's near enough to the line between its two neighbors, and a run doesn't go when no single one can. With 0.5 allowed, 0, 0.4, -0.4, 0 has nothing to spare.
+- Errors are rounded up to a millionth, and are cautious: a removed reading is assumed to be as far off as its stretch's error permits. So a stretch that was thinned more than once may state more than its true error, and producers may be refused while the true curve has slack.
+- If a sensor's allowed error is lowered, a stretch that was thinned earlier keeps its error, and states it. The new limit binds all later thinning.
+- If a sensor's clock stands still or goes back, the reading is kept, and starts a new curve. So a sensor that sends each time twice is never thinned.
 - A sensor's first and newest readings are never removed. Nor are those on either side of a clock that stood still or went back.
-- An open batch counts toward the capacity. There's one at a time, whichever records token fetched it, and it never expires.
+- An open batch counts toward the capacity, and toward what its holders hold. There's one at a time, whichever records token fetched it, and it never expires.
 - An event's name needn't be in the plant's file, and its time doesn't affect its place in the order.
-- A sensor that's taken out of the plant's file has its waiting readings delivered, but no longer thinned. If it's put back, its curve carries on from them. If none is left by then, it counts as a new sensor.
-- If the capacity is lowered below what's waiting, nothing is dropped. Producers are refused until thinning or confirming makes room.
+- A sensor that's taken out of the plant's file has its waiting readings delivered, but no longer thinned, and they use the shared room. If it's put back, its curve carries on from them. If none is left by then, it counts as a new sensor.
+- If the capacity is lowered below what's waiting, or an edit overdraws the shared room, nothing is dropped. A message with no room is refused until thinning or confirming makes some.
 - On a full disk, batches can still be fetched and confirmed. But after a power failure, or on a disk that copies on write, nothing can be saved until some space is freed. Only the open batch can be fetched meanwhile, and the server won't start if the plant's file has changed.
 - A connection that's silent for ten minutes is closed.
