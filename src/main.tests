@@ -307,6 +307,42 @@ test "however little room there is, a busy producer delays another by only a few
   })
 }
 
+// ## Reserves
+
+// A plant with the sensors rain and flow, of which rain is thinned first. An empty reserve is left
+// out of the file.
+fn plant_with(capacity: Int, events: Str = "", rain: Str = "", flow: Str = "") -> Text {
+  """
+    \{
+      "capacity": {capacity}{optional_field("event_reserve", events)},
+      "sensors": \{
+        "rain": \{"allowed_error": 0.5, "importance": 1{optional_field("reserve", rain)}},
+        "flow": \{"allowed_error": 0.5, "importance": 2{optional_field("reserve", flow)}}
+      }
+    }
+    """
+}
+
+fn optional_field(name: Str, value: Str) -> Text {
+  if value.is_empty() { "" } else { ", \"{name}\": {value}" }
+}
+
+test "a file whose reserves don't fit, or leave a holder no room, is refused with the reason" {
+  (file, reason) = each(
+    (plant_with(5, events: "2", flow: "4"), "the reserves add up to more than the capacity"),
+    (plant_with(5, events: "2", flow: "-1"), ":5: reserve must be at least 0"),
+    (plant_with(5, events: "2", flow: "1.5"), ":5: reserve must be a whole number"),
+    (plant_with(5, events: "-1"), ":2: event_reserve must be at least 0"),
+    (plant_with(5, events: "2", flow: "3"), "no shared room, and a sensor has no reserve"),
+    (plant_with(5, rain: "2", flow: "3"), "no shared room, and the events have no reserve"),
+  )
+  scenarios.run(main, autostart: false, settings: arguments, files: [("plant.json", file)], () => {
+    since = checkpoint()
+    start([])
+    expect since.exit_codes() == [2] and since.was_logged(reason)
+  })
+}
+
 // ## Drawn traffic
 // delivery.tests judges each change of the state. These judge the whole server, by its replies.
 
