@@ -73,6 +73,7 @@ test "a token lets a client do only its own job" {
     expect send("c", "PRODUCER records-0123456789abcdef\nPUMP 1 p1 1000 on") == "ERR denied"
     expect send("plc", "CONFIRM 1") == "ERR bad"
     expect send("records", "PUMP 1 p1 1000 on") == "ERR bad"
+    expect sign_in_producer("lab", "lab") == "OK 1" and send("lab", "ROOM") == "ERR bad"
   })
 }
 
@@ -340,6 +341,79 @@ test "a file whose reserves don't fit, or leave a holder no room, is refused wit
     since = checkpoint()
     start([])
     expect since.exit_codes() == [2] and since.was_logged(reason)
+  })
+}
+
+fn room() -> List<Text> { send("records", "ROOM").lines().map(line => "{line}") }
+
+// Sends a sensor's first readings, at times 1, 2, 3 and so on, and expects each to be accepted.
+fn send_readings(first_number: Int, sensor: Str, values: [Int]) {
+  for i, value in values {
+    number = first_number + i
+    expect send("plc", "READING {number} {sensor} {i + 1} {value}") == "OK {number}"
+  }
+}
+
+fn send_events(first_number: Int, count: Int) {
+  for n in first_number..first_number + count {
+    expect send("plc", "PUMP {n} p1 {n} on") == "OK {n}"
+  }
+}
+
+// Cuts the power, starts the server with this plant's file, and signs in "plc" and "records" again.
+fn restart_with(file: Str) {
+  power_loss()
+  write_file("plant.json", file)
+  start([])
+  for connection in ["plc", "records"] { close(connection) }
+  expect sign_in_producer("plc").starts_with("OK")
+  sign_in_records("records")
+}
+
+test "the reserves may take up the whole capacity" {
+  with_plant(plant_with(5, events: "2", rain: "1", flow: "2"), () => {
+    expect room() == ["ROOM 4", "SHARED 0 0", "EVENTS 0 2", "SENSOR flow 0 2", "SENSOR rain 0 1"]
+  })
+}
+
+test "entries fill their holder's reserve first, and are held until they're confirmed" {
+  with_plant(plant_with(20, events: "2", flow: "3"), () => {
+    send_readings(1, "flow", [0, 9, 0, 9])
+    send_events(5, 1)
+    send_readings(6, "rain", [0, 9])
+    held: List<Text> = ["ROOM 4", "SHARED 3 15", "EVENTS 1 2", "SENSOR flow 4 3", "SENSOR rain 2 0"]
+    expect room() == held
+    expect send("records", "FETCH 2").starts_with("BATCH 1 2") and room() == held
+
+    expect send("records", "CONFIRM 1") == "OK"
+    expect room() == ["ROOM 4", "SHARED 2 15", "EVENTS 1 2", "SENSOR flow 2 3", "SENSOR rain 2 0"]
+    restart_with(plant_with(20, rain: "1", flow: "1"))
+    expect room() == ["ROOM 4", "SHARED 3 18", "EVENTS 1 0", "SENSOR flow 2 1", "SENSOR rain 2 1"]
+  })
+}
+
+// A plant whose sensors each have a reserve of 1.
+fn plant_of_sensors(capacity: Int, names: [Text]) -> Text {
+  policy = `{"allowed_error": 0, "importance": 0, "reserve": 1}`
+  sensors = names.map(name => "\"{name}\": {policy}").join(", ")
+  "\{\"capacity\": {capacity}, \"sensors\": \{{sensors}}}"
+}
+
+test "sensors are listed in byte order, and one that has left the file only while it holds any" {
+  with_plant(plant_of_sensors(9, ["a1", "a", "_", "B", "a-", "gone"]), () => {
+    for i, name in ["a1", "a", "B", "a-"] { send_readings(i + 1, name, [0]) }
+    restart_with(plant_of_sensors(9, ["a-", "_", "9"]))
+    expect room() == [
+      "ROOM 8",
+      "SHARED 3 6",
+      "EVENTS 0 0",
+      "SENSOR 9 0 1",
+      "SENSOR B 1 0",
+      "SENSOR _ 0 1",
+      "SENSOR a 1 0",
+      "SENSOR a- 1 1",
+      "SENSOR a1 1 0",
+    ]
   })
 }
 

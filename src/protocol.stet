@@ -1,12 +1,12 @@
 // The lines that clients send and receive. README.md describes them.
 import ./curve { Amount, Reading, Time, Value }
 import ./entries { Entry, Equipment, Event, Name }
-import ./state { Answer, Batch, BatchNumber, BatchSize, Message, MessageNumber }
+import ./state { Answer, Batch, BatchNumber, BatchSize, Message, MessageNumber, Room }
 
 pub data BadLine {}
 
 pub type SignIn = producer(token: Text) | records(token: Text)
-pub type Request = fetch(BatchSize) | confirm(BatchNumber) | status
+pub type Request = fetch(BatchSize) | confirm(BatchNumber) | status | room
 
 // Parses a connection's first line.
 pub fn parse_sign_in(line: [u8]) -> SignIn {
@@ -33,6 +33,7 @@ pub fn parse_request(line: [u8]) -> Request {
     ["FETCH", size] => :fetch(BatchSize.of(parse_number(size)) else fail BadLine {})
     ["CONFIRM", number] => :confirm(BatchNumber.of(parse_number(number)) else fail BadLine {})
     ["STATUS"] => :status
+    ["ROOM"] => :room
     else => fail BadLine {}
   }
 }
@@ -82,6 +83,17 @@ pub fn answer_line(answer: Answer) -> Text {
 pub fn batch_text(batch: Batch) -> Text {
   var text = "BATCH {batch.number} {batch.entries.size}"
   for entry in batch.entries { text.add("\n{entry_line(entry)}") }
+  text
+}
+
+pub fn room_text(room: Room) -> Text {
+  var text = "ROOM {2 + room.sensors.size}"
+  text.add("\nSHARED {room.shared_used} {room.shared_size}")
+  text.add("\nEVENTS {room.events.held} {room.events.reserve}")
+  for (name, holding) in room.sensors {
+    text.add("\nSENSOR {name} {holding.held} {holding.reserve}")
+  }
+
   text
 }
 

@@ -28,6 +28,6 @@ test "a malformed message is refused" {
 
 test "a malformed request is refused" {
   expect parse_request(
-    each("FETCH", "FETCH 0", "FETCH 1001", "CONFIRM 0", "CONFIRM x")
+    each("FETCH", "FETCH 0", "FETCH 1001", "CONFIRM 0", "CONFIRM x", "ROOM 1")
   ) fails BadLine {}
 }

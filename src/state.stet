@@ -1,5 +1,5 @@
 // The saved data.
-part originals, safeguards, spare, thinning, proofs/state, proofs/thinning
+part originals, room, safeguards, spare, thinning, proofs/state, proofs/thinning
 
 import server/saved_state
 import server/store
@@ -33,6 +33,10 @@ data Sensor {
   settled_through: Position = 0,
   // That's true of all of its stretches.
   is_settled: Bool = false,
+  // The empty places in its reserve.
+  vacancies: Size = 0,
+  // It has a reserve, and holds no more than that.
+  is_protected: Bool = false,
 }
 
 data SensorIndexes { unsettled: store.Index<(Size, Position)> }
@@ -45,17 +49,25 @@ SensorIndexes is store.Indexes<Name, Sensor> {
   }
 }
 
-data BacklogIndexes { sensor: store.Index<Text> }
+// Every event has the key 0, so that they can be counted.
+data BacklogIndexes { sensor: store.Index<Text>, event: store.Index<Int> }
 
 BacklogIndexes is store.Indexes<Position, Entry> {
   fn add_keys(edit self, _position: Position, entry: Entry) {
-    if entry is :reading(name, _) { @sensor.add(name) }
+    match entry {
+      :reading(name, _) => @sensor.add(name)
+      :event(_) => @event.add(0)
+    }
   }
 }
 
 pub type State {
   pub readonly capacity: Capacity = 1,
+  event_reserve: Size = 0,
   sensors: store.Table<Name, Sensor, store.InMemory, SensorIndexes> = store.Table(),
+  // Totals over the sensors, so that no message has to visit them all.
+  sensor_reserves: Int = 0,
+  sensor_vacancies: Int = 0,
   backlog: store.Table<Position, Entry, store.InMemory, BacklogIndexes> = store.Table(),
   last_position: Position = 0,
   next_numbers: store.Table<Text, MessageNumber> = store.Table(),  // by producer
@@ -71,9 +83,11 @@ pub const database = saved_state.Database<State>.new()
 
 pub fn State.new() -> State { State {} }
 
-// The capacity, and the policy of each sensor in the plant's file, are as the file has them.
+// The capacity, the events' reserve, and the policy of each sensor in the plant's file, are as the
+// file has them.
 spec fn State.follows(self, plant: Plant) -> Bool {
   @capacity == plant.capacity
+    and @event_reserve == plant.event_reserve
     and every name, policy in plant.sensors { @sensors.row(name)?.policy == policy }
 }
 
@@ -81,6 +95,7 @@ pub fn State.is_configured_as(self, plant: Plant) -> Bool {
   claim if result { @follows(plant) }
 
   @capacity == plant.capacity
+    and @event_reserve == plant.event_reserve
     and @sensors.size() == plant.sensors.size
     and plant.sensors.all((name, policy) => @sensors.get(name)?.policy == policy)
 }
@@ -92,8 +107,9 @@ pub fn State.configure(edit self, plant: Plant) {
   claim if (old self).is_valid() { @is_valid() }
 
   @capacity = plant.capacity
+  @event_reserve = plant.event_reserve
   for name in @sensors.all().keys() {
-    if not plant.sensors.has(name) { @sensors.remove(name) }
+    if not plant.sensors.has(name) { @remove_sensor(name) }
   }
 
   for name, policy in plant.sensors {
@@ -101,7 +117,7 @@ pub fn State.configure(edit self, plant: Plant) {
 
     known = @sensors.get(name)
     if known?.policy != policy {
-      @sensors.put(name, Sensor { policy, newest: known?.newest else @newest_waiting(name) })
+      @put_sensor(name, Sensor { policy, newest: known?.newest else @newest_waiting(name) })
     }
   }
 }
@@ -122,9 +138,9 @@ pub type Memory = enough | short
 const any_number: Capacity = Size.largest()
 
 // How many entries may wait, if the memory holds only `fits`.
-fn State.room(self, fits: Capacity) -> Capacity { min(@capacity, fits) }
+fn State.max_waiting(self, fits: Capacity) -> Capacity { min(@capacity, fits) }
 
-fn State.is_full(self, fits: Capacity) -> Bool { @waiting() >= @room(fits) }
+fn State.is_full(self, fits: Capacity) -> Bool { @waiting() >= @max_waiting(fits) }
 
 fn State.readings_from(
   self,
@@ -326,7 +342,7 @@ pub fn State.offer(
 fn State.append_reading(edit self, name: Name, reading: Reading) {
   sensor = @sensors.get(name) else panic("the caller found this sensor")
   @append(:reading(name, curve.stretch_to(reading, sensor.newest)))
-  @sensors.put(name, Sensor { ..sensor, newest: reading, is_settled: false })
+  @put_sensor(name, Sensor { ..sensor, newest: reading, is_settled: false })
 }
 
 fn State.append(edit self, take entry: Entry) {
@@ -399,7 +415,7 @@ pub fn State.confirm(edit self, number: BatchNumber) -> Bool {
         or (other <= end and @backlog.row(other) is none)
     }
 
-    @backlog.remove(position)
+    @remove_entry(position)
   }
 
   @confirmed_batches = number

@@ -125,6 +125,7 @@ fn serve_records(edit connection: listener.Connection) {
       :fetch(max_size) => fetch(max_size)
       :confirm(number) => confirm(number)
       :status => status()
+      :room => protocol.room_text(database.state().room())
     }
 
     connection.send("{reply}\n")

@@ -36,7 +36,7 @@ pub fn State.make_room(edit self, fits: Capacity = any_number, effort: Effort = 
 
   if not (@is_full(fits) or @is_thinning) { return }
 
-  target = @room(fits) - @room(fits).ceil_div(10)
+  target = @max_waiting(fits) - @max_waiting(fits).ceil_div(10)
   var examined = 0
   while @waiting() > target and examined < effort.round {
     invariant every thinned: Name {
@@ -125,7 +125,7 @@ fn State.thin_window(edit self, name: Name, max_size: WindowSize) -> Size {
   }
 
   sensor.is_settled = untouched == parts.size and parts.size < max_size
-  @sensors.put(name, sensor)
+  @put_sensor(name, sensor)
   prove if (old self).is_valid() { @is_valid() } by {
     marks_stay_true(old self, self, name, positions, parts, untouched, max_size)
     others_keep_marks(old self, self, name)

@@ -1,0 +1,103 @@
+// Who holds the backlog's places. A holder's entries fill its reserve first, and the rest of them
+// use the shared room.
+part of state
+
+pub type Holder = events | sensor(Name)
+
+// All of the holder's waiting entries, including those in the open batch.
+fn State.held(self, holder: Holder) -> Int {
+  match holder {
+    :events => @backlog.count_by(it => it.event, 0)
+    :sensor(name) => @backlog.count_by(it => it.sensor, name)
+  }
+}
+
+fn State.reserve(self, holder: Holder) -> Size {
+  match holder {
+    :events => @event_reserve
+    :sensor(name) => @sensors.get(name)?.policy.reserve else 0
+  }
+}
+
+// The empty places in the holder's reserve.
+fn State.vacancies(self, holder: Holder) -> Int { max(@reserve(holder) - @held(holder), 0) }
+
+fn State.shared_size(self) -> Int { @capacity - @event_reserve - @sensor_reserves }
+
+// The empty places that aren't in any reserve. It's negative while the shared room is overdrawn.
+fn State.shared_free(self) -> Int {
+  @capacity - @waiting() - @vacancies(:events) - @sensor_vacancies
+}
+
+// ## Keeping count
+
+// Saves a sensor's row, with its counts and the totals brought up to date. Whatever adds or removes
+// a sensor's readings has to end with this.
+fn State.put_sensor(edit self, name: Name, take sensor: Sensor) {
+  reserve = sensor.policy.reserve
+  sensor.vacancies = 0
+  sensor.is_protected = false
+  if reserve > 0 and Size.of(reserve - @held(:sensor(name))) is some(vacancies) {
+    sensor.vacancies = vacancies
+    sensor.is_protected = true
+  }
+
+  was = @sensors.get(name)
+  if was == sensor { return }
+  @sensor_reserves += reserve - (was?.policy.reserve else 0)
+  @sensor_vacancies += sensor.vacancies - (was?.vacancies else 0)
+  @sensors.put(name, sensor)
+}
+
+fn State.remove_sensor(edit self, name: Name) {
+  was = @sensors.get(name) else return
+  @sensor_reserves -= was.policy.reserve
+  @sensor_vacancies -= was.vacancies
+  @sensors.remove(name)
+}
+
+fn State.remove_entry(edit self, position: Position) {
+  entry = @backlog.get(position)
+  @backlog.remove(position)
+  if entry is some(:reading(name, _)) and @sensors.get(name) is some(sensor) {
+    @put_sensor(name, sensor)
+  }
+}
+
+// ## Showing it
+
+pub data Holding { held: Int, reserve: Size }
+
+pub data Room {
+  shared_used: Int,
+  shared_size: Int,
+  events: Holding,
+  sensors: List<(Name, Holding)>,  // in byte order of name
+}
+
+pub fn State.room(self) -> Room {
+  var names = @sensors.all().keys() + @sensors_with_readings()
+  names.sort()
+  names.dedup()
+  Room {
+    shared_used: @shared_size() - @shared_free(),
+    shared_size: @shared_size(),
+    events: @holding(:events),
+    sensors: names.map(name => (name, @holding(:sensor(name)))),
+  }
+}
+
+fn State.holding(self, holder: Holder) -> Holding {
+  Holding { held: @held(holder), reserve: @reserve(holder) }
+}
+
+// This includes those that have left the plant's file. It reads only one entry of each.
+fn State.sensors_with_readings(self) -> List<Name> {
+  var names = List<Name>(), last: Text = ""
+  while @backlog.all_by(it => it.sensor).after(last).limit(1).values() is [:reading(name, _)] {
+    last = name
+    names.push(name)
+  }
+
+  names
+}
