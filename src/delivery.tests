@@ -3,7 +3,7 @@ import json
 import server/saved_state
 import ./plant { Plant }
 import ./protocol
-import ./state { Effort, State }
+import ./state { Effort, holder_of, State }
 import ./traffic { could_remove, first_setup, Line, Owed, Producer, Sensor, Sent, Setup, Source }
 
 type Run {
@@ -93,12 +93,13 @@ fn Run.would_answer(self) -> Bool {
   state.offer("plc", parsed(line)) is not none
 }
 
-fn Run.make_room(edit self) {
+fn Run.make_room(edit self, sent: Sent) {
   capacity = @owed.setup.capacity
   if @state.waiting() >= capacity { @is_short = true }
   may_thin = @is_short and 10 * @state.waiting() > 9 * capacity
   earlier = @waiting_curves()
-  change(edit @state, (edit state) => state.make_room(effort: @effort))
+  holder = holder_of(parsed(sent.line()).content)
+  change(edit @state, (edit state) => state.make_room(holder, effort: @effort))
 
   curves = @waiting_curves()
   spare = @spare_importances(curves)
@@ -152,7 +153,7 @@ fn Run.send(edit self, producer: Producer, interrupt_every: Int) {
   var answered = @offer(producer, group)
   while answered < group.size {
     if @source.below(interrupt_every) == 0 { @interrupt() }
-    @make_room()
+    @make_room(group[answered])
 
     // Few rounds leave work for another, so interrupt those more often.
     if @is_short and @source.below(interrupt_every) < 4 {

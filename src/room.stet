@@ -4,6 +4,13 @@ part of state
 
 pub type Holder = events | sensor(Name)
 
+pub fn holder_of(content: Content) -> Holder {
+  match content {
+    :event(_) => :events
+    :reading(name, _) => :sensor(name)
+  }
+}
+
 // All of the holder's waiting entries, including those in the open batch.
 fn State.held(self, holder: Holder) -> Int {
   match holder {
@@ -27,6 +34,16 @@ fn State.shared_size(self) -> Int { @capacity - @event_reserve - @sensor_reserve
 // The empty places that aren't in any reserve. It's negative while the shared room is overdrawn.
 fn State.shared_free(self) -> Int {
   @capacity - @waiting() - @vacancies(:events) - @sensor_vacancies
+}
+
+// How many more of the holder's messages could be accepted, if there's enough memory.
+fn State.room_for(self, holder: Holder) -> Int {
+  min(@capacity - @waiting(), @vacancies(holder) + max(@shared_free(), 0))
+}
+
+fn State.has_room(self, holder: Holder, fits: Fits) -> Bool {
+  if fits is some(most) and @waiting() >= most { return false }
+  @room_for(holder) > 0
 }
 
 // ## Keeping count

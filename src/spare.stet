@@ -31,8 +31,17 @@ spec fn State.has_spare(self, name: Name) -> Bool {
   }
 }
 
-spec fn State.has_nothing_to_spare(self) -> Bool {
-  every name: Name { not @has_spare(name) }
+// The sensor has a reading to spare, and may be thinned for the holder's message: it's the holder
+// itself, or it holds more than its reserve, or memory is short.
+spec fn State.can_give(self, name: Name, holder: Holder, fits: Fits) -> Bool {
+  @has_spare(name)
+    and (holder == :sensor(name)
+      or @held(:sensor(name)) > @reserve(:sensor(name))
+      or fits is not none)
+}
+
+spec fn State.has_nothing_to_spare(self, holder: Holder, fits: Fits) -> Bool {
+  every name: Name { not @can_give(name, holder, fits) }
 }
 
 // The stretch starts at the previous reading, unless the sensor's clock stood still or went back.
@@ -88,7 +97,12 @@ spec fn State.is_less_important(self, name: Name, other: Name) -> Bool {
     and sensor.policy.importance < rival.policy.importance
 }
 
-spec fn State.is_unsettled(self, name: Name) -> Bool { @sensors.row(name)?.is_settled == false }
+// By its marks, the sensor may have a reading to give for the holder's message.
+spec fn State.is_candidate(self, name: Name, holder: Holder, fits: Fits) -> Bool {
+  @sensors.row(name) is some(sensor)
+    and not sensor.is_settled
+    and (not sensor.is_protected or holder == :sensor(name) or fits is not none)
+}
 
 spec fn has_same_curve(before: State, after: State, name: Name) -> Bool {
   every position: Position {

@@ -20,7 +20,7 @@ pub type Answer =
   | accepted(MessageNumber)
   | expected(MessageNumber)  // The message is out of turn, and this is the one that's next.
   | unknown_sensor
-  | full  // There's no room, and no reading can safely be removed.
+  | full  // There's no room for it, and no reading can safely be removed to make some.
 
 pub type BatchNumber = Size where it >= 1
 pub type BatchSize = Int where 1 <= it <= 1_000
@@ -39,12 +39,22 @@ data Sensor {
   is_protected: Bool = false,
 }
 
-data SensorIndexes { unsettled: store.Index<(Size, Position)> }
+// Sensors are thinned in this order: the least important, and of equals, the furthest behind.
+fn Sensor.rank(self) -> (Size, Position) { (@policy.importance, @settled_through) }
+
+// Each unsettled sensor is in one of these, so that a search can leave out the protected ones.
+data SensorIndexes {
+  unprotected: store.Index<(Size, Position)>,
+  protected: store.Index<(Size, Position)>,
+}
 
 SensorIndexes is store.Indexes<Name, Sensor> {
   fn add_keys(edit self, _name: Name, sensor: Sensor) {
-    if not sensor.is_settled {
-      @unsettled.add((sensor.policy.importance, sensor.settled_through))
+    if sensor.is_settled { return }
+    if sensor.is_protected {
+      @protected.add(sensor.rank())
+    } else {
+      @unprotected.add(sensor.rank())
     }
   }
 }
@@ -74,7 +84,8 @@ pub type State {
   confirmed_batches: Size = 0,
   // The batch that has been handed out is the backlog up to and including this position.
   batch_end: Position? = none,
-  is_thinning: Bool = false,  // `make_room` has more rounds to do.
+  is_thinning: Bool = false,       // `make_room` has more rounds to do.
+  thinning_for: Holder = :events,  // whose message those rounds are for
 }
 
 pub State is store.Tables
@@ -134,13 +145,8 @@ pub fn State.waiting(self) -> Size { @backlog.size() }
 
 pub type Memory = enough | short
 
-// How many entries fit while there's enough memory.
-const any_number: Capacity = Size.largest()
-
-// How many entries may wait, if the memory holds only `fits`.
-fn State.max_waiting(self, fits: Capacity) -> Capacity { min(@capacity, fits) }
-
-fn State.is_full(self, fits: Capacity) -> Bool { @waiting() >= @max_waiting(fits) }
+// How many entries the memory holds while it's short, or none while there's enough.
+pub type Fits = Capacity?
 
 fn State.readings_from(
   self,
@@ -167,13 +173,13 @@ pub fn State.next_number(self, producer: Str) -> MessageNumber {
   @next_numbers.get(producer) else 1
 }
 
-// Whether this is the message's answer, once `earlier` others of its producer's have been accepted.
+// Whether the message can get this answer, once `earlier` others of its producer's have been
+// accepted. `suits_room` chooses between OK and full.
 spec fn State.is_answer(
   self,
   producer: Str,
   earlier: Int,
   message: Message,
-  fits: Capacity,
   answer: Answer,
 ) -> Bool {
   next = @next_number(producer) + earlier
@@ -181,10 +187,41 @@ spec fn State.is_answer(
     answer is :expected(number) and number == next
   } else if message.content is :reading(name, _) and @sensors.row(name) is none {
     answer is :unknown_sensor
-  } else if @waiting() + earlier >= min(@capacity, fits) {
-    answer is :full
   } else {
-    answer == :accepted(message.number)
+    answer is :full or answer == :accepted(message.number)
+  }
+}
+
+// The backlog is below its capacity, and the holder is under its reserve or can use the shared
+// room.
+spec fn State.has_place(self, holder: Holder, fits: Fits) -> Bool {
+  in_reserves = min(@held(:events), @event_reserve) + @sensor_reserves - @sensor_vacancies
+  @waiting() < min(@capacity, fits else @capacity)
+    and (@held(holder) < @reserve(holder) or @waiting() - in_reserves < @shared_size())
+}
+
+// A message is accepted only if it has room, and refused only if it has none and none can be made.
+spec fn State.suits_room(self, holder: Holder, fits: Fits, answer: Answer) -> Bool {
+  match answer {
+    :accepted(_) => @has_place(holder, fits)
+    :full => not @has_place(holder, fits) and @has_nothing_to_spare(holder, fits)
+    :expected(_) | :unknown_sensor => true
+  }
+}
+
+// The answer suited the room as it was before the entries after `last_position` were added.
+spec fn State.suited_room(
+  self,
+  last_position: Int,
+  holder: Holder,
+  fits: Fits,
+  answer: Answer,
+) -> Bool {
+  any moment: State {
+    moment.is_valid()
+      and moment.last_position == last_position
+      and only_appends(moment, self)
+      and moment.suits_room(holder, fits, answer)
   }
 }
 
@@ -244,18 +281,26 @@ pub fn State.take_turn(
     }
   }
 
-  claim if (old self).is_valid() and result.has(:full) { @has_nothing_to_spare() }
-  claim if result.has(:full) { memory is :short or @waiting() >= @capacity }
+  claim if (old self).is_valid() {
+    every i, answer in result {
+      @suited_room(
+        old @last_position + count_accepted(result[..i]),
+        holder_of(messages[i].content),
+        if memory is :short { max((old self).waiting(), 1) } else { none },
+        answer,
+      )
+    }
+  }
 
   // While memory is short, the backlog can't grow, and only a small round is sure to fit.
-  (fits, effort): (Capacity, Effort) = match memory {
-    :enough => (any_number, Effort {})
+  (fits, effort): (Fits, Effort) = match memory {
+    :enough => (none, Effort {})
     :short => (max(@waiting(), 1), Effort { round: window_size })
   }
 
   answers = @offer_all(producer, messages, fits)
-  if not answers.is_empty() { return answers }
-  @make_room(fits, effort)
+  if not answers.is_empty() or messages.is_empty() { return answers }
+  @make_room(holder_of(messages[0].content), fits, effort)
   @offer_all(producer, messages, fits)
 }
 
@@ -264,17 +309,18 @@ pub fn State.offer_all(
   edit self,
   producer: Str,
   messages: [Message],
-  fits: Capacity = any_number,
+  fits: Fits = none,
 ) -> List<Answer> {
   claim only_appends(old self, self)
   claim if (old self).is_valid() { @is_valid() }
   claim result.size <= messages.size
-  claim result.size == messages.size or @needs_thinning(fits)
+  claim result.size == messages.size
+    or @needs_thinning(holder_of(messages[result.size].content), fits)
   claim if result.is_empty() { identical(self, old self) }
 
   // Each answer is the one for its own message.
   claim every i, answer in result {
-    (old self).is_answer(producer, count_accepted(result[..i]), messages[i], fits, answer)
+    (old self).is_answer(producer, count_accepted(result[..i]), messages[i], answer)
   }
 
   // The accepted messages go in the backlog in their order, and nothing else does.
@@ -285,17 +331,18 @@ pub fn State.offer_all(
     }
   }
 
-  // The backlog is called full only when no reading can safely be removed.
-  claim if (old self).is_valid() and result.has(:full) { @has_nothing_to_spare() }
+  // Each message is accepted or called full by the room that those before it have left.
+  claim if (old self).is_valid() {
+    every i, answer in result {
+      last = old @last_position + count_accepted(result[..i])
+      @suited_room(last, holder_of(messages[i].content), fits, answer)
+    }
+  }
 
   var answers = List<Answer>()
   for done, message in messages {
     invariant answers.size == done
     invariant if (old self).is_valid() { @is_valid() }
-    invariant if (old self).is_valid() and answers.has(:full) {
-      @is_full(fits) and @has_nothing_to_spare()
-    }
-
     invariant has_accepted(old self, self, producer, count_accepted(answers))
 
     answers.push(@offer(producer, message, fits) else break)
@@ -305,17 +352,14 @@ pub fn State.offer_all(
 }
 
 // Returns none if the message has to wait for `make_room`.
-pub fn State.offer(
-  edit self,
-  producer: Str,
-  message: Message,
-  fits: Capacity = any_number,
-) -> Answer? {
+pub fn State.offer(edit self, producer: Str, message: Message, fits: Fits = none) -> Answer? {
   claim only_appends(old self, self)
   claim if (old self).is_valid() { @is_valid() }
-  claim if (old self).is_valid() and result is some(:full) { @has_nothing_to_spare() }
-  claim result is not none or @needs_thinning(fits)
-  claim if result is some(answer) { (old self).is_answer(producer, 0, message, fits, answer) }
+  claim result is not none or @needs_thinning(holder_of(message.content), fits)
+  claim if result is some(answer) { (old self).is_answer(producer, 0, message, answer) }
+  claim if (old self).is_valid() and result is some(answer) {
+    (old self).suits_room(holder_of(message.content), fits, answer)
+  }
 
   // An accepted message is the newest entry, and a refused one leaves no trace.
   claim if result is some(:accepted(_)) {
@@ -327,8 +371,9 @@ pub fn State.offer(
   next = @next_number(producer)
   if message.number != next { return :expected(next) }
   if message.content is :reading(name, _) and not @sensors.has(name) { return :unknown_sensor }
-  if @needs_thinning(fits) { return none }
-  if @is_full(fits) { return :full }
+  holder = holder_of(message.content)
+  if @needs_thinning(holder, fits) { return none }
+  if not @has_room(holder, fits) { return :full }
 
   match message.content {
     :event(event) => @append(:event(event))

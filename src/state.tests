@@ -161,6 +161,71 @@ test "a sensor that's put back in the plant's file carries on from its last wait
   expect state.count("flow") == 2
 }
 
+// ## Reserves
+
+fn reserved(capacity: Capacity, flow: Size, level: Size, events: Size = 0) -> Plant {
+  sensors = Map<Name, Policy>.of_pairs([
+    ("flow", Policy { allowed_error: 1, importance: 1, reserve: flow }),
+    ("level", Policy { allowed_error: 1, importance: 2, reserve: level }),
+  ])
+  Plant { capacity, event_reserve: events, sensors }
+}
+
+// Rounds that remove one reading at most, so that thinning stops just where it should.
+const least_effort = Effort { window: 2, round: 1 }
+
+fn State.finish_thinning(edit self, holder: Holder) {
+  @make_room(holder, effort: least_effort)
+  while @is_thinning { @make_room(holder, effort: least_effort) }
+}
+
+test "thinning frees a tenth of the holder's reserve and the shared room, rounded up" {
+  (holder, freed): (Holder, Int) = each((:events, 3), (:sensor("flow"), 5), (:sensor("level"), 7))
+  var state = state_of(reserved(81, flow: 20, level: 40))
+  for time in 0..41 { expect state.read("flow", time, 0) }
+  for time in 0..40 { expect state.read("level", time, 0) }
+
+  state.finish_thinning(holder)
+  expect state.count("flow") == 41 - freed and state.count("level") == 40
+}
+
+test "thinning is finished for the holder that it began for, and then starts for the next" {
+  var state = state_of(reserved(101, flow: 50, level: 50, events: 1))
+  for time in 0..50 {
+    expect state.read("flow", time, 0) and state.read("level", time, 0)
+  }
+
+  state.make_room(:sensor("flow"), effort: least_effort)
+  state.finish_thinning(:sensor("level"))
+  expect state.count("flow") == 45 and state.count("level") == 45
+}
+
+test "a holder with room isn't thinned for taking a turn during another's thinning" {
+  var state = state_of(reserved(101, flow: 50, level: 50, events: 1))
+  for time in 0..49 { expect state.read("flow", time, 0) }
+  for time in 0..50 { expect state.read("level", time, 0) }
+
+  state.make_room(:sensor("level"), effort: least_effort)
+  expect state.is_thinning and state.read("flow", 49, 0) and state.count("flow") == 50
+}
+
+test "while memory is short, a reserve neither takes a message nor keeps a sensor from thinning" {
+  var state = state_of(reserved(1_000, flow: 10, level: 10, events: 10))
+  for time in 0..3 {
+    expect state.read("flow", time, 0) and state.read("level", time, 0)
+  }
+
+  expect state.send(:event(pump_on), :short)
+  expect state.count("flow") == 2 and state.count("level") == 3
+  expect state.send(:event(pump_on), :short) and not state.send(:event(pump_on), :short)
+}
+
+test "an edit of a reserve alone is noticed" {
+  state = state_of(reserved(9, flow: 1, level: 1, events: 1))
+  expect state.is_configured_as(reserved(9, flow: 1, level: 1, events: 1))
+  expect not state.is_configured_as(each(reserved(9, 2, 1, 1), reserved(9, 1, 1, 2)))
+}
+
 // ## Safeguards
 // These tests break each rule on purpose, which the server never does.
 

@@ -12,65 +12,100 @@ pub data Effort { window: WindowSize = window_size, round: RoundSize = readings_
 pub type WindowSize = Size where 2 <= it <= window_size
 pub type RoundSize = Size where it >= 1
 
-// Does one round of thinning. Once the backlog is full, rounds go on until a tenth of its room
-// is free, and messages wait for that. Freeing less would leave each sensor only a few new readings
-// to join each time, and errors add up with every join.
-pub fn State.make_room(edit self, fits: Capacity = any_number, effort: Effort = Effort {}) {
+// Does one round of thinning. Once a holder has no room, rounds go on until `has_freed_enough` for
+// it, and all messages wait for that. So this round may be for an earlier message's holder.
+pub fn State.make_room(edit self, holder: Holder, fits: Fits = none, effort: Effort = Effort {}) {
+  spec served = if old @is_thinning { old @thinning_for } else { holder }
+
   claim only_thins(old self, self)
   claim keeps_originals(old self, self)
   claim keeps_totals(old self, self)
   claim if (old self).is_valid() { @is_valid() }
-  claim if not ((old self).is_full(fits) or old @is_thinning) { identical(self, old self) }
-  claim @needs_thinning(fits) == @is_thinning
+  claim if (old self).has_place(holder, fits) and not old @is_thinning { identical(self, old self) }
+  claim @needs_thinning(holder, fits) == @is_thinning
 
   // A sensor is thinned only when the less important ones have nothing left to give.
   claim if (old self).is_valid() {
     every name: Name {
       every lesser: Name {
-        if @is_less_important(lesser, name) and @has_spare(lesser) {
+        if @is_less_important(lesser, name) and @can_give(lesser, served, fits) {
           has_same_curve(old self, self, name)
         }
       }
     }
   }
 
-  if not (@is_full(fits) or @is_thinning) { return }
+  if not @is_thinning {
+    if @has_room(holder, fits) { return }
+    @thinning_for = holder
+  }
 
-  target = @max_waiting(fits) - @max_waiting(fits).ceil_div(10)
   var examined = 0
-  while @waiting() > target and examined < effort.round {
+  while not @has_freed_enough(@thinning_for, fits) and examined < effort.round {
     invariant every thinned: Name {
       every lesser: Name {
-        if @is_less_important(lesser, thinned) and @is_unsettled(lesser) {
+        if @is_less_important(lesser, thinned) and @is_candidate(lesser, served, fits) {
           has_same_curve(old self, self, thinned)
         }
       }
     }
 
-    name = @next_to_thin() else break
-    examined += 1 + @thin_window(name, effort.window)
+    name = @next_to_thin(@thinning_for, fits) else break
+    examined += 1 + @thin_window(name, effort.window, @max_to_remove(name, @thinning_for, fits))
   }
 
-  @is_thinning = @waiting() > target and @next_to_thin() is not none
+  @is_thinning =
+    not @has_freed_enough(@thinning_for, fits) and @next_to_thin(@thinning_for, fits) is not none
+
+  // What was freed for another holder may be of no use to this one.
+  if not @is_thinning and @needs_thinning(holder, fits) {
+    @is_thinning = true
+    @thinning_for = holder
+  }
 }
 
-fn State.needs_thinning(self, fits: Capacity) -> Bool {
-  @is_thinning or (@is_full(fits) and @next_to_thin() is not none)
+fn State.needs_thinning(self, holder: Holder, fits: Fits) -> Bool {
+  @is_thinning or (not @has_room(holder, fits) and @next_to_thin(holder, fits) is not none)
 }
 
-// The least important sensor that may have a reading to spare, and of equals, the furthest behind.
-fn State.next_to_thin(self) -> Name? {
-  claim if result is some(name) { @is_unsettled(name) }
+// A tenth of what the holder can use is free. Freeing less would leave each sensor only a few new
+// readings to join each time, and errors add up with every join.
+fn State.has_freed_enough(self, holder: Holder, fits: Fits) -> Bool {
+  if fits is some(most) and most - @waiting() < most.ceil_div(10) { return false }
+  @room_for(holder) >= (@reserve(holder) + @shared_size()).ceil_div(10)
+}
+
+// The first in rank of the sensors that may be thinned for the holder, and may have a reading to
+// spare.
+fn State.next_to_thin(self, holder: Holder, fits: Fits) -> Name? {
+  claim if result is some(name) { @is_candidate(name, holder, fits) }
   claim every other: Name {
-    if @is_unsettled(other) { result is some(name) and not @is_less_important(other, name) }
+    if @is_candidate(other, holder, fits) {
+      result is some(name) and not @is_less_important(other, name)
+    }
   }
 
-  @sensors.all_by(it => it.unsettled).limit(1).keys().first()
+  var candidates = @sensors.all_by(it => it.unprotected).limit(1).to_list()
+  if fits is not none {
+    candidates.append(@sensors.all_by(it => it.protected).limit(1).to_list())
+  } else if holder is :sensor(name) and @sensors.get(name) is some(own) and not own.is_settled {
+    candidates.push((name, own))
+  }
+
+  candidates.min_by(((name, sensor)) => (sensor.rank(), name[..]))?.0
+}
+
+// A sensor keeps its reserve, unless it's thinned for its own sake or memory is short.
+fn State.max_to_remove(self, name: Name, holder: Holder, fits: Fits) -> Int {
+  reserve = @reserve(:sensor(name))
+  if reserve == 0 or holder == :sensor(name) or fits is not none { return window_size }
+  @held(:sensor(name)) - reserve
 }
 
 // Joins what it can of a sensor's next window, and returns how many readings it looked at. Each
 // call removes a reading, moves the window on or settles the sensor, so thinning comes to an end.
-fn State.thin_window(edit self, name: Name, max_size: WindowSize) -> Size {
+fn State.thin_window(edit self, name: Name, max_size: WindowSize, max_removed: Int) -> Size {
+  require max_removed >= 1
   claim only_thins(old self, self)
   claim keeps_originals(old self, self)
   claim keeps_totals(old self, self)
@@ -83,8 +118,8 @@ fn State.thin_window(edit self, name: Name, max_size: WindowSize) -> Size {
 
   var sensor = @sensors.get(name) else panic("the index found this sensor")
   (positions, parts) = @window(name, sensor.settled_through, max_size)
-  var untouched = parts.size, at = 0
-  while at < parts.size {
+  var untouched = parts.size, at = 0, may_remove = max_removed
+  while at < parts.size and may_remove > 0 {
     invariant only_thins(old self, self)
     invariant keeps_totals(old self, self)
     invariant keeps_links(old self, self, name, sensor.newest)
@@ -97,7 +132,8 @@ fn State.thin_window(edit self, name: Name, max_size: WindowSize) -> Size {
 
     invariant @has_run(name, positions[at..], parts[at..])
 
-    joined = curve.join_first(parts[at..], sensor.policy.allowed_error) else {
+    joinable = parts[at..min(at + 1 + may_remove, parts.size)]
+    joined = curve.join_first(joinable, sensor.policy.allowed_error) else {
       at += 1
       continue
     }
@@ -116,6 +152,7 @@ fn State.thin_window(edit self, name: Name, max_size: WindowSize) -> Size {
       sensor.newest,
     )
     untouched = min(untouched, at)
+    may_remove -= joined.count - 1
     at = end
   }
 
