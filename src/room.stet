@@ -12,7 +12,20 @@ pub fn holder_of(content: Content) -> Holder {
 }
 
 // All of the holder's waiting entries, including those in the open batch.
-fn State.held(self, holder: Holder) -> Int {
+spec fn State.held(self, holder: Holder) -> Int {
+  match holder {
+    :events => @backlog.rows_with(it => it.event, 0).size()
+    :sensor(name) => @backlog.rows_with(it => it.sensor, name).size()
+  }
+}
+
+// The store counts exactly up to here, which is far more than any memory holds.
+pub type Count = Size where it < 1 << 50
+
+// This takes about as long as accepting a message does, so accepting goes by the saved vacancies.
+fn State.count_held(self, holder: Holder) -> Count {
+  claim result == @held(holder)
+
   match holder {
     :events => @backlog.count_by(it => it.event, 0)
     :sensor(name) => @backlog.count_by(it => it.sensor, name)
@@ -27,13 +40,18 @@ fn State.reserve(self, holder: Holder) -> Size {
 }
 
 // The empty places in the holder's reserve.
-fn State.vacancies(self, holder: Holder) -> Int { max(@reserve(holder) - @held(holder), 0) }
+fn State.vacancies(self, holder: Holder) -> Size {
+  match holder {
+    :events => @event_vacancies
+    :sensor(name) => @sensors.get(name)?.vacancies else 0
+  }
+}
 
 fn State.shared_size(self) -> Int { @capacity - @event_reserve - @sensor_reserves }
 
 // The empty places that aren't in any reserve. It's negative while the shared room is overdrawn.
 fn State.shared_free(self) -> Int {
-  @capacity - @waiting() - @vacancies(:events) - @sensor_vacancies
+  @capacity - @waiting() - @event_vacancies - @sensor_vacancies
 }
 
 // How many more of the holder's messages could be accepted, if there's enough memory.
@@ -42,22 +60,24 @@ fn State.room_for(self, holder: Holder) -> Int {
 }
 
 fn State.has_room(self, holder: Holder, fits: Fits) -> Bool {
-  if fits is some(most) and @waiting() >= most { return false }
-  @room_for(holder) > 0
+  @waiting() < min(@capacity, fits else @capacity)
+    and (@shared_free() > 0 or @vacancies(holder) > 0)
 }
 
 // ## Keeping count
+// Where there's no reserve, the counts stay at their defaults. So they're true of data that was
+// saved before there were reserves, and nothing has to be written to open it.
 
-// Saves a sensor's row, with its counts and the totals brought up to date. Whatever adds or removes
-// a sensor's readings has to end with this.
+fn State.recount_events(edit self) {
+  @event_vacancies = max(@event_reserve - @count_held(:events), 0)
+}
+
+// Saves a sensor's row, with its counts and the totals brought up to date.
 fn State.put_sensor(edit self, name: Name, take sensor: Sensor) {
   reserve = sensor.policy.reserve
-  sensor.vacancies = 0
-  sensor.is_protected = false
-  if reserve > 0 and Size.of(reserve - @held(:sensor(name))) is some(vacancies) {
-    sensor.vacancies = vacancies
-    sensor.is_protected = true
-  }
+  held = if reserve > 0 { @count_held(:sensor(name)) } else { 0 }
+  sensor.vacancies = max(reserve - held, 0)
+  sensor.is_protected = reserve > 0 and held <= reserve
 
   was = @sensors.get(name)
   if was == sensor { return }
@@ -74,16 +94,17 @@ fn State.remove_sensor(edit self, name: Name) {
 }
 
 fn State.remove_entry(edit self, position: Position) {
-  entry = @backlog.get(position)
+  entry = @backlog.get(position) else panic("the caller found this entry")
   @backlog.remove(position)
-  if entry is some(:reading(name, _)) and @sensors.get(name) is some(sensor) {
-    @put_sensor(name, sensor)
+  match entry {
+    :event(_) => if @event_reserve > 0 { @recount_events() }
+    :reading(name, _) => if @sensors.get(name) is some(sensor) { @put_sensor(name, sensor) }
   }
 }
 
 // ## Showing it
 
-pub data Holding { held: Int, reserve: Size }
+pub data Holding { held: Count, reserve: Size }
 
 pub data Room {
   shared_used: Int,
@@ -105,7 +126,7 @@ pub fn State.room(self) -> Room {
 }
 
 fn State.holding(self, holder: Holder) -> Holding {
-  Holding { held: @held(holder), reserve: @reserve(holder) }
+  Holding { held: @count_held(holder), reserve: @reserve(holder) }
 }
 
 // This includes those that have left the plant's file. It reads only one entry of each.

@@ -74,6 +74,7 @@ BacklogIndexes is store.Indexes<Position, Entry> {
 pub type State {
   pub readonly capacity: Capacity = 1,
   event_reserve: Size = 0,
+  event_vacancies: Size = 0,  // the empty places in that reserve
   sensors: store.Table<Name, Sensor, store.InMemory, SensorIndexes> = store.Table(),
   // Totals over the sensors, so that no message has to visit them all.
   sensor_reserves: Int = 0,
@@ -119,6 +120,7 @@ pub fn State.configure(edit self, plant: Plant) {
 
   @capacity = plant.capacity
   @event_reserve = plant.event_reserve
+  @recount_events()
   for name in @sensors.all().keys() {
     if not plant.sensors.has(name) { @remove_sensor(name) }
   }
@@ -376,7 +378,7 @@ pub fn State.offer(edit self, producer: Str, message: Message, fits: Fits = none
   if not @has_room(holder, fits) { return :full }
 
   match message.content {
-    :event(event) => @append(:event(event))
+    :event(event) => @append_event(event)
     :reading(name, reading) => @append_reading(name, reading)
   }
 
@@ -384,10 +386,22 @@ pub fn State.offer(edit self, producer: Str, message: Message, fits: Fits = none
   :accepted(next)
 }
 
+fn State.append_event(edit self, take event: Event) {
+  @append(:event(event))
+  if @event_vacancies > 0 { @event_vacancies -= 1 }
+}
+
 fn State.append_reading(edit self, name: Name, reading: Reading) {
-  sensor = @sensors.get(name) else panic("the caller found this sensor")
+  var sensor = @sensors.get(name) else panic("the caller found this sensor")
   @append(:reading(name, curve.stretch_to(reading, sensor.newest)))
-  @put_sensor(name, Sensor { ..sensor, newest: reading, is_settled: false })
+  if sensor.vacancies > 0 {
+    sensor.vacancies -= 1
+    @sensor_vacancies -= 1
+  } else {
+    sensor.is_protected = false
+  }
+
+  @sensors.put(name, Sensor { ..sensor, newest: reading, is_settled: false })
 }
 
 fn State.append(edit self, take entry: Entry) {

@@ -99,7 +99,7 @@ fn State.next_to_thin(self, holder: Holder, fits: Fits) -> Name? {
 fn State.max_to_remove(self, name: Name, holder: Holder, fits: Fits) -> Int {
   reserve = @reserve(:sensor(name))
   if reserve == 0 or holder == :sensor(name) or fits is not none { return window_size }
-  @held(:sensor(name)) - reserve
+  @count_held(:sensor(name)) - reserve
 }
 
 // Joins what it can of a sensor's next window, and returns how many readings it looked at. Each
