@@ -719,6 +719,21 @@ test "after a stop or a kill with no free space on the disk, batches can be fetc
   })
 }
 
+test "on a full disk, a batch that frees places in a thousand reserves can be confirmed" {
+  names = List.filled_by(1_000, i => "{i}".pad_end(64, 'x'))
+  with_plant(plant_of_sensors(1_001, names), () => {
+    readings = List.filled_by(1_000, i => "READING {i + 1} {names[i]} 1 0")
+    for group in readings.chunks(500) { _ = send_all("plc", group) }
+
+    send_sigterm()
+    scenarios.main_host().edit_disk(disk => { disk.free_bytes = 0 })
+    start([])
+    sign_in_records("again")
+    expect send("again", "FETCH 1000").starts_with("BATCH 1 1000")
+    expect send("again", "CONFIRM 1\nSTATUS") == "OK\nOK 0 1001"
+  })
+}
+
 test "after a power loss with no free space, nothing is saved until some is freed" {
   with_server(() => {
     expect send("plc", "PUMP 1 p1 1 on") == "OK 1"
