@@ -3,8 +3,11 @@ import json
 import server/saved_state
 import ./plant { Plant }
 import ./protocol
-import ./state { Effort, holder_of, State }
-import ./traffic { could_remove, first_setup, Line, Owed, Producer, Sensor, Sent, Setup, Source }
+import ./state { Effort, holder_of, State, unfinished_thinning }
+import ./traffic {
+  could_remove, first_setup, Held, Holder, holder_of_line, Line, Owed, Producer, Sensor, Sent,
+  Setup, Source,
+}
 
 type Run {
   state: State,
@@ -12,13 +15,20 @@ type Run {
   source: Source,
   owed: Owed,
   open_batch: Text? = none,
-  is_short: Bool = false,  // The backlog was full, and thinning hasn't finished since.
+  held: Held = Map(),
+  is_overdrawn: Bool = false,  // An edit overdrew the shared room, and it has been ever since.
   interrupted_rounds: Size = 0,
 }
 
-fn Run.new(seed: u64, capacity: plant.Capacity, effort: Effort = Effort {}) -> Run {
-  setup = first_setup(capacity)
-  var run = Run { state: State(), effort, source: Source(seed), owed: Owed(setup) }
+fn Run.new(
+  seed: u64,
+  capacity: plant.Capacity,
+  effort: Effort = Effort {},
+  has_reserves: Bool = false,
+) -> Run {
+  var source = Source(seed, has_reserves)
+  setup = source.reserved(first_setup(capacity))
+  var run = Run { state: State(), effort, source, owed: Owed(setup) }
   run.restart(setup)
   run
 }
@@ -31,6 +41,18 @@ fn Run.restart(edit self, setup: Setup) {
   }
 
   @owed.note_setup(setup)
+  @is_overdrawn = setup.shared_used(@held) > setup.shared_size()
+  @check_room()
+}
+
+// ROOM shows what each holder has, and only an edit overdraws the shared room.
+fn Run.check_room(edit self) {
+  expect protocol.room_text(@state.room()) == @owed.setup.room_text(@held)
+  if @owed.setup.shared_used(@held) <= @owed.setup.shared_size() {
+    @is_overdrawn = false
+  } else {
+    expect @is_overdrawn
+  }
 }
 
 // Makes a change, which the safeguards have to allow.
@@ -58,6 +80,7 @@ fn Run.confirm(edit self) -> List<(Sensor, Line)> {
   lines = text.lines()
   number = lines[0].words().list()[1].to_int() else panic("not a number")
   expect change(edit @state, (edit state) => state.confirm(number))
+  for line in lines[1..] { @held[holder_of_line(line)] -= 1 }
   lines[1..].filter_map(line => @owed.receive(line))
 }
 
@@ -77,41 +100,53 @@ fn Run.waiting_curves(self) -> Map<Sensor, List<Line>> {
 
 // ## Thinning
 
-// The importance of each sensor in the plant's file that has a reading to spare.
-fn Run.spare_importances(self, curves: Map<Sensor, List<Line>>) -> List<Int> {
+// The importance of each sensor that may be thinned for the holder, and has a reading to spare.
+fn Run.spare_importances(self, curves: Map<Sensor, List<Line>>, holder: Holder) -> List<Int> {
   @owed.setup.sensors.filter_map((sensor, limits) => {
     lines = curves[sensor]
     has_spare = any i in 1..lines.size { could_remove(lines[i - 1], lines[i], limits.allowed) }
-    if has_spare { limits.importance } else { none }
+    if has_spare and @owed.setup.may_thin(@held, sensor, holder) { limits.importance } else { none }
   })
 }
 
-// Whether a producer's next message would be answered without more thinning.
-fn Run.would_answer(self) -> Bool {
-  line = "PUMP {@owed.next_number(:plc)} p1 0 on"
-  var state = copy @state
-  state.offer("plc", parsed(line)) is not none
+// Whose message the server has more rounds of thinning to do for.
+fn Run.thinning_for(self) -> Holder? {
+  match try unfinished_thinning(@state) {
+    :events => :events
+    :sensor(name) => :sensor(Sensor.from_name(name) else panic("not a sensor"))
+  }
 }
 
 fn Run.make_room(edit self, sent: Sent) {
-  capacity = @owed.setup.capacity
-  if @state.waiting() >= capacity { @is_short = true }
-  may_thin = @is_short and 10 * @state.waiting() > 9 * capacity
+  setup = copy @owed.setup
+  served = @thinning_for() else sent.holder()
+  is_short = @thinning_for() is not none or not setup.has_room(@held, served)
+  may_thin = is_short and not setup.has_room_for_a_tenth(@held, served)
   earlier = @waiting_curves()
   holder = holder_of(parsed(sent.line()).content)
   change(edit @state, (edit state) => state.make_room(holder, effort: @effort))
 
   curves = @waiting_curves()
-  spare = @spare_importances(curves)
-  for thinned in Sensor.all.filter(sensor => curves[sensor] != earlier[sensor]) {
-    limits = @owed.setup.sensors.get(thinned) else panic("this sensor has left the plant's file")
-    expect may_thin and spare.all(importance => importance >= limits.importance)
-    expect curves[thinned].all(line => line.error <= limits.allowed or earlier[thinned].has(line))
+  for sensor in Sensor.all {
+    @held.get_or_insert(:sensor(sensor), 0) -= earlier[sensor].size - curves[sensor].size
   }
 
-  if @is_short and @would_answer() {
-    expect 10 * @state.waiting() <= 9 * capacity or spare.is_empty()
-    @is_short = false
+  @check_room()
+  spare = @spare_importances(curves, served)
+  for thinned in Sensor.all.filter(sensor => curves[sensor] != earlier[sensor]) {
+    limits = setup.sensors.get(thinned) else panic("this sensor has left the plant's file")
+    expect may_thin and spare.all(importance => importance >= limits.importance)
+    expect curves[thinned].all(line => line.error <= limits.allowed or earlier[thinned].has(line))
+    expect served == :sensor(thinned) or @held[:sensor(thinned)] >= limits.reserve
+  }
+
+  if is_short and @thinning_for() != served {
+    expect setup.has_room_for_a_tenth(@held, served) or spare.is_empty()
+  }
+
+  // Any further rounds are for the same holder, or for this message if it has no room.
+  if @thinning_for() is some(next) and not (is_short and next == served) {
+    expect next == sent.holder() and not setup.has_room(@held, next)
   }
 }
 
@@ -124,22 +159,34 @@ fn parsed(line: Str) -> state.Message {
 // Offers the messages in one change, and returns how many were answered.
 fn Run.offer(edit self, producer: Producer, group: [Sent]) -> Size {
   messages = group.map(sent => parsed(sent.line()))
-  answers = change(edit @state, (edit state) => state.offer_all(producer.name, messages))
+  var changed = copy @state
+  answers = change(edit changed, (edit state) => state.offer_all(producer.name, messages))
+
+  // They're offered again one by one, to judge each answer by the backlog that it met.
   for i, answer in answers {
+    @judge(group[i].holder(), answer)
+    expect @state.offer(producer.name, messages[i]) == answer
     @owed.note_reply(producer, group[i], protocol.answer_line(answer))
+    if answer is :accepted(_) { @held.increment(group[i].holder()) }
   }
 
-  if answers.any(answer => answer is :accepted(_)) {
-    expect @state.waiting() <= @owed.setup.capacity
+  @state = changed
+  @check_room()
+  if group.get(answers.size) is some(kept_waiting) {
+    expect @thinning_for() is not none or not @owed.setup.has_room(@held, kept_waiting.holder())
   }
 
-  if answers.has(:full) {
-    expect @state.waiting() >= @owed.setup.capacity
-    expect @spare_importances(@waiting_curves()).is_empty()
-  }
-
-  if answers.size < group.size { expect @is_short or @state.waiting() >= @owed.setup.capacity }
   answers.size
+}
+
+fn Run.judge(self, holder: Holder, answer: state.Answer) {
+  setup = @owed.setup
+  if answer is :accepted(_) { expect setup.has_room(@held, holder) }
+  if answer is :full {
+    expect not setup.has_room(@held, holder)
+    expect @spare_importances(@waiting_curves(), holder).is_empty()
+    expect (@held.get(holder) else 0) >= setup.reserve(holder) or @is_overdrawn
+  }
 }
 
 fn Run.draw_messages(edit self, producer: Producer) -> List<Sent> {
@@ -156,7 +203,7 @@ fn Run.send(edit self, producer: Producer, interrupt_every: Int) {
     @make_room(group[answered])
 
     // Few rounds leave work for another, so interrupt those more often.
-    if @is_short and @source.below(interrupt_every) < 4 {
+    if @thinning_for() is not none and @source.below(interrupt_every) < 4 {
       @interrupted_rounds += 1
       @interrupt()
     } else if @source.below(interrupt_every) == 0 {
@@ -174,7 +221,10 @@ fn Run.send(edit self, producer: Producer, interrupt_every: Int) {
 fn Run.interrupt(edit self) {
   match @source.below(9) {
     0..=2 => @fetch(min(1 + @source.below(@owed.setup.capacity), 1_000))
-    3..=5 => _ = @confirm()
+    3..=5 => {
+      _ = @confirm()
+      @check_room()
+    }
     6 | 7 => @restart(@source.edited(@owed.setup))
     else => _ = @offer(:lab, @draw_messages(:lab))
   }
@@ -214,9 +264,20 @@ test "that holds whatever happens between two rounds of thinning" (
   run.take_steps(80, interrupt_every: 8)
 }
 
+test "with reserves, each answer and each round of thinning goes by its holder's room" (
+  seed: u64,
+  capacity: SmallCapacity,
+  window: SmallEffort,
+  round: SmallEffort,
+) {
+  var run = Run(seed, capacity, Effort { window, round }, has_reserves: true)
+  run.take_steps(100, interrupt_every: 8)
+}
+
 test "most runs of that traffic do interrupt thinning that hasn't finished" {
+  has_reserves = each(false, true)
   interrupted = List.filled_by(20, seed => {
-    var run = Run(u64(seed), capacity: 30, effort: Effort { window: 3, round: 2 })
+    var run = Run(u64(seed), 30, Effort { window: 3, round: 2 }, has_reserves)
     run.take_steps(80, interrupt_every: 8)
     run.interrupted_rounds
   })
@@ -226,6 +287,6 @@ test "most runs of that traffic do interrupt thinning that hasn't finished" {
 
 test "a long outage, with many windows of each sensor's readings, is accounted for too" {
   set_time_limit(120s)
-  var run = Run(1, capacity: 1_000)
+  var run = Run(1, capacity: 1_000, has_reserves: each(false, true))
   run.take_steps(1_500, interrupt_every: 1_000_000)
 }

@@ -559,7 +559,15 @@ fn restart(owed: Owed) {
 }
 
 test "two producers and the records system at once lose nothing, through restarts" (seed: u64) {
-  var source = Source(seed), owed = Owed(first_setup(20))
+  run_clients_at_once(Source(seed))
+}
+
+test "with reserves too, they lose nothing" (seed: u64) {
+  run_clients_at_once(Source(seed, has_reserves: true))
+}
+
+fn run_clients_at_once(take source: Source) {
+  var owed = Owed(source.reserved(first_setup(20)))
   with_plant(owed.setup.file(), () => {
     expect sign_in_producer("lab", "lab") == "OK 1"
     var open_batch = "EMPTY"

@@ -28,6 +28,10 @@ fn State.read(edit self, name: Name, time: Time, value: Value) -> Bool {
 
 fn State.count(self, name: Name) -> Size { @readings_from(name, 0).count() }
 
+pub fn unfinished_thinning(state: State) -> Holder? {
+  if state.is_thinning { state.thinning_for } else { none }
+}
+
 fn zigzag(time: Time, height: Value) -> Value {
   if time % 2 == 0 { 0 } else { height }
 }

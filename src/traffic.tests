@@ -7,14 +7,15 @@ const unit = 1_000_000  // Values and errors here are in millionths.
 
 pub type Sensor = rain | flow | outflow | level
 pub type Producer = plc | lab
+pub type Holder = events | sensor(Sensor)
 
 pub data Point { time: Int, value: Int }
 pub data Line { from: Point, to: Point, error: Int }
 
 // ## The plant's file
 
-pub data Limits { allowed: Int, importance: Int }
-pub data Setup { capacity: Int, sensors: Map<Sensor, Limits> }
+pub data Limits { allowed: Int, importance: Int, reserve: Int = 0 }
+pub data Setup { capacity: Int, event_reserve: Int = 0, sensors: Map<Sensor, Limits> }
 
 pub fn first_setup(capacity: Int) -> Setup {
   sensors = Map<Sensor, Limits>.of_pairs([
@@ -29,10 +30,79 @@ pub fn first_setup(capacity: Int) -> Setup {
 pub fn Setup.file(self) -> Text {
   sensors = @sensors.map((sensor, limits) => {
     allowed = Amount.units(limits.allowed).text()
-    "\"{sensor.name}\": \{\"allowed_error\": {allowed}, \"importance\": {limits.importance}}"
+    rest = "\"importance\": {limits.importance}{reserve_field("reserve", limits.reserve)}"
+    "\"{sensor.name}\": \{\"allowed_error\": {allowed}, {rest}}"
   })
 
-  "\{\"capacity\": {@capacity}, \"sensors\": \{{sensors.join(", ")}}}"
+  events = reserve_field("event_reserve", @event_reserve)
+  "\{\"capacity\": {@capacity}{events}, \"sensors\": \{{sensors.join(", ")}}}"
+}
+
+fn reserve_field(name: Str, places: Int) -> Text {
+  if places == 0 { "" } else { ", \"{name}\": {places}" }
+}
+
+// ## The room
+
+// How many waiting entries each holder has.
+pub type Held = Map<Holder, Int>
+
+pub fn Setup.reserve(self, holder: Holder) -> Int {
+  match holder {
+    :events => @event_reserve
+    :sensor(sensor) => @sensors.get(sensor)?.reserve else 0
+  }
+}
+
+pub fn Setup.shared_size(self) -> Int {
+  @capacity - @event_reserve - @sensors.values().sum(limits => limits.reserve)
+}
+
+pub fn Setup.shared_used(self, held: Held) -> Int {
+  held.map((holder, count) => max(count - @reserve(holder), 0)).sum()
+}
+
+// Whether this many more of the holder's messages would each have room.
+pub fn Setup.has_room(self, take held: Held, holder: Holder, messages: Int = 1) -> Bool {
+  for _ in 0..messages {
+    is_under_reserve = (held.get(holder) else 0) < @reserve(holder)
+    if held.values().sum() >= @capacity { return false }
+    if not is_under_reserve and @shared_used(held) >= @shared_size() { return false }
+    held.increment(holder)
+  }
+
+  true
+}
+
+pub fn Setup.has_room_for_a_tenth(self, held: Held, holder: Holder) -> Bool {
+  @has_room(held, holder, (@reserve(holder) + @shared_size() + 9) / 10)
+}
+
+pub fn Setup.may_thin(self, held: Held, sensor: Sensor, holder: Holder) -> Bool {
+  holder == :sensor(sensor) or (held.get(:sensor(sensor)) else 0) > @reserve(:sensor(sensor))
+}
+
+// The reply to ROOM.
+pub fn Setup.room_text(self, held: Held) -> Text {
+  var lines: List<Text> = [
+    "SHARED {@shared_used(held)} {@shared_size()}",
+    "EVENTS {held.get(:events) else 0} {@event_reserve}",
+  ]
+  for sensor in Sensor.all.sorted_by(it => it.name) {
+    count = held.get(:sensor(sensor)) else 0
+    if @sensors.has(sensor) or count > 0 {
+      lines.push("SENSOR {sensor.name} {count} {@reserve(:sensor(sensor))}")
+    }
+  }
+
+  "ROOM {lines.size}\n{lines.join("\n")}"
+}
+
+// Whose entry a batch's line is.
+pub fn holder_of_line(line: Str) -> Holder {
+  words = line.words().list()
+  if words[0] is "PUMP" | "VALVE" { return :events }
+  :sensor(Sensor.from_name(words[1]) else panic("not a sensor"))
 }
 
 // ## What's sent
@@ -48,17 +118,51 @@ pub fn Sent.line(self) -> Text {
   }
 }
 
+pub fn Sent.holder(self) -> Holder {
+  if @item is :reading(sensor, _) { :sensor(sensor) } else { :events }
+}
+
 // Values move in multiples of `grain`. Whole ones often land exactly on a limit, and fine ones make
 // errors that have to be rounded.
-pub type Source { rng: random.Rng, grain: Int, points: List<Point>, events: Int = 0 }
+pub type Source {
+  rng: random.Rng,
+  grain: Int,
+  has_reserves: Bool,
+  points: List<Point>,
+  events: Int = 0,
+}
 
-pub fn Source.new(seed: u64) -> Source {
+pub fn Source.new(seed: u64, has_reserves: Bool = false) -> Source {
   var rng = random.new(seed)
   grain = [unit, unit / 4, 1][rng.below(3)]
-  Source { rng, grain, points: List.filled(Sensor.all.size, Point { time: 1_000_000, value: 0 }) }
+  Source {
+    rng,
+    grain,
+    has_reserves,
+    points: List.filled(Sensor.all.size, Point { time: 1_000_000, value: 0 }),
+  }
 }
 
 pub fn Source.below(edit self, limit: Int) -> Int { @rng.below(limit) }
+
+// Draws all of the reserves afresh, if this source has any. A third of the time, they leave no
+// shared room.
+pub fn Source.reserved(edit self, take setup: Setup) -> Setup {
+  if not @has_reserves { return setup }
+
+  holders = 1 + setup.sensors.size
+  takes_all = setup.capacity >= holders and @below(3) == 0
+  least = if takes_all { 1 } else { 0 }
+  var left = if takes_all { setup.capacity - holders } else { @below(setup.capacity) }
+  for sensor in setup.sensors.keys() {
+    places = @below(2) * @below(left + 1)
+    setup.sensors[sensor].reserve = least + places
+    left -= places
+  }
+
+  setup.event_reserve = least + if takes_all { left } else { @below(left + 1) }
+  setup
+}
 
 // The operator changes the capacity, takes a sensor out, or gives one new limits.
 pub fn Source.edited(edit self, take setup: Setup) -> Setup {
@@ -69,7 +173,7 @@ pub fn Source.edited(edit self, take setup: Setup) -> Setup {
     else => setup.sensors[sensor] = Limits { allowed: @below(20) * unit / 4, importance: @below(3) }
   }
 
-  setup
+  @reserved(setup)
 }
 
 // Each sensor wanders, with uneven gaps and now and then a clock that goes back.
@@ -86,7 +190,8 @@ fn Source.event(edit self) -> Item {
   :event(["PUMP", "VALVE"][@below(2)], "unit-{@events} {@below(9)} on")
 }
 
-// Messages that are sent together, numbered from `first`. Now and then one is out of turn.
+// Messages that are sent together, numbered from `first`. Now and then one is out of turn. Where
+// there are reserves, some share a number, as if the producer had set the one before aside.
 pub fn Source.messages(
   edit self,
   first: Int,
@@ -99,7 +204,7 @@ pub fn Source.messages(
     is_event = has_events and @below(20) == 0
     item = if is_event { @event() } else { @reading(sensors[@below(sensors.size)]) }
     number = if @below(30) == 0 { max(1, next + @below(5) - 2) } else { next }
-    if number == next { next += 1 }
+    if number == next and not (@has_reserves and @below(4) == 0) { next += 1 }
     messages.push(Sent { number, item })
   }
 
