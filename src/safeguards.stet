@@ -37,6 +37,7 @@ pub State is saved_state.Stored {
 spec fn State.is_valid(self) -> Bool {
   (@batch_end else 0) <= @last_position
     and @is_in_range()
+    and @has_true_counts()
     and every name: Name { @has_true_marks(name) }
     and every name: Name { @has_unbroken_curve(name) and @knows_newest(name) }
 }
@@ -160,9 +161,11 @@ spec fn has_same_batch(before: State, after: State) -> Bool {
 }
 
 spec fn has_same_plant(before: State, after: State) -> Bool {
-  after.capacity == before.capacity and every name: Name {
-    after.sensors.row(name)?.policy == before.sensors.row(name)?.policy
-  }
+  after.capacity == before.capacity
+    and after.event_reserve == before.event_reserve
+    and every name: Name {
+      after.sensors.row(name)?.policy == before.sensors.row(name)?.policy
+    }
 }
 
 spec fn has_same_numbers(before: State, after: State) -> Bool {

@@ -44,6 +44,15 @@ spec fn State.has_nothing_to_spare(self, holder: Holder, fits: Fits) -> Bool {
   every name: Name { not @can_give(name, holder, fits) }
 }
 
+// No sensor but the holder has been thinned to below its reserve, or at all if it was below.
+spec fn keeps_reserves(before: State, after: State, holder: Holder) -> Bool {
+  every name: Name {
+    other = Holder.sensor(name)
+    reserve = before.sensors.row(name)?.policy.reserve else 0
+    other == holder or after.held(other) >= min(before.held(other), reserve)
+  }
+}
+
 // The stretch starts at the previous reading, unless the sensor's clock stood still or went back.
 spec fn carries_on(stretch: Stretch, previous: Reading) -> Bool {
   stretch.start == previous or (stretch.start == stretch.end and stretch.end.time <= previous.time)

@@ -1,5 +1,5 @@
 // The saved data.
-part originals, room, safeguards, spare, thinning, proofs/state, proofs/thinning
+part originals, room, safeguards, spare, thinning, proofs/room, proofs/state, proofs/thinning
 
 import server/saved_state
 import server/store
@@ -122,6 +122,8 @@ pub fn State.configure(edit self, plant: Plant) {
   @event_reserve = plant.event_reserve
   @recount_events()
   for name in @sensors.all().keys() {
+    invariant if (old self).is_valid() { @is_valid() }
+
     if not plant.sensors.has(name) { @remove_sensor(name) }
   }
 
@@ -198,9 +200,12 @@ spec fn State.is_answer(
 // room.
 spec fn State.has_place(self, holder: Holder, fits: Fits) -> Bool {
   in_reserves = min(@held(:events), @event_reserve) + @sensor_reserves - @sensor_vacancies
+  shared = @capacity - @event_reserve - @sensor_reserves
   @waiting() < min(@capacity, fits else @capacity)
-    and (@held(holder) < @reserve(holder) or @waiting() - in_reserves < @shared_size())
+    and (@held(holder) < @reserve(holder) or @waiting() - in_reserves < shared)
 }
+
+spec fn State.has_filled_reserve(self, holder: Holder) -> Bool { @held(holder) >= @reserve(holder) }
 
 // A message is accepted only if it has room, and refused only if it has none and none can be made.
 spec fn State.suits_room(self, holder: Holder, fits: Fits, answer: Answer) -> Bool {
@@ -294,6 +299,21 @@ pub fn State.take_turn(
     }
   }
 
+  // Unless memory is short or an edit has overdrawn the shared room, a holder that's under its
+  // reserve isn't refused. No turn overdraws it.
+  spec is_sound = (old self).is_valid() and not (old self).is_overdrawn()
+  claim if is_sound { not @is_overdrawn() }
+  claim if is_sound and memory is :enough {
+    every i, answer in result {
+      if answer is :full { @has_filled_reserve(holder_of(messages[i].content)) }
+    }
+  }
+
+  // Unless memory is short, no sensor is thinned below its reserve for another's sake.
+  claim if (old self).is_valid() and memory is :enough and messages.first() is some(first) {
+    keeps_reserves(old self, self, (old self).served(holder_of(first.content)))
+  }
+
   // While memory is short, the backlog can't grow, and only a small round is sure to fit.
   (fits, effort): (Fits, Effort) = match memory {
     :enough => (none, Effort {})
@@ -341,13 +361,43 @@ pub fn State.offer_all(
     }
   }
 
+  // A holder that's under its reserve isn't refused, and no message overdraws the shared room.
+  spec is_sound = (old self).is_valid() and not (old self).is_overdrawn()
+  claim if is_sound { not @is_overdrawn() }
+  claim if is_sound and fits is none {
+    every i, answer in result {
+      if answer is :full { @has_filled_reserve(holder_of(messages[i].content)) }
+    }
+  }
+
+  claim holds_no_less(old self, self)
+
   var answers = List<Answer>()
   for done, message in messages {
     invariant answers.size == done
     invariant if (old self).is_valid() { @is_valid() }
     invariant has_accepted(old self, self, producer, count_accepted(answers))
+    invariant if is_sound { not @is_overdrawn() }
+    invariant if is_sound and fits is none {
+      every i, answer in answers {
+        if answer is :full { @has_filled_reserve(holder_of(messages[i].content)) }
+      }
+    }
 
-    answers.push(@offer(producer, message, fits) else break)
+    invariant if (old self).is_valid() {
+      every i, answer in answers {
+        last = old @last_position + count_accepted(answers[..i])
+        @suited_room(last, holder_of(messages[i].content), fits, answer)
+      }
+    }
+
+    spec earlier = self
+    answer = @offer(producer, message, fits) else break
+    proof if earlier.is_valid() {
+      still_suited(earlier, self, holder_of(message.content), fits, answer)
+    }
+
+    answers.push(answer)
   }
 
   answers
@@ -363,18 +413,27 @@ pub fn State.offer(edit self, producer: Str, message: Message, fits: Fits = none
     (old self).suits_room(holder_of(message.content), fits, answer)
   }
 
+  // A holder that's under its reserve isn't refused, and no message overdraws the shared room.
+  spec is_sound = (old self).is_valid() and not (old self).is_overdrawn()
+  claim if is_sound { not @is_overdrawn() }
+  claim if is_sound and fits is none and result is some(:full) {
+    @has_filled_reserve(holder_of(message.content))
+  }
+
   // An accepted message is the newest entry, and a refused one leaves no trace.
   claim if result is some(:accepted(_)) {
     has_accepted(old self, self, producer, 1) and @has_as_sent(@last_position, message.content)
   }
 
   claim if result is not some(:accepted(_)) { identical(self, old self) }
+  claim holds_no_less(old self, self)
 
   next = @next_number(producer)
   if message.number != next { return :expected(next) }
   if message.content is :reading(name, _) and not @sensors.has(name) { return :unknown_sensor }
   holder = holder_of(message.content)
   if @needs_thinning(holder, fits) { return none }
+  proof if @has_true_counts() and holder is :sensor(own) { total_includes(self, own) }
   if not @has_room(holder, fits) { return :full }
 
   match message.content {
@@ -387,13 +446,19 @@ pub fn State.offer(edit self, producer: Str, message: Message, fits: Fits = none
 }
 
 fn State.append_event(edit self, take event: Event) {
+  claim if (old self).has_true_counts() { @has_true_counts() }
+
   @append(:event(event))
+  proof held_follows_row(old self, self, @last_position)
   if @event_vacancies > 0 { @event_vacancies -= 1 }
 }
 
 fn State.append_reading(edit self, name: Name, reading: Reading) {
+  claim if (old self).has_true_counts() { @has_true_counts() }
+
   var sensor = @sensors.get(name) else panic("the caller found this sensor")
   @append(:reading(name, curve.stretch_to(reading, sensor.newest)))
+  proof held_follows_row(old self, self, @last_position)
   if sensor.vacancies > 0 {
     sensor.vacancies -= 1
     @sensor_vacancies -= 1
@@ -435,6 +500,7 @@ pub fn State.open_batch(self) -> Batch? {
 pub fn State.hand_out(edit self, max_size: BatchSize) -> Batch? {
   claim identical(self, State { ..old self, batch_end: @batch_end })
   claim if old @batch_end is not none { @batch_end == old @batch_end }
+  claim if (old self).is_valid() { @is_valid() }
   claim (result is none) == (old @batch_end is none and @waiting() == 0)
   claim if result is some(batch) {
     batch.number == @confirmed_batches + 1 and batch.entries == @handed_out().map(row => row.1)
@@ -461,6 +527,7 @@ pub fn State.confirm(edit self, number: BatchNumber) -> Bool {
   claim result == (is_open or number <= old @confirmed_batches)
   claim if not is_open { identical(self, old self) }
   claim if is_open { only_confirms(old self, self) }
+  claim if (old self).is_valid() { @is_valid() and @committed() <= (old self).committed() }
 
   if number <= @confirmed_batches { return true }
   end = @batch_end else return false
@@ -468,6 +535,11 @@ pub fn State.confirm(edit self, number: BatchNumber) -> Bool {
 
   positions = @backlog.all().through(end).keys()
   for done, position in positions {
+    invariant only_recounts(old self, self)
+    invariant if (old self).has_true_counts() {
+      @has_true_counts() and @committed() <= (old self).committed()
+    }
+
     invariant every i in 0..done { @backlog.row(positions[i]) is none }
     invariant every other: Position {
       @backlog.row(other) == (old @backlog).row(other)
@@ -479,5 +551,6 @@ pub fn State.confirm(edit self, number: BatchNumber) -> Bool {
 
   @confirmed_batches = number
   @batch_end = none
+  prove if (old self).is_valid() { @is_valid() } by { confirming_keeps_validity(old self, self) }
   true
 }

@@ -15,14 +15,21 @@ pub type RoundSize = Size where it >= 1
 // Does one round of thinning. Once a holder has no room, rounds go on until `has_freed_enough` for
 // it, and all messages wait for that. So this round may be for an earlier message's holder.
 pub fn State.make_room(edit self, holder: Holder, fits: Fits = none, effort: Effort = Effort {}) {
-  spec served = if old @is_thinning { old @thinning_for } else { holder }
+  spec served = (old self).served(holder)
 
   claim only_thins(old self, self)
   claim keeps_originals(old self, self)
   claim keeps_totals(old self, self)
   claim if (old self).is_valid() { @is_valid() }
-  claim if (old self).has_place(holder, fits) and not old @is_thinning { identical(self, old self) }
+  claim if (old self).has_room(holder, fits) and not old @is_thinning { identical(self, old self) }
   claim @needs_thinning(holder, fits) == @is_thinning
+  claim if (old self).is_valid() { @committed() <= (old self).committed() }
+  claim if (old self).is_valid() and fits is none { keeps_reserves(old self, self, served) }
+
+  // Any further rounds are for the same holder, or for this one because it has no room.
+  claim if @is_thinning {
+    @thinning_for == served or (@thinning_for == holder and not @has_room(holder, fits))
+  }
 
   // A sensor is thinned only when the less important ones have nothing left to give.
   claim if (old self).is_valid() {
@@ -42,16 +49,25 @@ pub fn State.make_room(edit self, holder: Holder, fits: Fits = none, effort: Eff
 
   var examined = 0
   while not @has_freed_enough(@thinning_for, fits) and examined < effort.round {
+    invariant @thinning_for == served
+    invariant has_same_plant(old self, self)
+    invariant if (old self).is_valid() { @is_valid() and @committed() <= (old self).committed() }
+
+    invariant if (old self).is_valid() and fits is none { keeps_reserves(old self, self, served) }
     invariant every thinned: Name {
       every lesser: Name {
-        if @is_less_important(lesser, thinned) and @is_candidate(lesser, served, fits) {
+        if (old self).is_valid()
+            and @is_less_important(lesser, thinned)
+            and @is_candidate(lesser, served, fits) {
           has_same_curve(old self, self, thinned)
         }
       }
     }
 
     name = @next_to_thin(@thinning_for, fits) else break
+    spec earlier = self
     examined += 1 + @thin_window(name, effort.window, @max_to_remove(name, @thinning_for, fits))
+    prove if (old self).is_valid() and fits is none { keeps_reserves(earlier, self, served) }
   }
 
   @is_thinning =
@@ -62,6 +78,11 @@ pub fn State.make_room(edit self, holder: Holder, fits: Fits = none, effort: Eff
     @is_thinning = true
     @thinning_for = holder
   }
+}
+
+// Whom the next round is for, if it's this holder's turn.
+spec fn State.served(self, holder: Holder) -> Holder {
+  if @is_thinning { @thinning_for } else { holder }
 }
 
 fn State.needs_thinning(self, holder: Holder, fits: Fits) -> Bool {
@@ -97,6 +118,10 @@ fn State.next_to_thin(self, holder: Holder, fits: Fits) -> Name? {
 
 // A sensor keeps its reserve, unless it's thinned for its own sake or memory is short.
 fn State.max_to_remove(self, name: Name, holder: Holder, fits: Fits) -> Int {
+  claim if fits is none and holder != :sensor(name) and @reserve(:sensor(name)) > 0 {
+    result == @held(:sensor(name)) - @reserve(:sensor(name))
+  }
+
   reserve = @reserve(:sensor(name))
   if reserve == 0 or holder == :sensor(name) or fits is not none { return window_size }
   @count_held(:sensor(name)) - reserve
@@ -109,7 +134,9 @@ fn State.thin_window(edit self, name: Name, max_size: WindowSize, max_removed: I
   claim only_thins(old self, self)
   claim keeps_originals(old self, self)
   claim keeps_totals(old self, self)
-  claim if (old self).is_valid() { @is_valid() }
+  claim if (old self).is_valid() { @is_valid() and @committed() <= (old self).committed() }
+  claim 0 <= (old self).waiting() - @waiting() <= max_removed
+  claim has_lost(old self, self, name, (old self).waiting() - @waiting())
   claim every other: Name {
     other == name
       or (has_same_curve(old self, self, other)
@@ -122,6 +149,10 @@ fn State.thin_window(edit self, name: Name, max_size: WindowSize, max_removed: I
   while at < parts.size and may_remove > 0 {
     invariant only_thins(old self, self)
     invariant keeps_totals(old self, self)
+    invariant keeps_originals(old self, self)
+    invariant 0 <= may_remove <= max_removed
+    invariant has_lost(old self, self, name, max_removed - may_remove)
+    invariant untouched < parts.size or may_remove == max_removed
     invariant keeps_links(old self, self, name, sensor.newest)
     invariant every other: Name { other == name or has_same_curve(old self, self, other) }
     invariant untouched == parts.size or 0 <= untouched <= at - 2
@@ -139,6 +170,7 @@ fn State.thin_window(edit self, name: Name, max_size: WindowSize, max_removed: I
     }
 
     end = at + joined.count
+    prove joinable[..joined.count] == parts[at..][..joined.count]
     spec earlier = self
     @replace_run(name, positions[at..end], joined.stretch)
     proof join_keeps_promises(earlier, self, name, positions[at..], parts[at..], joined)
@@ -163,6 +195,12 @@ fn State.thin_window(edit self, name: Name, max_size: WindowSize, max_removed: I
 
   sensor.is_settled = untouched == parts.size and parts.size < max_size
   @put_sensor(name, sensor)
+  prove if (old self).is_valid() {
+    @has_true_counts() and @committed() <= (old self).committed()
+  } by {
+    counts_stay_true(old self, self, name, max_removed - may_remove)
+  }
+
   prove if (old self).is_valid() { @is_valid() } by {
     marks_stay_true(old self, self, name, positions, parts, untouched, max_size)
     others_keep_marks(old self, self, name)
@@ -177,18 +215,29 @@ fn State.replace_run(edit self, name: Name, positions: [Position], stretch: Stre
   require positions.size >= 1
   claim identical(self, State { ..old self, backlog: @backlog })
   claim has_replaced(old self, self, name, positions, stretch)
+  spec is_run = every j in 0..positions.size {
+    (old self).stretch_at(name, positions[j]) is not none
+      and every i in 0..j { positions[i] < positions[j] }
+  }
+
+  claim if is_run { has_lost(old self, self, name, positions.size - 1) }
 
   last = positions.size - 1
   for done, position in positions[..last] {
+    invariant if is_run { has_lost(old self, self, name, done) }
     invariant every other: Position {
       @backlog.row(other)
         == if positions[..done].has(other) { none } else { (old @backlog).row(other) }
     }
 
+    spec earlier = self
     @backlog.remove(position)
+    proof held_follows_row(earlier, self, position)
   }
 
+  spec shortened = self
   @backlog.put(positions[last], :reading(name, stretch))
+  proof held_follows_row(shortened, self, positions[last])
 }
 
 // Returns the positions and stretches of a sensor's last settled reading and those after it.

@@ -26,3 +26,30 @@ proof fn are_all_handed_out(state: State, positions: [Position]) {
 
   prove every position in positions { keys.has(position) }
 }
+
+// What's left of each curve is its end, which was outside the batch and is as it was.
+proof fn confirming_keeps_validity(before: State, after: State) {
+  require before.is_valid(), only_confirms(before, after), has_same_marks(before, after)
+  require after.has_true_counts()
+  claim after.is_valid()
+
+  prove after.is_in_range()
+  prove every name: Name { after.has_true_marks(name) }
+  prove every name: Name { after.has_unbroken_curve(name) }
+  prove every name: Name { after.knows_newest(name) }
+}
+
+// The newest answer's moment is `before`, and each earlier answer keeps the moment that it had.
+proof fn still_suited(before: State, after: State, holder: Holder, fits: Fits, answer: Answer) {
+  require before.is_valid(), only_appends(before, after), before.suits_room(holder, fits, answer)
+  claim after.suited_room(before.last_position, holder, fits, answer)
+  claim every last: Int {
+    every other: Holder {
+      every earlier: Answer {
+        if before.suited_room(last, other, fits, earlier) {
+          after.suited_room(last, other, fits, earlier)
+        }
+      }
+    }
+  }
+}

@@ -1,0 +1,97 @@
+// The lemmas behind room.stet's claims, and the terms that only its helpers use.
+part of state
+
+spec fn only_edits_sensor(before: State, after: State, name: Name) -> Bool {
+  identical(after, State {
+    ..before,
+    sensors: after.sensors,
+    sensor_reserves: after.sensor_reserves,
+    sensor_vacancies: after.sensor_vacancies,
+  })
+    and every other: Name {
+      other == name or after.sensors.row(other) == before.sensors.row(other)
+    }
+}
+
+spec fn is_same_but_for_counts(was: Sensor, now: Sensor) -> Bool {
+  now == Sensor { ..was, vacancies: now.vacancies, is_protected: now.is_protected }
+}
+
+// Apart from the backlog, only the counts have changed.
+spec fn only_recounts(before: State, after: State) -> Bool {
+  identical(after, State {
+    ..before,
+    backlog: after.backlog,
+    event_vacancies: after.event_vacancies,
+    sensors: after.sensors,
+    sensor_reserves: after.sensor_reserves,
+    sensor_vacancies: after.sensor_vacancies,
+  }) and has_same_marks(before, after)
+}
+
+spec fn has_same_marks(before: State, after: State) -> Bool {
+  every name: Name {
+    (was, now) = (before.sensors.row(name), after.sensors.row(name))
+    now?.policy == was?.policy
+      and now?.newest == was?.newest
+      and now?.settled_through == was?.settled_through
+      and now?.is_settled == was?.is_settled
+  }
+}
+
+// The total counts each holder's vacancies.
+proof fn total_includes(state: State, name: Name) {
+  require state.has_true_totals()
+  claim state.sensor_vacancies >= state.vacancies(:sensor(name))
+}
+
+spec fn places(row: Entry?, holder: Holder) -> Int {
+  if row is some(entry) and is_held_by(entry, holder) { 1 } else { 0 }
+}
+
+// An edit of one row moves just the counts of the holders that it had and has.
+proof fn held_follows_row(before: State, after: State, position: Position) {
+  require after.backlog.differs_only_at(before.backlog, position)
+  claim every holder: Holder {
+    after.held(holder) - before.held(holder)
+      == places(after.backlog.row(position), holder) - places(before.backlog.row(position), holder)
+  } by {
+    one_count_follows_row(before, after, position, holder)
+  }
+}
+
+proof fn one_count_follows_row(before: State, after: State, position: Position, holder: Holder) {
+  require after.backlog.differs_only_at(before.backlog, position)
+  claim after.held(holder) - before.held(holder)
+    == places(after.backlog.row(position), holder) - places(before.backlog.row(position), holder)
+
+  was = before.backlog.contents().filter((_, entry) => is_held_by(entry, holder))
+  now = after.backlog.contents().filter((_, entry) => is_held_by(entry, holder))
+  prove every other: Position {
+    was.without(position).get(other) == now.without(position).get(other)
+  }
+
+  prove was.without(position) == now.without(position)
+  prove was.without(position).size() == now.without(position).size()
+}
+
+// The sensor holds this many fewer entries, and so does the backlog.
+spec fn has_lost(before: State, after: State, name: Name, count: Int) -> Bool {
+  after.waiting() == before.waiting() - count and every holder: Holder {
+    after.held(holder) == before.held(holder) - if holder == :sensor(name) { count } else { 0 }
+  }
+}
+
+// What a sensor loses goes to its own reserve or to the shared room.
+proof fn counts_stay_true(before: State, after: State, name: Name, count: Int) {
+  require before.has_true_counts(), count >= 0, has_lost(before, after, name, count)
+  require has_same_plant(before, after), after.event_vacancies == before.event_vacancies
+  require after.has_true_count(name), after.has_true_totals()
+  require after.sensor_vacancies - before.sensor_vacancies
+    == after.vacancies(:sensor(name)) - before.vacancies(:sensor(name))
+  require every other: Name {
+    other == name or after.sensors.row(other) == before.sensors.row(other)
+  }
+
+  claim after.has_true_counts() and after.committed() <= before.committed()
+}
