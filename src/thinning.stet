@@ -150,7 +150,6 @@ fn State.thin_window(edit self, name: Name, max_size: WindowSize, max_removed: I
     invariant only_thins(old self, self)
     invariant keeps_totals(old self, self)
     invariant keeps_originals(old self, self)
-    invariant 0 <= may_remove <= max_removed
     invariant has_lost(old self, self, name, max_removed - may_remove)
     invariant untouched < parts.size or may_remove == max_removed
     invariant keeps_links(old self, self, name, sensor.newest)

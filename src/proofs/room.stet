@@ -67,9 +67,6 @@ proof fn one_count_follows_row(before: State, after: State, position: Position, 
 
   was = before.backlog.contents().filter((_, entry) => is_held_by(entry, holder))
   now = after.backlog.contents().filter((_, entry) => is_held_by(entry, holder))
-  prove every other: Position {
-    was.without(position).get(other) == now.without(position).get(other)
-  }
 
   prove was.without(position) == now.without(position)
   prove was.without(position).size() == now.without(position).size()
