@@ -480,6 +480,42 @@ test "when two producers want the last shared place, one gets it, and no reserve
   })
 }
 
+test "a busy producer that's thinned for its own sake delays another by only a few saves" {
+  with_plant(plant_with(9, events: "1", rain: "4", flow: "4"), () => {
+    expect sign_in_producer("lab", "lab") == "OK 1"
+    send_readings(1, "rain", [1; 4])
+    set_disk_fault(:slow(10ms))
+    line = each("PUMP 5 p1 5 on", "READING 5 rain 5 1")
+    (reply, wait_time) = send_during_stream(line, each(100ms, 105ms, 110ms, 115ms))
+    expect reply == "OK 5" and wait_time < 200ms
+  })
+}
+
+test "a refused reading can be set aside once the lines behind it have been answered" {
+  with_plant(plant_with(3, events: "2"), () => {
+    expect send("plc", "READING 1 rain 1 0\nREADING 2 rain 2 9\nPUMP 3 p1 2 on\nPUMP 4 p1 3 off")
+      == "OK 1\nERR full\nERR expected 2\nERR expected 2"
+    expect send("plc", "PUMP 2 p1 2 on\nPUMP 3 p1 3 off") == "OK 2\nOK 3"
+    expect send("records", "FETCH 9\nCONFIRM 1")
+      == "BATCH 1 3\nREADING rain 1 0\nPUMP p1 2 on\nPUMP p1 3 off\nOK"
+    expect send("plc", "READING 4 rain 2 9") == "OK 4"
+  })
+}
+
+// This is why README.md has a producer wait before it reuses a number from a lost connection.
+test "a line on an earlier connection can take a refused number, until that connection is closed" {
+  with_plant(plant_with(3, events: "2"), () => {
+    send_readings(1, "rain", [0])
+    expect sign_in_producer("retry") == "OK 2" and send("retry", "READING 2 rain 2 9") == "ERR full"
+    expect send("records", "FETCH 1\nCONFIRM 1").ends_with("OK")
+
+    has_waited = each(false, true)
+    if has_waited { wait(15m) }
+    expect send("plc", "READING 2 rain 2 9") == if has_waited { "" } else { "OK 2" }
+    expect sign_in_producer("last") == if has_waited { "OK 2" } else { "OK 3" }
+  })
+}
+
 // A plant whose sensors each have a reserve of 1.
 fn plant_of_sensors(capacity: Int, names: [Text]) -> Text {
   policy = `{"allowed_error": 0, "importance": 0, "reserve": 1}`
