@@ -9,18 +9,16 @@
 3. I get every pump and valve event that was accepted, once, and in the order in which it was accepted.
 4. A batch that I've been handed stays exactly as it is until I confirm it.
 5. What was answered with OK survives a crash or a power failure.
-6. Nothing is thinned until a message has no room. Of the sensors that may be thinned for it, one is thinned only when the less important ones have nothing left to give.
-7. A message is refused as full only when it has no room, and no sensor that may be thinned for it has a reading that can safely go.
+6. Nothing is thinned until a message has no room, or memory is short. Of the sensors that may be thinned for it, one is thinned only when the less important ones have nothing left to give.
+7. A message is refused as full only when it has no room or memory is short, and no sensor that may be thinned for it has a reading that can safely go.
 8. A busy producer can't keep my message waiting by taking the room that thinning frees.
 9. While a sensor or the events hold less than their reserve, their next message is never refused as full, whatever others have sent, unless memory is short or an edit has overdrawn the shared room.
 10. Unless memory is short, no sensor is thinned below its reserve for another's sake.
 11. With no reserves, every answer is as it was before there were reserves.
 
 ## Other rules
-- Each sensor is a holder, and so are all events together. A holder's waiting entries fill its reserve first, and then use the shared room. A message has room if the backlog is below its capacity, and either its holder is under its reserve or the shared room has a free place.
-- For a message with no room, its own sensor may be thinned, and any other down to its reserve. That goes on until its holder has room for a tenth of its reserve and the shared room together, rounded up, or nothing more can go.
-- All producers wait meanwhile, even those with room, but the records system is still served. Thinning that has begun is finished for the same holder, even if its producer hangs up or the server restarts.
-- Memory is short at 70% of its limit, less 8 MB. That counts as full for everyone, and any sensor may be thinned, whatever its reserve. Thinning then goes on until it no longer is, and not just for a tenth. Little memory comes back while only a few sensors are thinned, and none while the store rewrites its log. So that may take most of the readings that can go, and `ERR full` may outlast a delivery for the length of a rewrite.
+- All producers wait while thinning goes on, even those with room, but the records system is still served. Thinning that has begun is finished for the same holder, even if its producer hangs up or the server restarts.
+- Memory is short at 70% of its limit, less 8 MB. Thinning then goes on until it no longer is, and not just for a tenth. Little memory comes back while only a few sensors are thinned, and none while the store rewrites its log. So that may take most of the readings that can go, and `ERR full` may outlast a delivery for the length of a rewrite.
 - A full disk doesn't start thinning. Producers get `ERR down`, so the capacity has to fit the disk.
 - A sensor that's being thinned may lose readings up to its whole allowed error. Among sensors of equal importance, the one with the oldest reading that might still go is next. So they don't lose equal shares, and a steady one may lose all of its own first.
 - A reading goes only if it's near enough to the line between its two neighbors, and a run doesn't go when no single one can. With 0.5 allowed, 0, 0.4, -0.4, 0 has nothing to spare.

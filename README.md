@@ -1,5 +1,5 @@
 # Treatment Plant Backlog Thinner
-A TCP server that keeps a plant's sensor readings and its pump and valve events until the records system fetches and confirms them. When the backlog is full, it removes readings that a straight line describes well enough, least important sensor first, and each thinned stretch states its worst possible error. When no more can safely go, producers are refused. Events are never thinned.
+A TCP server that keeps a plant's sensor readings and its pump and valve events until the records system fetches and confirms them. When the backlog is full, it removes readings that a straight line describes well enough, least important sensor first, and each thinned stretch states its worst possible error. When no more can safely go, producers are refused. Events are never thinned. Room can be reserved for the events and for each sensor, so that one broken instrument can't shut out the rest.
 
 ## Running it
 Describe the plant in plant.json. `capacity` is how many readings and events may wait at once. `allowed_error` is in the sensor's own unit, and sensors of the lowest `importance` are thinned first. The file is read at startup.
@@ -19,6 +19,34 @@ Give each client a `name:token` pair, with commas between pairs. Use random toke
     tmp/main --listen 127.0.0.1:7000 --data data --plant plant.json
 
 A capacity of 6 is for the example below. A million entries with the longest names took 220 MB of memory, up to 640 MB of disk, and 4 seconds to start. Allow twice that memory and disk. If memory runs short first, the backlog counts as full, and is thinned. If the disk does, producers get `ERR down`. The memory limit is the machine's, or `STET_MEMORY`. Give it 32 MB at least, and don't lower it below what the waiting entries need.
+
+## Reserves
+The file may give `event_reserve`, and a `reserve` for any sensor. Each is a whole number of places, and 0 if it's left out. The rest of the capacity is the shared room, which is 7,500 here:
+
+    {
+      "capacity": 10000,
+      "event_reserve": 500,
+      "sensors": {
+        "rain": {"allowed_error": 0.5, "importance": 1},
+        "flow": {"allowed_error": 0.5, "importance": 2, "reserve": 2000}
+      }
+    }
+
+Each sensor is a holder, and all pump and valve events together are one. A holder's waiting entries, including those in an open batch, fill its reserve first, and then use the shared room. A message has room if the backlog is below its capacity, and either its holder is under its reserve or the shared room has a free place.
+
+If it has none, its own sensor may be thinned, and any other down to its reserve, least important first. That goes on until its holder has room for a tenth of its reserve and the shared room together, rounded up, or nothing more can go. Short memory counts as full for everyone, and then any sensor may be thinned, whatever its reserve.
+
+The server exits with 2, and says why, if the reserves add up to more than the capacity, or if there's no shared room and the events or a sensor have no reserve.
+
+**To choose reserves,** plan for the longest outage:
+- Events are never thinned, so reserve as many as that outage would bring, and more for a pump that cycles too often.
+- Give each sensor that you can't do without what its thinned readings would take. `ROOM` shows that during an outage, or in a trial with recorded readings. A sensor with no reserve can be shut out by any other.
+- Don't make a sensor's reserve tiny. Its first and newest readings can't be thinned, nor can those in an open batch. And once the shared room is full, it's thinned each time that it fills its reserve, which takes a save and adds to its stated errors. A hundred places or more keeps that rare.
+- Leave some shared room for surprises, since nobody else can use a reserve, even while it's empty.
+- Make sure that the whole capacity fits in memory and on the disk, or the reserves can't be honored.
+- Set them while little is waiting. An edit may leave the shared room overdrawn, as may taking a sensor out, since its reserve is then 0. Nothing is dropped for that, but the backlog may reach its capacity before a holder has filled its reserve.
+
+Data from before there were reserves opens as it is. That version may refuse the data afterward, so keep a copy if you might go back.
 
 ## An example
 A producer sends seven messages, one more than fits:
@@ -61,11 +89,11 @@ A request is a line of words, of at most 512 bytes. Replies come in order, so a 
 |-|-|
 | `PRODUCER token`, first | `OK n`, where n is the number that its next message must have |
 | `READING n sensor time value`, `PUMP n name time state` or `VALVE n name time state` | `OK n`, once the message is on disk |
-| | `ERR full`: there's no room, so keep the message and send it again later |
+| | `ERR full`: there's no room for it, so keep it and send it again later, or set it aside (below) |
 | | `ERR expected m`: it's out of turn, and m is next |
 | | `ERR sensor`: that sensor isn't in the plant's file |
 
-A refused message doesn't use up its number, so later ones can't overtake it. After a lost connection, sign in again and go on from the number in the reply, with each message under the number that it had. Some may still have been on their way to the disk, so `ERR expected m` can follow, and means that all before m are saved.
+A refused message doesn't use up its number, so the lines behind it can't overtake it. After a lost connection, sign in again and go on from the number in the reply, with each message under the number that it had. Some may still have been on their way to the disk, so `ERR expected m` can follow, and means that all before m are saved.
 
 | The records system sends | And gets |
 |-|-|
@@ -73,6 +101,13 @@ A refused message doesn't use up its number, so later ones can't overtake it. Af
 | `FETCH max`, from 1 to 1000 | `EMPTY`, or `BATCH b count` and that many lines, oldest first. Until it's confirmed, every FETCH gets this same batch |
 | `CONFIRM b` | `OK`, and the batch is removed. It's safe to repeat. `ERR batch` if b wasn't handed out |
 | `STATUS` | `OK waiting capacity` |
+| `ROOM` | `ROOM count` and that many lines, all true of one moment. It changes nothing |
+
+| A line after `ROOM` | Means |
+|-|-|
+| `SHARED used size` | The shared room. It's overdrawn if more is used than its size |
+| `EVENTS held reserve` | All of the waiting events, and their reserve |
+| `SENSOR name held reserve` | The same for each sensor that's in the file or has readings waiting, in byte order of name |
 
 | A line in a batch | Means |
 |-|-|
@@ -84,20 +119,46 @@ A `READING` whose time isn't after its sensor's last starts a new curve. The err
 
 Four replies close the connection: `ERR bad` for a malformed line, `ERR denied` for a wrong token, `ERR busy` for too many connections, and `ERR down` if a change couldn't be saved. After `ERR down`, the change may or may not have happened.
 
+## Setting a refused message aside
+After `ERR full`, a producer may send another message under the same number, so that an event needn't wait behind a refused reading. The server knows a message only by its number. So **reuse a number only when every line that you've sent has had its reply.**
+
+With lines in flight, stop sending and read the rest of the replies. Those behind the refused one get `ERR expected`, and weren't saved. Then number what's left afresh:
+
+    > READING 4 rain 4000 9
+    > READING 5 rain 5000 0
+    > PUMP 6 p1 5500 on
+    ERR full
+    ERR expected 4
+    ERR expected 4
+    > PUMP 4 p1 5500 on
+    OK 4
+
+- Note each message's new number before you send it, where that will survive a crash. It's how you'll tell which message was saved if the reply is lost.
+- Set a holder's later messages aside too, and send them in their order. Events are delivered in the order in which they're accepted, and a reading that comes after a newer one starts a new curve.
+
+After a lost connection, sign in again. Each number below the one in the reply is saved, with the message that you last sent under it. Send the other unanswered lines again, unchanged and under the same numbers. Their first copies may still be accepted, even after the second gets `ERR full`. So if you gave one's number to an event, `ERR expected` could make a lost event look saved, and an event that you renumbered could be saved twice.
+
+Keep such lines as they are until each gets `OK`, or `ERR expected` with a higher number. Or reset the old connection and wait a quarter of an hour, by when the server has closed it. If one is still refused after that, you may set it aside.
+
+The simplest way is to give the events a producer token of their own. Each token has its own numbers, so no event is ever behind a reading.
+
 ## What's proved, and what isn't
 **Proved of every change that the server makes,** so that code which is added later has to prove them too:
 - However often it's thinned, each accepted reading stays accounted for until its batch is confirmed. Its sensor's next entry is either that very reading, or a stretch that says readings were removed and whose stated error is true of it. That error is within the sensor's allowed error, or if that was edited while the reading waited, the largest that it has been.
 - A sensor's waiting readings form one unbroken curve, except where its clock stood still or went back. So none is kept from thinning by the way that it was saved.
 - No waiting event is altered or removed, except by confirming its batch, and a new entry always goes behind all the others.
 - A batch that has been handed out isn't altered until it's confirmed, and then none of it stays behind.
+- The saved counts of each reserve's empty places, and their totals, are true of the backlog.
 - A producer's next number never goes back, and never moves on by more than the entries that were added.
 
 **Proved of the functions that handle each request:**
-- Of messages that are sent together, each answer is the one for its own message. A message is accepted if it's in turn, any sensor that it names is known, and there's room, though it may have to wait for thinning first. The accepted ones go in the backlog as they were parsed, in order, and each uses up its number. A refused one changes nothing, though it may have set off thinning first.
-- A producer's turn answers at least one of its messages, unless thinning still has rounds to do. So if its round finishes the thinning, its next message is answered before another producer can take the room.
+- Of messages that are sent together, each answer is the one for its own message. A message is accepted if it's in turn, any sensor that it names is known, and it has room once those before it are in, though it may have to wait for thinning first. It's never accepted without room. The accepted ones go in the backlog as they were parsed, in order, and each uses up its number. A refused one changes nothing, though it may have set off thinning first.
+- A producer's turn answers at least one of its messages, unless thinning still has rounds to do. So if its round finishes the thinning, and its next message needs no more, that message is answered before another producer can take the room.
 - A new batch is the oldest entries, as many as were asked for or are waiting. A batch holds, once each and in order, just the entries that its confirmation removes. Any other confirmation changes nothing.
-- `ERR full` is the answer only when the backlog is at its capacity or memory is short, and no single reading outside the open batch can safely be removed.
-- A round of thinning touches a sensor only if it leaves the less important ones with nothing to spare. Each stretch that it makes counts exactly the readings that it replaces.
+- `ERR full` is the answer only when the message has no room or memory is short, and no sensor that may be thinned for it has a single reading outside the open batch that can safely be removed.
+- A holder that's under its reserve doesn't get `ERR full`, unless memory is short or the shared room is overdrawn. No message, thinning or confirmation overdraws it.
+- Unless memory is short, thinning takes no sensor below its reserve, except the one whose message set it off.
+- A round of thinning touches a sensor only if it leaves nothing to spare in the less important ones that may still be thinned. Each stretch that it makes counts exactly the readings that it replaces.
 - A join is refused only if the stretches don't follow on from each other, or their stated errors leave room for a reading that would be too far from the new line.
 
 **Where the proofs stop.** They're about the saved state, from a parsed message to the entries of a batch, and not about the lines on a connection. They take the store library's word for how its tables work. They cover the calls that return, so they don't say that thinning ever finishes. They follow a store from when it was empty, and nothing checks the rows that are already on disk at startup.
@@ -105,11 +166,12 @@ Four replies close the connection: `ERR bad` for a malformed line, `ERR denied` 
 **Checked on every change,** which isn't saved otherwise: that a new stretch starts where the first of those that it replaces did. The rules above about errors, counts, events, batches and numbers going back are checked on the changed rows too.
 
 **Only tested:**
-- that thinning starts only when the backlog is full, and goes on until a tenth is free or nothing more can go
+- that thinning starts only when a message has no room, and goes on until its holder has room for a tenth or nothing more can go
 - telling when memory is short, and that thinning then frees some
 - that producers get their turns in order, so that a busy one delays another by only a few saves
 - that what's acknowledged survives crashes and disk faults
 - sign-in, the reading and writing of lines, and that each answer is sent to its client in order
-- reading the plant's file, and forgetting a sensor that has left it
+- reading the plant's file, refusing reserves that don't fit, and forgetting a sensor that has left it
+- what `ROOM` shows, and that data from before there were reserves is counted rightly
 
-src/traffic.tests draws traffic, and sets all that's delivered beside all that was sent. It has two producers, groups of messages, fractions and edits of the plant's file. src/delivery.tests runs it on the state, with fetches, confirmations and restarts between rounds of thinning, and src/main.tests runs it on the whole server, with clients at once and power losses. test/outage.py takes the built server through a long outage, and test/memory.py fills its memory.
+src/traffic.tests draws traffic, and sets all that's delivered beside all that was sent. It has two producers, groups of messages, fractions, reserves and edits of the plant's file. src/delivery.tests runs it on the state, with fetches, confirmations and restarts between rounds of thinning, and src/main.tests runs it on the whole server, with clients at once and power losses. test/outage.py takes the built server through a long outage, test/memory.py fills its memory, and test/reserves.py gives it older data, a noisy sensor, and a million entries for 5,000 sensors.
