@@ -1,11 +1,11 @@
 # Notes
 
 ## Open questions about the spec
-- **Should signing in close a producer's earlier connections?** It doesn't, since answers have to stay as they were. So a line from a lost connection may still be accepted later, and until that's ruled out, it isn't safe to reuse its number for another message. README.md says how long to wait, and how to do without.
+- **Should DISCARD take a sensor's readings out of the open batch?** The ticket says that its waiting readings go, and those are waiting too. But a batch stays as it is until it's confirmed (rule 4), so they stay, and aren't counted in the reply.
 
 ## Rules that must always hold
-1. However often my readings are thinned, the curve that I get is never further from any of them than its sensor's allowed error.
-2. No removed reading is further from its stretch than the error that the stretch states.
+1. However often my readings are thinned, the curve that I get is never further from any of them than its sensor's allowed error. Discarded readings are no part of the curve.
+2. No reading that thinning removed is further from its stretch than the error that the stretch states.
 3. I get every pump and valve event that was accepted, once, and in the order in which it was accepted.
 4. A batch that I've been handed stays exactly as it is until I confirm it.
 5. What was answered with OK survives a crash or a power failure.
@@ -15,8 +15,13 @@
 9. While a sensor or the events hold less than their reserve, their next message is never refused as full, whatever others have sent, unless memory is short or an edit has overdrawn the shared room.
 10. Unless memory is short, no sensor is thinned below its reserve for another's sake.
 11. With no reserves, every answer is as it was before there were reserves.
+12. A discarded reading is never delivered afterward, not even as the start of a stretch or after a crash.
+13. DISCARD never touches an event or another sensor's readings.
 
 ## Other rules
+- Signing in doesn't close a producer's earlier connections.
+- DISCARD takes the readings that were waiting when it began, newest first and a few thousand at a time, and others are served in between. A reading that's accepted meanwhile stays, and starts the new curve. One that's fetched meanwhile stays too.
+- Once any of a sensor's readings have been discarded, its next starts a new curve, even if some are left, or the sensor is edited or taken out and put back first.
 - All producers wait while thinning goes on, even those with room, but the records system is still served. Thinning that has begun is finished for the same holder, even if its producer hangs up or the server restarts.
 - Memory is short at 70% of its limit, less 8 MB. Thinning then goes on until it no longer is, and not just for a tenth. Little memory comes back while only a few sensors are thinned, and none while the store rewrites its log. So that may take most of the readings that can go, and `ERR full` may outlast a delivery for the length of a rewrite.
 - A full disk doesn't start thinning. Producers get `ERR down`, so the capacity has to fit the disk.
@@ -25,10 +30,10 @@
 - Errors are rounded up to a millionth, and are cautious: a removed reading is assumed to be as far off as its stretch's error permits. So a stretch that was thinned more than once may state more than its true error, and producers may be refused while the true curve has slack.
 - If a sensor's allowed error is lowered, a stretch that was thinned earlier keeps its error, and states it. The new limit binds all later thinning.
 - If a sensor's clock stands still or goes back, the reading is kept, and starts a new curve. So a sensor that sends each time twice is never thinned.
-- A sensor's first and newest readings are never removed. Nor are those on either side of a clock that stood still or went back.
+- A sensor's first and newest readings are never thinned away. Nor are those on either side of a discard, or of a clock that stood still or went back.
 - An open batch counts toward the capacity, and toward what its holders hold. There's one at a time, whichever records token fetched it, and it never expires.
 - An event's name needn't be in the plant's file, and its time doesn't affect its place in the order.
-- A sensor that's taken out of the plant's file has its waiting readings delivered, but no longer thinned, and they use the shared room. If it's put back, its curve carries on from them. If none is left by then, it counts as a new sensor.
-- If the capacity is lowered below what's waiting, or an edit overdraws the shared room, nothing is dropped. A message with no room is refused until thinning or confirming makes some.
-- On a full disk, batches can still be fetched and confirmed, until about a megabyte that the store sets aside is used up. A confirmation takes 5 bytes of that for each entry, and up to 120 for each of its sensors that ends up within its reserve. But after a power failure, or on a disk that copies on write, nothing can be saved until some space is freed. Only the open batch can be fetched meanwhile, and the server won't start if the plant's file has changed.
+- A sensor that's taken out of the plant's file has its waiting readings delivered, but no longer thinned, and they use the shared room. If it's put back, its curve carries on from them, unless a discard has ended it. If none is left by then, it counts as a new sensor.
+- If the capacity is lowered below what's waiting, or an edit overdraws the shared room, nothing is dropped. A message with no room is refused until thinning, confirming or discarding makes some.
+- On a full disk, batches can still be fetched and confirmed, and readings discarded, until about a megabyte that the store sets aside is used up. Each entry that goes takes 5 bytes of that, whatever the reserves. But after a power failure, or on a disk that copies on write, nothing can be saved until some space is freed. Only the open batch can be fetched meanwhile, and the server won't start if the plant's file has changed.
 - A connection that's silent for ten minutes is closed.
