@@ -516,9 +516,9 @@ test "a line on an earlier connection can take a refused number, until that conn
   })
 }
 
-// A plant whose sensors each have a reserve of 1.
-fn plant_of_sensors(capacity: Int, names: [Text]) -> Text {
-  policy = `{"allowed_error": 0, "importance": 0, "reserve": 1}`
+// A plant whose sensors all have the same reserve.
+fn plant_of_sensors(capacity: Int, names: [Text], reserve: Int = 1) -> Text {
+  policy = "\{\"allowed_error\": 0, \"importance\": 0, \"reserve\": {reserve}}"
   sensors = names.map(name => "\"{name}\": {policy}").join(", ")
   "\{\"capacity\": {capacity}, \"sensors\": \{{sensors}}}"
 }
@@ -775,6 +775,24 @@ test "on a full disk, a batch that frees places in a thousand reserves can be co
     sign_in_records("again")
     expect send("again", "FETCH 1000").starts_with("BATCH 1 1000")
     expect send("again", "CONFIRM 1\nSTATUS") == "OK\nOK 0 1001"
+  })
+}
+
+test "on a full disk, far more than 17 such batches can be confirmed" {
+  set_time_limit(120s)
+  (names, batches) = (List.filled_by(1_000, i => "{i}".pad_end(64, 'x')), 25)
+  with_plant(plant_of_sensors(1_000 * batches + 1, names, reserve: batches), () => {
+    readings = List.filled_by(1_000 * batches, i => "READING {i + 1} {names[i % 1_000]} {i} 0")
+    for group in readings.chunks(500) { _ = send_all("plc", group) }
+
+    wait(1m)
+    scenarios.main_host().edit_disk(disk => { disk.free_bytes = 0 })
+    for number in 1..=batches {
+      expect send("records", "FETCH 1000").starts_with("BATCH {number} 1000")
+      expect send("records", "CONFIRM {number}") == "OK"
+    }
+
+    expect send("records", "STATUS").starts_with("OK 0 ")
   })
 }
 

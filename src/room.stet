@@ -55,10 +55,9 @@ fn State.reserve(self, holder: Holder) -> Size {
 
 // The empty places in the holder's reserve.
 fn State.vacancies(self, holder: Holder) -> Size {
-  match holder {
-    :events => @event_vacancies
-    :sensor(name) => @sensors.get(name)?.vacancies else 0
-  }
+  :sensor(name) = holder else return @event_vacancies
+  sensor = @sensors.get(name) else return 0
+  if @is_stale(sensor) { @recounted(name, sensor).vacancies } else { sensor.vacancies }
 }
 
 fn State.shared_size(self) -> Int { @capacity - @event_reserve - @sensor_reserves }
@@ -88,6 +87,14 @@ fn State.has_room(self, holder: Holder, fits: Fits) -> Bool {
 // ## Keeping count
 // Where there's no reserve, the counts stay at their defaults. So they're true of data that was
 // saved before there were reserves, and nothing has to be written to open it.
+//
+// A confirmation keeps the totals true, but saves no sensor's row, since a full disk has little
+// room for those. That leaves the rows' counts stale, and each is counted again when it's next
+// used.
+
+fn State.is_stale(self, sensor: Sensor) -> Bool {
+  sensor.policy.reserve > 0 and sensor.counted_at != @confirmed_batches
+}
 
 spec fn State.has_true_counts(self) -> Bool {
   @event_vacancies == max(@event_reserve - @held(:events), 0)
@@ -98,62 +105,94 @@ spec fn State.has_true_counts(self) -> Bool {
 spec fn State.has_true_count(self, name: Name) -> Bool {
   sensor = @sensors.row(name) else return true
   (reserve, held) = (sensor.policy.reserve, @held(:sensor(name)))
-  sensor.vacancies == max(reserve - held, 0)
-    and sensor.is_protected == (reserve > 0 and held <= reserve)
+  sensor.counted_at <= @confirmed_batches
+    and if @is_stale(sensor) {
+      not sensor.is_protected or held <= reserve
+    } else {
+      sensor.vacancies == max(reserve - held, 0)
+        and sensor.is_protected == (reserve > 0 and held <= reserve)
+    }
 }
 
 spec fn State.has_true_totals(self) -> Bool {
   @sensor_reserves == @sensors.sum(sensor => sensor.policy.reserve)
-    and @sensor_vacancies == @sensors.sum(sensor => sensor.vacancies)
+    and @sensor_vacancies == total_unfilled(@sensors.contents(), @backlog.contents())
+}
+
+// The empty places in all of the sensors' reserves.
+spec fn total_unfilled(sensors: SpecMap<Name, Sensor>, entries: SpecMap<Position, Entry>) -> Int {
+  opaque
+  sensors.keys().sum(name => unfilled(sensors, entries, name))
+}
+
+spec fn unfilled(
+  sensors: SpecMap<Name, Sensor>,
+  entries: SpecMap<Position, Entry>,
+  name: Name,
+) -> Int {
+  max((sensors.get(name)?.policy.reserve else 0) - held_in(entries, :sensor(name)), 0)
 }
 
 fn State.recount_events(edit self) {
   @event_vacancies = max(@event_reserve - @count_held(:events), 0)
 }
 
-// Saves a sensor's row, with its counts and the totals brought up to date.
-fn State.put_sensor(edit self, name: Name, take sensor: Sensor) {
-  claim only_edits_sensor(old self, self, name)
-  claim @sensors.row(name) is some(now) and is_same_but_for_counts(old sensor, now)
-  claim @has_true_count(name)
-  claim @sensor_vacancies - old @sensor_vacancies
-    == @vacancies(:sensor(name)) - (old self).vacancies(:sensor(name))
-  claim if (old self).has_true_totals() { @has_true_totals() }
-
+fn State.recounted(self, name: Name, sensor: Sensor) -> Sensor {
   reserve = sensor.policy.reserve
-  held = if reserve > 0 { @count_held(:sensor(name)) } else { 0 }
-  sensor.vacancies = max(reserve - held, 0)
-  sensor.is_protected = reserve > 0 and held <= reserve
+  if reserve == 0 {
+    return Sensor { ..sensor, vacancies: 0, is_protected: false, counted_at: 0 }
+  }
 
-  was = @sensors.get(name)
-  if was == sensor { return }
-  @sensor_reserves += reserve - (was?.policy.reserve else 0)
-  @sensor_vacancies += sensor.vacancies - (was?.vacancies else 0)
-  @sensors.put(name, sensor)
+  held = @count_held(:sensor(name))
+  Sensor {
+    ..sensor,
+    vacancies: max(reserve - held, 0),
+    is_protected: held <= reserve,
+    counted_at: @confirmed_batches,
+  }
+}
+
+// Saves a sensor's row, with its counts and the totals brought up to date. `in_total` is how many
+// of its vacancies the total has so far.
+fn State.put_sensor(edit self, name: Name, sensor: Sensor, in_total: Size) {
+  claim only_edits_sensor(old self, self, name)
+  claim @sensors.row(name) is some(now) and is_same_but_for_counts(sensor, now)
+  claim @has_true_count(name)
+
+  (was, now) = (@sensors.get(name), @recounted(name, sensor))
+  @sensor_reserves += now.policy.reserve - (was?.policy.reserve else 0)
+  @sensor_vacancies += now.vacancies - in_total
+  if was != now { @sensors.put(name, now) }
+}
+
+fn State.recount_sensor(edit self, name: Name) {
+  sensor = @sensors.get(name) else panic("the caller found this sensor")
+  @put_sensor(name, sensor, @vacancies(:sensor(name)))
 }
 
 fn State.remove_sensor(edit self, name: Name) {
   claim only_edits_sensor(old self, self, name) and @sensors.row(name) is none
-  claim if (old self).has_true_totals() { @has_true_totals() }
+  claim if (old self).has_true_counts() { @has_true_counts() }
 
-  was = @sensors.get(name) else return
-  @sensor_reserves -= was.policy.reserve
-  @sensor_vacancies -= was.vacancies
+  @sensor_reserves -= @reserve(:sensor(name))
+  @sensor_vacancies -= @vacancies(:sensor(name))
   @sensors.remove(name)
 }
 
+// Removes an entry of the batch that has just been confirmed.
 fn State.remove_entry(edit self, position: Position) {
   claim @backlog.row(position) is none and @backlog.differs_only_at(old @backlog, position)
-  claim only_recounts(old self, self)
-  claim if (old self).has_true_counts() { @has_true_counts() }
-  claim if (old self).has_true_counts() { @committed() <= (old self).committed() }
+  claim only_removes(old self, self)
+  claim if (old self).has_true_counts() and (old self).has_only_stale_counts() {
+    @has_true_counts() and @committed() <= (old self).committed()
+  }
 
   entry = @backlog.get(position) else panic("the caller found this entry")
   @backlog.remove(position)
   proof held_follows_row(old self, self, position)
   match entry {
     :event(_) => if @event_reserve > 0 { @recount_events() }
-    :reading(name, _) => if @sensors.get(name) is some(sensor) { @put_sensor(name, sensor) }
+    :reading(name, _) => if @vacancies(:sensor(name)) > 0 { @sensor_vacancies += 1 }
   }
 }
 

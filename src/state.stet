@@ -37,6 +37,8 @@ data Sensor {
   vacancies: Size = 0,
   // It has a reserve, and holds no more than that.
   is_protected: Bool = false,
+  // If it has a reserve, how many batches had been confirmed when those two were counted.
+  counted_at: Size = 0,
 }
 
 // Sensors are thinned in this order: the least important, and of equals, the furthest behind.
@@ -132,7 +134,8 @@ pub fn State.configure(edit self, plant: Plant) {
 
     known = @sensors.get(name)
     if known?.policy != policy {
-      @put_sensor(name, Sensor { policy, newest: known?.newest else @newest_waiting(name) })
+      sensor = Sensor { policy, newest: known?.newest else @newest_waiting(name) }
+      @put_sensor(name, sensor, @vacancies(:sensor(name)))
     }
   }
 }
@@ -457,6 +460,7 @@ fn State.append_reading(edit self, name: Name, reading: Reading) {
   claim if (old self).has_true_counts() { @has_true_counts() }
 
   var sensor = @sensors.get(name) else panic("the caller found this sensor")
+  if @is_stale(sensor) { sensor = @recounted(name, sensor) }
   @append(:reading(name, curve.stretch_to(reading, sensor.newest)))
   proof held_follows_row(old self, self, @last_position)
   if sensor.vacancies > 0 {
@@ -533,9 +537,12 @@ pub fn State.confirm(edit self, number: BatchNumber) -> Bool {
   end = @batch_end else return false
   if number != @confirmed_batches + 1 { return false }
 
+  @confirmed_batches = number
+  @batch_end = none
+  spec closed = self
   positions = @backlog.all().through(end).keys()
   for done, position in positions {
-    invariant only_recounts(old self, self)
+    invariant only_removes(closed, self)
     invariant if (old self).has_true_counts() {
       @has_true_counts() and @committed() <= (old self).committed()
     }
@@ -549,8 +556,6 @@ pub fn State.confirm(edit self, number: BatchNumber) -> Bool {
     @remove_entry(position)
   }
 
-  @confirmed_batches = number
-  @batch_end = none
   prove if (old self).is_valid() { @is_valid() } by { confirming_keeps_validity(old self, self) }
   true
 }

@@ -224,6 +224,19 @@ test "while memory is short, a reserve neither takes a message nor keeps a senso
   expect state.send(:event(pump_on), :short) and not state.send(:event(pump_on), :short)
 }
 
+test "a sensor that a confirmation leaves within its reserve is protected, though not saved" {
+  var state = state_of(reserved(10, flow: 4, level: 0))
+  for time in 0..7 { expect state.read("flow", time, 0) }
+
+  (confirmed, saved) = (each(3, 4), state.sensors.all().to_list())
+  _ = state.hand_out(confirmed)
+  expect state.confirm(1) and state.sensors.all().to_list() == saved
+
+  for _ in 0..6 { expect state.send(:event(pump_on)) }
+  expect not state.send(:event(pump_on)) and state.count("flow") == 7 - confirmed
+  expect state.read("flow", 7, 0) and state.count("flow") == if confirmed == 4 { 4 } else { 2 }
+}
+
 test "an edit of a reserve alone is noticed" {
   state = state_of(reserved(9, flow: 1, level: 1, events: 1))
   expect state.is_configured_as(reserved(9, flow: 1, level: 1, events: 1))

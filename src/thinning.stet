@@ -66,7 +66,14 @@ pub fn State.make_room(edit self, holder: Holder, fits: Fits = none, effort: Eff
 
     name = @next_to_thin(@thinning_for, fits) else break
     spec earlier = self
-    examined += 1 + @thin_window(name, effort.window, @max_to_remove(name, @thinning_for, fits))
+    examined += 1
+    max_removed = @max_to_remove(name, @thinning_for, fits)
+    if max_removed > 0 {
+      examined += @thin_window(name, effort.window, max_removed)
+    } else {
+      @recount_sensor(name)  // A confirmation has left it within its reserve.
+    }
+
     prove if (old self).is_valid() and fits is none { keeps_reserves(earlier, self, served) }
   }
 
@@ -144,6 +151,7 @@ fn State.thin_window(edit self, name: Name, max_size: WindowSize, max_removed: I
   }
 
   var sensor = @sensors.get(name) else panic("the index found this sensor")
+  vacancies = @vacancies(:sensor(name))
   (positions, parts) = @window(name, sensor.settled_through, max_size)
   var untouched = parts.size, at = 0, may_remove = max_removed
   while at < parts.size and may_remove > 0 {
@@ -193,7 +201,7 @@ fn State.thin_window(edit self, name: Name, max_size: WindowSize, max_removed: I
   }
 
   sensor.is_settled = untouched == parts.size and parts.size < max_size
-  @put_sensor(name, sensor)
+  @put_sensor(name, sensor, vacancies)
   prove if (old self).is_valid() {
     @has_true_counts() and @committed() <= (old self).committed()
   } by {

@@ -14,28 +14,27 @@ spec fn only_edits_sensor(before: State, after: State, name: Name) -> Bool {
 }
 
 spec fn is_same_but_for_counts(was: Sensor, now: Sensor) -> Bool {
-  now == Sensor { ..was, vacancies: now.vacancies, is_protected: now.is_protected }
+  now == Sensor {
+    ..was,
+    vacancies: now.vacancies,
+    is_protected: now.is_protected,
+    counted_at: now.counted_at,
+  }
 }
 
-// Apart from the backlog, only the counts have changed.
-spec fn only_recounts(before: State, after: State) -> Bool {
+// Apart from the backlog, only the totals have changed.
+spec fn only_removes(before: State, after: State) -> Bool {
   identical(after, State {
     ..before,
     backlog: after.backlog,
     event_vacancies: after.event_vacancies,
-    sensors: after.sensors,
-    sensor_reserves: after.sensor_reserves,
     sensor_vacancies: after.sensor_vacancies,
-  }) and has_same_marks(before, after)
+  })
 }
 
-spec fn has_same_marks(before: State, after: State) -> Bool {
+spec fn State.has_only_stale_counts(self) -> Bool {
   every name: Name {
-    (was, now) = (before.sensors.row(name), after.sensors.row(name))
-    now?.policy == was?.policy
-      and now?.newest == was?.newest
-      and now?.settled_through == was?.settled_through
-      and now?.is_settled == was?.is_settled
+    if @sensors.row(name) is some(sensor) { sensor.counted_at < @confirmed_batches }
   }
 }
 

@@ -29,7 +29,7 @@ proof fn are_all_handed_out(state: State, positions: [Position]) {
 
 // What's left of each curve is its end, which was outside the batch and is as it was.
 proof fn confirming_keeps_validity(before: State, after: State) {
-  require before.is_valid(), only_confirms(before, after), has_same_marks(before, after)
+  require before.is_valid(), only_confirms(before, after), identical(after.sensors, before.sensors)
   require after.has_true_counts()
   claim after.is_valid()
 
