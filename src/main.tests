@@ -346,11 +346,11 @@ test "a file whose reserves don't fit, or leave a holder no room, is refused wit
 
 fn room() -> List<Text> { send("records", "ROOM").lines().map(line => "{line}") }
 
-// Sends a sensor's first readings, at times 1, 2, 3 and so on, and expects each to be accepted.
-fn send_readings(first_number: Int, sensor: Str, values: [Int]) {
+// Sends a sensor's readings a millisecond apart, and expects each to be accepted.
+fn send_readings(first_number: Int, sensor: Str, values: [Int], first_time: Int = 1) {
   for i, value in values {
     number = first_number + i
-    expect send("plc", "READING {number} {sensor} {i + 1} {value}") == "OK {number}"
+    expect send("plc", "READING {number} {sensor} {first_time + i} {value}") == "OK {number}"
   }
 }
 
@@ -538,6 +538,120 @@ test "sensors are listed in byte order, and one that has left the file only whil
       "SENSOR a- 1 1",
       "SENSOR a1 1 0",
     ]
+  })
+}
+
+// ## Discarding
+
+fn fetch_ten() -> List<Text> { send("records", "FETCH 10").lines().map(line => "{line}") }
+
+test "discarding a sensor's readings frees their places, and leaves the rest in order" {
+  with_plant(plant_with(6), () => {
+    send_readings(1, "rain", [0, 9, 0, 9])
+    expect send("plc", "READING 5 flow 1 5\nPUMP 6 p1 5 on\nREADING 7 flow 2 6")
+      == "OK 5\nOK 6\nERR full"
+    expect send("records", "DISCARD rain\nSTATUS") == "OK 4\nOK 2 6"
+    expect send("plc", "READING 7 flow 2 6") == "OK 7"
+    expect fetch_ten() == ["BATCH 1 3", "READING flow 1 5", "PUMP p1 5 on", "READING flow 2 6"]
+  })
+}
+
+test "a discard survives a crash, the sensor keeps its reserve, and the numbers stay used" {
+  file = plant_with(8, events: "2", rain: "2")
+  with_plant(file, () => {
+    send_readings(1, "rain", [0, 9, 0, 9, 0, 9])
+    expect send("records", "DISCARD rain") == "OK 6"
+    restart_with(file)
+    expect fetch_ten() == ["EMPTY"]
+    expect room() == ["ROOM 4", "SHARED 0 4", "EVENTS 0 2", "SENSOR flow 0 0", "SENSOR rain 0 2"]
+    expect send("plc", "READING 6 rain 6 9") == "ERR expected 7"
+    send_readings(7, "flow", [0, 9, 0, 9])
+    expect send("plc", "READING 11 flow 5 0") == "ERR full"
+    send_readings(11, "rain", [0, 9], first_time: 7)
+  })
+}
+
+test "a stretch counts as one, and an event with the sensor's name stays" {
+  with_plant(plant_with(3), () => {
+    send_readings(1, "rain", [1, 1, 1])
+    expect send("plc", "PUMP 4 rain 4 on") == "OK 4"
+    expect send("records", "DISCARD rain\nDISCARD rain") == "OK 2\nOK 0"
+    expect fetch_ten() == ["BATCH 1 1", "PUMP rain 4 on"]
+  })
+}
+
+test "after a discard, the sensor's next reading starts a new curve" {
+  with_plant(plant_with(3), () => {
+    send_readings(1, "rain", [1, 1])
+    expect send("records", "DISCARD rain") == "OK 2"
+    send_readings(3, "rain", [1, 1, 1], first_time: 3)
+    send_events(6, 1)
+    expect fetch_ten()
+      == ["BATCH 1 3", "READING rain 3 1", "STRETCH rain 3 1 5 1 1 0", "PUMP p1 6 on"]
+  })
+}
+
+test "if nothing goes, the curve carries on from what was delivered or handed out" {
+  with_plant(plant_with(2), () => {
+    send_readings(1, "rain", [1])
+    expect fetch_ten() == ["BATCH 1 1", "READING rain 1 1"]
+    (lines, replies) =
+      each(("CONFIRM 1\nDISCARD rain", "OK\nOK 0"), ("DISCARD rain\nCONFIRM 1", "OK 0\nOK"))
+    expect send("records", lines) == replies
+    send_readings(2, "rain", [1, 1], first_time: 2)
+    send_events(4, 1)
+    expect fetch_ten() == ["BATCH 2 2", "STRETCH rain 1 1 3 1 1 0", "PUMP p1 4 on"]
+  })
+}
+
+const plant_without_rain =
+  `{"capacity": 6, "sensors": {"flow": {"allowed_error": 0.5, "importance": 2}}}`
+
+test "a sensor that has left the file can be discarded while it has readings waiting" {
+  with_plant(plant_with(6), () => {
+    send_readings(1, "rain", [0, 9, 0])
+    send_events(4, 1)
+    restart_with(plant_without_rain)
+    expect send("records", "DISCARD p1\nDISCARD rain\nDISCARD rain")
+      == "ERR sensor\nOK 3\nERR sensor"
+    expect room() == ["ROOM 3", "SHARED 1 6", "EVENTS 1 0", "SENSOR flow 0 0"]
+  })
+}
+
+test "a malformed DISCARD, or one from a producer, closes the connection and discards nothing" {
+  with_plant(plant_with(6), () => {
+    send_readings(1, "rain", [0, 9])
+    (connection, line) = each(
+      ("records", "DISCARD"),
+      ("records", "DISCARD rain flow"),
+      ("records", "DISCARD ra/in"),
+      ("plc", "DISCARD rain"),
+      ("stranger", "DISCARD rain"),
+    )
+    reply = write_bytes(connection, "{line}\n", 1s)
+    expect reply.bytes() == "ERR bad\n" and reply.is_closed()
+    sign_in_records("again")
+    expect send("again", "STATUS") == "OK 2 6"
+  })
+}
+
+test "the open batch stays as it is, and no edit of the file joins a new curve to it" {
+  with_plant(plant_with(6), () => {
+    send_readings(1, "rain", [1, 1, 1])
+    batch = send("records", "FETCH 1")
+    expect send("records", "DISCARD rain") == "OK 2"
+    if each(false, true) {
+      restart_with(plant_without_rain)
+      expect send("records", "DISCARD rain") == "OK 0"
+    }
+
+    restart_with(plant_with(each(4, 6), rain: each("", "1")))
+    expect send("records", "FETCH 10\nCONFIRM 1") == "{batch}\nOK"
+    send_readings(4, "rain", [1, 1, 1], first_time: 4)
+    restart_with(plant_with(3))
+    send_events(7, 1)
+    expect fetch_ten()
+      == ["BATCH 2 3", "READING rain 4 1", "STRETCH rain 4 1 6 1 1 0", "PUMP p1 7 on"]
   })
 }
 

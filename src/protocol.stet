@@ -6,7 +6,7 @@ import ./state { Answer, Batch, BatchNumber, BatchSize, Message, MessageNumber, 
 pub data BadLine {}
 
 pub type SignIn = producer(token: Text) | records(token: Text)
-pub type Request = fetch(BatchSize) | confirm(BatchNumber) | status | room
+pub type Request = fetch(BatchSize) | confirm(BatchNumber) | discard(Name) | status | room
 
 // Parses a connection's first line.
 pub fn parse_sign_in(line: [u8]) -> SignIn {
@@ -32,6 +32,7 @@ pub fn parse_request(line: [u8]) -> Request {
   match words(line) {
     ["FETCH", size] => :fetch(BatchSize.of(parse_number(size)) else fail BadLine {})
     ["CONFIRM", number] => :confirm(BatchNumber.of(parse_number(number)) else fail BadLine {})
+    ["DISCARD", name] => :discard(parse_name(name))
     ["STATUS"] => :status
     ["ROOM"] => :room
     else => fail BadLine {}

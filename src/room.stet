@@ -192,7 +192,10 @@ fn State.remove_entry(edit self, position: Position) {
   proof held_follows_row(old self, self, position)
   match entry {
     :event(_) => if @event_reserve > 0 { @recount_events() }
-    :reading(name, _) => if @vacancies(:sensor(name)) > 0 { @sensor_vacancies += 1 }
+    :reading(name, _) => {
+      if @vacancies(:sensor(name)) > 0 { @sensor_vacancies += 1 }
+      if @cuts.get(name) is some(cut) and cut < position { @cuts.remove(name) }
+    }
   }
 }
 

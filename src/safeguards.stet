@@ -105,8 +105,9 @@ spec fn skips_no_number(before: State, after: State) -> Bool {
 
 fn keeps_curves(before: State, after: State) -> Bool {
   after.backlog.all_changes(before.backlog, (position, was, _) => match was {
-    some(:reading(name, part)) =>
-      before.is_handed_out(position) or after.stands_in_for(position, name, part)
+    some(:reading(name, part)) => before.is_handed_out(position)
+      or after.is_discarded(name, position)
+      or after.stands_in_for(position, name, part)
     some(:event(_)) | none => true
   })
 }

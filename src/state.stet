@@ -1,5 +1,13 @@
 // The saved data.
-part originals, room, safeguards, spare, thinning, proofs/room, proofs/state, proofs/thinning
+part discarding
+part originals
+part room
+part safeguards
+part spare
+part thinning
+part proofs/room
+part proofs/state
+part proofs/thinning
 
 import server/saved_state
 import server/store
@@ -83,6 +91,8 @@ pub type State {
   sensor_vacancies: Int = 0,
   backlog: store.Table<Position, Entry, store.InMemory, BacklogIndexes> = store.Table(),
   last_position: Position = 0,
+  // Where a discard has ended a sensor's curve, until a reading of its next one is confirmed.
+  cuts: store.Table<Name, Position> = store.Table(),
   next_numbers: store.Table<Text, MessageNumber> = store.Table(),  // by producer
   confirmed_batches: Size = 0,
   // The batch that has been handed out is the backlog up to and including this position.
@@ -144,6 +154,7 @@ fn State.newest_waiting(self, name: Name) -> Reading? {
   claim if @is_in_range() { @is_newest(name, result) }
 
   position = try @last_reading(name, @last_position)
+  if @is_cut_off(name, position) { return none }
   some(:reading(_, stretch)) = @backlog.get(position) else panic("the index found this reading")
   stretch.end
 }
@@ -151,6 +162,11 @@ fn State.newest_waiting(self, name: Name) -> Reading? {
 pub fn State.waiting(self) -> Size { @backlog.size() }
 
 pub type Memory = enough | short
+
+// While memory is short, only a small round of thinning or discarding is sure to fit.
+pub fn round_size(memory: Memory) -> RoundSize {
+  if memory is :short { window_size } else { readings_per_round }
+}
 
 // How many entries the memory holds while it's short, or none while there's enough.
 pub type Fits = Capacity?
@@ -317,15 +333,11 @@ pub fn State.take_turn(
     keeps_reserves(old self, self, (old self).served(holder_of(first.content)))
   }
 
-  // While memory is short, the backlog can't grow, and only a small round is sure to fit.
-  (fits, effort): (Fits, Effort) = match memory {
-    :enough => (none, Effort {})
-    :short => (max(@waiting(), 1), Effort { round: window_size })
-  }
-
+  // While memory is short, the backlog can't grow.
+  fits: Fits = if memory is :short { max(@waiting(), 1) } else { none }
   answers = @offer_all(producer, messages, fits)
   if not answers.is_empty() or messages.is_empty() { return answers }
-  @make_room(holder_of(messages[0].content), fits, effort)
+  @make_room(holder_of(messages[0].content), fits, Effort { round: round_size(memory) })
   @offer_all(producer, messages, fits)
 }
 

@@ -328,6 +328,21 @@ test "a reading can't be removed without stating the error, or beyond the allowe
   })
 }
 
+test "a reading can be discarded only with all that follow it up to its own sensor's cut" {
+  expect is_allowed(state => { _ = state.discard("flow", each(1, 2, 3)) })
+  (name, cut, position): (Name, Position, Position) = each(
+    ("flow", 5, 2),  // It has been handed out.
+    ("flow", 5, 3),  // It's an event.
+    ("flow", 5, 4),  // The next stretch starts at it.
+    ("flow", 4, 5),
+    ("level", 5, 5),
+  )
+  expect not is_allowed(state => {
+    state.cuts.put(name, cut)
+    state.backlog.remove(position)
+  })
+}
+
 test "a stretch has to count the readings that it replaces, and keep their ends" {
   // Each of these states an error that covers the readings, and that the sensor allows.
   right = forged(at(0, 0), at(2, 0), removed: 1, error: 9)

@@ -6,14 +6,16 @@ import server/auth_throttle
 import server/config
 import server/listener
 import server/rules
+import ./entries { Name }
 import ./protocol { BadLine }
-import ./state { BatchNumber, BatchSize, database, Memory, Message }
+import ./state { BatchNumber, BatchSize, database, Memory, Message, round_size }
 
 const max_line_size = 512
 const max_messages_per_save = 500
 
-// The memory that's kept free for a round of thinning, which copies the rows around those it edits.
-const thinning_memory = 8 << 20
+// The memory that's kept free for a round of thinning or discarding, which copies the rows around
+// those it edits.
+const round_memory = 8 << 20
 
 pub const options: listener.Options = listener.Options {
   idle_timeout: 10m,
@@ -75,6 +77,10 @@ fn token_owner(connection: listener.Connection, token: Str, tokens: config.Token
   }
 }
 
+fn current_memory() -> Memory {
+  if config.has_memory_for_growth(round_memory) { :enough } else { :short }
+}
+
 // ## Producers
 
 fn serve_producer(edit connection: listener.Connection, producer: Str) {
@@ -102,7 +108,7 @@ fn next_messages(edit connection: listener.Connection) -> List<Message> {
 fn answer_all(edit connection: listener.Connection, producer: Str, messages: [Message]) {
   var answered = 0
   loop {
-    memory: Memory = if config.has_memory_for_growth(thinning_memory) { :enough } else { :short }
+    memory = current_memory()
     answers = database.change(
       rules.no_caller(),
       (state, _) => state.take_turn(producer, messages[answered..], memory),
@@ -124,6 +130,7 @@ fn serve_records(edit connection: listener.Connection) {
     reply = match protocol.parse_request(next_line(edit connection)) {
       :fetch(max_size) => fetch(max_size)
       :confirm(number) => confirm(number)
+      :discard(name) => discard(name)
       :status => status()
       :room => protocol.room_text(database.state().room())
     }
@@ -151,6 +158,26 @@ fn confirm(number: BatchNumber) -> Text {
   })
 
   if is_confirmed { "OK" } else { "ERR batch" }
+}
+
+// Each round is a change of its own, so other clients are served in between.
+fn discard(name: Name) -> Text {
+  var count = discard_round(name, is_first: true) else return "ERR sensor"
+  var total = count
+  while count > 0 {
+    count = discard_round(name, is_first: false) else panic("only the first round refuses a name")
+    total += count
+  }
+
+  "OK {total}"
+}
+
+fn discard_round(name: Name, is_first: Bool) -> Size? {
+  max_count = round_size(current_memory())
+  database.change(rules.no_caller(), (state, tx) => {
+    tx.allow_when_full()
+    if is_first { state.discard(name, max_count) } else { state.discard_more(name, max_count) }
+  })
 }
 
 fn status() -> Text {
