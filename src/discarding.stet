@@ -36,10 +36,3 @@ pub fn State.discard_more(edit self, name: Name, max_count: RoundSize) -> Size {
 fn State.is_cut_off(self, name: Name, position: Position) -> Bool {
   @cuts.get(name) is some(cut) and position <= cut
 }
-
-// Whether the sensor has no reading left from this position up to its cut. Thinning can't bring
-// that about, since it keeps a curve's last reading.
-fn State.is_discarded(self, name: Name, position: Position) -> Bool {
-  cut = @cuts.get(name) else return false
-  position <= cut and (@last_reading(name, cut) else -1) < position
-}

@@ -103,12 +103,20 @@ spec fn skips_no_number(before: State, after: State) -> Bool {
   }
 }
 
+// A reading counts as discarded if its sensor has none left from there to its cut. Thinning can't
+// bring that about, since it keeps a curve's last reading.
 fn keeps_curves(before: State, after: State) -> Bool {
-  after.backlog.all_changes(before.backlog, (position, was, _) => match was {
-    some(:reading(name, part)) => before.is_handed_out(position)
-      or after.is_discarded(name, position)
-      or after.stands_in_for(position, name, part)
-    some(:event(_)) | none => true
+  // Finding each of these steps over all of the rows that were removed, so it's done only once.
+  var last_left = Map<Name, Int>()
+  after.backlog.all_changes(before.backlog, (position, was, _) => {
+    some(:reading(name, part)) = was else return true
+    if before.is_handed_out(position) { return true }
+    if after.cuts.get(name) is some(cut) and position <= cut {
+      last = last_left.get_or_insert_by(name, () => after.last_reading(name, cut) else -1)
+      if last < position { return true }
+    }
+
+    after.stands_in_for(position, name, part)
   })
 }
 
