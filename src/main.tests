@@ -865,16 +865,44 @@ test "the server starts on a full disk, and hands out its open batch" {
   })
 }
 
+// If this gets ERR down after a saved type has changed, see the next test.
 test "after a stop or a kill with no free space on the disk, batches can be fetched and confirmed" {
   with_server(() => {
-    expect send("plc", "PUMP 1 p1 1 on\nPUMP 2 p1 2 off") == "OK 1\nOK 2"
+    pump = "p".repeat(64)
+    expect send("plc", "PUMP 1 {pump} 1 on\nPUMP 2 {pump} 2 off") == "OK 1\nOK 2"
     if each(true, false) { send_sigterm() } else { scenarios.kill() }
     scenarios.main_host().edit_disk(disk => { disk.free_bytes = 0 })
     start([])
     sign_in_records("again")
-    expect send("again", "FETCH 1\nCONFIRM 1") == "BATCH 1 1\nPUMP p1 1 on\nOK"
-    expect send("again", "FETCH 1\nCONFIRM 2") == "BATCH 2 1\nPUMP p1 2 off\nOK"
+    expect send("again", "FETCH 1\nCONFIRM 1") == "BATCH 1 1\nPUMP {pump} 1 on\nOK"
+    expect send("again", "FETCH 1\nCONFIRM 2") == "BATCH 2 1\nPUMP {pump} 2 off\nOK"
   })
+}
+
+// The store has to copy its log as it starts, if that ends in some 20 bytes of each 512.
+test "at a few lengths of the log, such a restart saves nothing until some space is freed" {
+  var stuck = 0
+  for padding in 0..504 by 16 {
+    with_plant(plant_with(8), () => {
+      names = List.filled_by(8, i => "p".repeat(1 + (padding - 63 * i).clamp(0, 63)))
+      _ = send_all("plc", List.filled_by(8, i => "PUMP {i + 1} {names[i]} 1 on"))
+      scenarios.kill()
+      scenarios.main_host().edit_disk(disk => { disk.free_bytes = 0 })
+      start([])
+      sign_in_records("full")
+      if send("full", "FETCH 1") == "ERR down" {
+        stuck += 1
+        scenarios.main_host().edit_disk(disk => { disk.free_bytes = 1 << 30 })
+        wait(1m)
+      }
+
+      sign_in_records("again")
+      expect send("again", "FETCH 1\nCONFIRM 1\nSTATUS")
+        == "BATCH 1 1\nPUMP {names[0]} 1 on\nOK\nOK 7 8"
+    })
+  }
+
+  expect stuck <= 2
 }
 
 test "on a full disk, a batch that frees places in a thousand reserves can be confirmed" {
