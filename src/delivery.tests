@@ -1,6 +1,7 @@
 // Runs drawn traffic on the state alone, so that every change can be judged as it's made.
 import json
 import server/saved_state
+import ./entries
 import ./plant { Plant }
 import ./protocol
 import ./state { Effort, holder_of, State, unfinished_thinning }
@@ -18,6 +19,8 @@ type Run {
   held: Held = Map(),
   is_overdrawn: Bool = false,  // An edit overdrew the shared room, and it has been ever since.
   interrupted_rounds: Size = 0,
+  has_discards: Bool = false,
+  unfinished_discards: List<Sensor> = [],
 }
 
 fn Run.new(
@@ -96,6 +99,32 @@ fn Run.waiting_curves(self) -> Map<Sensor, List<Line>> {
 
   expect run.owed.is_empty()
   curves
+}
+
+// Does one round of a DISCARD, which is either a new one or one that's under way.
+fn Run.discard(edit self) {
+  unfinished = if @source.below(3) > 0 { @unfinished_discards.pop() } else { none }
+  sensor = unfinished else Sensor.all[@source.below(Sensor.all.size)]
+  (name, max_count): (entries.Name, state.RoundSize) = ("{sensor.name}", @effort.round)
+  lines = @waiting_curves()[sensor]
+  count = change(edit @state, (edit state) => {
+    if unfinished is none {
+      state.discard(name, max_count)
+    } else {
+      state.discard_more(name, max_count)
+    }
+  })
+
+  edit held = @held.get_or_insert(:sensor(sensor), 0)
+  expect (count is none)
+    == (unfinished is none and held == 0 and not @owed.setup.sensors.has(sensor))
+  if unfinished is none and not lines.is_empty() { @owed.note_discard(sensor) }
+  gone = @owed.discard(sensor, lines, max_count)
+  expect (count else 0) == gone
+  held -= gone
+  if gone > 0 { @unfinished_discards.push(sensor) }
+  @check_room()
+  _ = @waiting_curves()
 }
 
 // ## Thinning
@@ -219,14 +248,15 @@ fn Run.send(edit self, producer: Producer, interrupt_every: Int) {
 // The records system calls, the server restarts with an edited file, or a producer
 // sends messages and then hangs up without waiting for any thinning.
 fn Run.interrupt(edit self) {
-  match @source.below(9) {
+  match @source.below(if @has_discards { 14 } else { 9 }) {
     0..=2 => @fetch(min(1 + @source.below(@owed.setup.capacity), 1_000))
     3..=5 => {
       _ = @confirm()
       @check_room()
     }
     6 | 7 => @restart(@source.edited(@owed.setup))
-    else => _ = @offer(:lab, @draw_messages(:lab))
+    8 => _ = @offer(:lab, @draw_messages(:lab))
+    else => @discard()
   }
 }
 
@@ -272,6 +302,18 @@ test "with reserves, each answer and each round of thinning goes by its holder's
 ) {
   var run = Run(seed, capacity, Effort { window, round }, has_reserves: true)
   run.take_steps(100, interrupt_every: 8)
+}
+
+test "whatever happens between two rounds of a discard, just what it counted is missing" (
+  seed: u64,
+  capacity: SmallCapacity,
+  window: SmallEffort,
+  round: SmallEffort,
+  has_reserves: Bool,
+) {
+  var run = Run(seed, capacity, Effort { window, round: round / 2 }, has_reserves)
+  run.has_discards = true
+  run.take_steps(150, interrupt_every: 3)
 }
 
 test "most runs of that traffic do interrupt thinning that hasn't finished" {

@@ -655,6 +655,66 @@ test "the open batch stays as it is, and no edit of the file joins a new curve t
   })
 }
 
+// Sends steady readings of rain from time 1, which take three rounds to discard.
+const long_rain = 9_000
+
+fn send_long_rain() {
+  readings = List.filled_by(long_rain, i => "READING {i + 1} rain {i + 1} 1")
+  for group in readings.chunks(500) { _ = send_all("plc", group) }
+}
+
+test "a power loss between two rounds leaves a curve's start, and a new curve isn't joined to it" {
+  set_time_limit(120s)
+  with_plant(plant_with(long_rain), () => {
+    send_long_rain()
+    set_disk_fault(:slow(2s))
+    expect write_bytes("records", "DISCARD rain\n", 3s).bytes().is_empty()
+    power_loss()
+    set_disk_fault(:ok)
+    start([])
+    restart_with(plant_with(5))
+    expect send("records", "STATUS") == "OK 5000 5"
+
+    send_readings(9_001, "rain", [1, 1, 1], first_time: 9_001)
+    send_events(9_004, 1)
+    if each(false, true) {
+      expect send("records", "DISCARD rain") == "OK 4"
+      expect fetch_ten() == ["BATCH 1 1", "PUMP p1 9004 on"]
+    } else {
+      expect fetch_ten()[1..] == [
+        "READING rain 1 1",
+        "STRETCH rain 1 1 5000 1 4998 0",
+        "READING rain 9001 1",
+        "STRETCH rain 9001 1 9003 1 1 0",
+        "PUMP p1 9004 on",
+      ]
+    }
+  })
+}
+
+test "two discards at once count each entry once, and leave what's fetched or sent meanwhile" {
+  set_time_limit(120s)
+  with_plant(plant_with(long_rain), () => {
+    send_long_rain()
+    for connection in ["first", "second"] { sign_in_records(connection) }
+    set_disk_fault(:slow(1s))
+    (counts, (batch, answer)) = tasks.all(
+      () => tasks.map(["first", "second"], connection => send(connection, "DISCARD rain")),
+      () => {
+        _ = tasks.sleep(500ms)
+        tasks.all(() => send("records", "FETCH 2"), () => send("plc", "READING 9001 rain 9001 1"))
+      },
+    )
+
+    expect counts.sum(reply => reply.trim_prefix("OK ").to_int() else panic("not OK"))
+      == long_rain - 2
+    expect batch == "BATCH 1 2\nREADING rain 1 1\nREADING rain 2 1" and answer == "OK 9001"
+    set_disk_fault(:ok)
+    expect send("records", "FETCH 10\nCONFIRM 1") == "{batch}\nOK"
+    expect fetch_ten() == ["BATCH 2 1", "READING rain 9001 1"]
+  })
+}
+
 // ## Drawn traffic
 // delivery.tests judges each change of the state. These judge the whole server, by its replies.
 
@@ -848,6 +908,27 @@ test "whatever fails, a confirmation removes its whole batch or none of it" {
     sign_in_records("again")
     next = send("again", "FETCH 10")
     expect next == "BATCH 2 1\nPUMP p1 3 on" or (next == batch and reply != "OK")
+  })
+}
+
+test "whatever fails, an acknowledged discard stays done, and sending it again finishes the job" {
+  with_server(() => {
+    expect send("plc", "READING 1 flow 1 1\nPUMP 2 p1 1 on\nREADING 3 flow 2 1").ends_with("OK 3")
+    reply = simulate(() => send("records", "DISCARD flow"))
+
+    wait(10s)
+    restart_with(plant_file)
+    again = send("records", "DISCARD flow")
+    expect again == "OK 0" or (again == "OK 2" and reply != "OK 2")
+    expect fetch_ten() == ["BATCH 1 1", "PUMP p1 1 on"]
+  })
+}
+
+test "readings can be discarded on a full disk" {
+  with_server(() => {
+    send_readings(1, "flow", [0, 9])
+    scenarios.main_host().edit_disk(disk => { disk.free_bytes = 0 })
+    expect send("records", "DISCARD flow\nSTATUS") == "OK 2\nOK 0 6"
   })
 }
 

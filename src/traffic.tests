@@ -10,7 +10,7 @@ pub type Producer = plc | lab
 pub type Holder = events | sensor(Sensor)
 
 pub data Point { time: Int, value: Int }
-pub data Line { from: Point, to: Point, error: Int }
+pub data Line { from: Point, to: Point, removed: Int = 0, error: Int }
 
 // ## The plant's file
 
@@ -229,7 +229,7 @@ pub fn could_remove(first: Line, second: Line, allowed: Int) -> Bool {
 }
 
 // `allowed` is the largest error that its sensor has allowed since it was accepted.
-data Original { point: Point, allowed: Int, starts_curve: Bool }
+data Original { point: Point, allowed: Int, starts_curve: Bool, may_be_discarded: Bool = false }
 
 // What has been accepted and not yet accounted for by a delivery.
 pub type Owed {
@@ -284,6 +284,31 @@ pub fn Owed.note_reply(edit self, producer: Producer, sent: Sent, reply: Str) {
   }
 }
 
+// A DISCARD has begun to take the sensor's readings, so the next counts as a new sensor's first.
+pub fn Owed.note_discard(edit self, sensor: Sensor) {
+  @has_curve.swap_remove(sensor)
+  edit originals = @readings[sensor]
+  for i in 0..originals.size { originals[i].may_be_discarded = true }
+}
+
+// `lines` are the sensor's entries outside the open batch. Of those that were waiting when the
+// DISCARD began, this forgets the newest, up to `max_count`. Returns how many that was.
+pub fn Owed.discard(edit self, sensor: Sensor, lines: [Line], max_count: Int) -> Int {
+  edit originals = @readings.get_or_insert(sensor, Deque())
+  var kept = List<Original>(), count = 0
+  for line in lines.reversed() {
+    goes = count < max_count and originals.last()?.may_be_discarded == true
+    if goes { count += 1 }
+    for _ in 0..=line.removed {
+      original = originals.pop_back() else panic("more are waiting than were sent")
+      if not goes { kept.push(original) }
+    }
+  }
+
+  for original in kept.reversed() { originals.push_back(original) }
+  count
+}
+
 fn parse_amount(word: Str) -> Int { Amount.read(word)?.units else panic("not an amount") }
 
 fn parse_point(time: Str, value: Str) -> Point {
@@ -310,13 +335,14 @@ pub fn Owed.receive(edit self, text: Str) -> (Sensor, Line)? {
       (from, to) = (parse_point(from_time, from_value), parse_point(time, value))
       error = parse_amount(stated)
       expect @last_delivered.get(sensor) == from
-      for _ in 0..(removed.to_int() else panic("not a count")) {
+      count = removed.to_int() else panic("not a count")
+      for _ in 0..count {
         original = originals.pop_front() else panic("more were removed than were sent")
         expect from.time < original.point.time < to.time and not original.starts_curve
         expect is_near(original.point, from, to, error) and error <= original.allowed
       }
 
-      Line { from, to, error }
+      Line { from, to, removed: count, error }
     }
     else => panic("not an entry")
   }
