@@ -68,7 +68,7 @@ pub spec fn can_join(parts: [Stretch], limit: Int) -> Bool {
 // starts a curve is never one of the parts.
 pub spec fn stands_in_for(whole: Stretch, parts: [Stretch]) -> Bool {
   parts.size >= 2
-    and parts[0].start != parts[0].end
+    and every part in parts { part.start != part.end }
     and whole.start == parts[0].start
     and whole.end == parts[parts.size - 1].end
     and whole.removed == parts.sum(part => part.removed) + parts.size - 1

@@ -63,6 +63,15 @@ spec fn keeps_originals(before: State, after: State) -> Bool {
   }
 }
 
+// Each original stays accounted for, unless it has been discarded.
+spec fn loses_only_discarded(before: State, after: State) -> Bool {
+  every original: Original {
+    if before.accounts_for(original) {
+      after.accounts_for(original) or after.is_discarded(original.sensor, original.position)
+    }
+  }
+}
+
 // That's where each accepted reading starts (see `offer_all`), whatever its limit.
 pub proof fn starts_accounted_for(state: State, original: Original) {
   require state.has_as_sent(original.position, :reading(original.sensor, original.reading))

@@ -53,8 +53,12 @@ fn State.reserve(self, holder: Holder) -> Size {
   }
 }
 
+spec fn State.unfilled(self, holder: Holder) -> Int { max(@reserve(holder) - @held(holder), 0) }
+
 // The empty places in the holder's reserve.
 fn State.vacancies(self, holder: Holder) -> Size {
+  claim if @has_true_counts() { result == @unfilled(holder) }
+
   :sensor(name) = holder else return @event_vacancies
   sensor = @sensors.get(name) else return 0
   if @is_stale(sensor) { @recounted(name, sensor).vacancies } else { sensor.vacancies }
@@ -115,22 +119,22 @@ spec fn State.has_true_count(self, name: Name) -> Bool {
 }
 
 spec fn State.has_true_totals(self) -> Bool {
-  @sensor_reserves == @sensors.sum(sensor => sensor.policy.reserve)
+  @has_true_reserves()
     and @sensor_vacancies == total_unfilled(@sensors.contents(), @backlog.contents())
+}
+
+spec fn State.has_true_reserves(self) -> Bool {
+  @sensor_reserves == @sensors.sum(sensor => sensor.policy.reserve)
 }
 
 // The empty places in all of the sensors' reserves.
 spec fn total_unfilled(sensors: SpecMap<Name, Sensor>, entries: SpecMap<Position, Entry>) -> Int {
   opaque
-  sensors.keys().sum(name => unfilled(sensors, entries, name))
-}
 
-spec fn unfilled(
-  sensors: SpecMap<Name, Sensor>,
-  entries: SpecMap<Position, Entry>,
-  name: Name,
-) -> Int {
-  max((sensors.get(name)?.policy.reserve else 0) - held_in(entries, :sensor(name)), 0)
+  claim result >= 0
+
+  sensors.entry_list()
+    .sum(it => max(it.value.policy.reserve - held_in(entries, :sensor(it.key)), 0))
 }
 
 fn State.recount_events(edit self) {
@@ -158,6 +162,8 @@ fn State.put_sensor(edit self, name: Name, sensor: Sensor, in_total: Size) {
   claim only_edits_sensor(old self, self, name)
   claim @sensors.row(name) is some(now) and is_same_but_for_counts(sensor, now)
   claim @has_true_count(name)
+  claim @sensor_vacancies == old @sensor_vacancies + @unfilled(:sensor(name)) - in_total
+  claim if (old self).has_true_reserves() { @has_true_reserves() }
 
   (was, now) = (@sensors.get(name), @recounted(name, sensor))
   @sensor_reserves += now.policy.reserve - (was?.policy.reserve else 0)
@@ -166,8 +172,16 @@ fn State.put_sensor(edit self, name: Name, sensor: Sensor, in_total: Size) {
 }
 
 fn State.recount_sensor(edit self, name: Name) {
+  claim only_edits_sensor(old self, self, name)
+  claim (old @sensors).row(name) is some(was)
+    and @sensors.row(name) is some(now)
+    and is_same_but_for_counts(was, now)
+  claim @has_true_count(name)
+  claim if (old self).is_valid() { @is_valid() and @committed() == (old self).committed() }
+
   sensor = @sensors.get(name) else panic("the caller found this sensor")
   @put_sensor(name, sensor, @vacancies(:sensor(name)))
+  proof total_follows(old self, self, name)
 }
 
 fn State.remove_sensor(edit self, name: Name) {
@@ -177,12 +191,19 @@ fn State.remove_sensor(edit self, name: Name) {
   @sensor_reserves -= @reserve(:sensor(name))
   @sensor_vacancies -= @vacancies(:sensor(name))
   @sensors.remove(name)
+  proof total_follows(old self, self, name)
 }
 
 // Removes an entry of the batch that has just been confirmed.
 fn State.remove_entry(edit self, position: Position) {
   claim @backlog.row(position) is none and @backlog.differs_only_at(old @backlog, position)
   claim only_removes(old self, self)
+  claim every name: Name {
+    is_past_cut = (old self).stretch_at(name, position) is not none
+      and not (old self).is_cut_off(name, position)
+    @cuts.row(name) == if is_past_cut { none } else { (old @cuts).row(name) }
+  }
+
   claim if (old self).has_true_counts() and (old self).has_only_stale_counts() {
     @has_true_counts() and @committed() <= (old self).committed()
   }
@@ -191,8 +212,12 @@ fn State.remove_entry(edit self, position: Position) {
   @backlog.remove(position)
   proof held_follows_row(old self, self, position)
   match entry {
-    :event(_) => if @event_reserve > 0 { @recount_events() }
+    :event(_) => {
+      proof total_stays(old self, self)
+      if @event_reserve > 0 { @recount_events() }
+    }
     :reading(name, _) => {
+      proof total_follows(old self, self, name)
       if @vacancies(:sensor(name)) > 0 { @sensor_vacancies += 1 }
       if @cuts.get(name) is some(cut) and cut < position { @cuts.remove(name) }
     }

@@ -27,7 +27,10 @@ pub State is saved_state.Stored {
     // skip them.
     if not tx.skips_proof {
       proved require if before.is_valid() { after.is_valid() }
-      proved require if before.is_valid() { keeps_originals(before, after) }
+      proved require if before.is_valid() {
+        keeps_originals(before, after) or loses_only_discarded(before, after)
+      }
+
       proved require skips_no_number(before, after)
     }
   }
@@ -40,6 +43,7 @@ spec fn State.is_valid(self) -> Bool {
     and @has_true_counts()
     and every name: Name { @has_true_marks(name) }
     and every name: Name { @has_unbroken_curve(name) and @knows_newest(name) }
+    and every name: Name { @starts_afresh(name) }
 }
 
 spec fn State.is_in_range(self) -> Bool {
@@ -183,8 +187,11 @@ spec fn has_same_numbers(before: State, after: State) -> Bool {
   }
 }
 
+spec fn has_same_cuts(before: State, after: State) -> Bool { identical(after.cuts, before.cuts) }
+
 spec fn only_appends(before: State, after: State) -> Bool {
   has_same_batch(before, after)
+    and has_same_cuts(before, after)
     and has_same_plant(before, after)
     and after.last_position >= before.last_position
     and every position: Position {
@@ -214,6 +221,7 @@ spec fn may_thin(state: State, position: Position) -> Bool {
 
 spec fn only_thins(before: State, after: State) -> Bool {
   has_same_batch(before, after)
+    and has_same_cuts(before, after)
     and has_same_plant(before, after)
     and has_same_numbers(before, after)
     and after.last_position == before.last_position
@@ -221,5 +229,26 @@ spec fn only_thins(before: State, after: State) -> Bool {
       after.backlog.row(position) == before.backlog.row(position)
         or (may_thin(before, position)
           and keeps_place(before.backlog.row(position), after.backlog.row(position)))
+    }
+}
+
+// All that has gone is this sensor's, and is outside the open batch. Of its readings up to its cut,
+// those are the last, so none that's left starts at one of them.
+spec fn only_discards(before: State, after: State, name: Name) -> Bool {
+  has_same_batch(before, after)
+    and has_same_plant(before, after)
+    and has_same_numbers(before, after)
+    and after.last_position == before.last_position
+    and every other: Name {
+      other == name
+        or (after.sensors.row(other) == before.sensors.row(other)
+          and after.cuts.row(other) == before.cuts.row(other))
+    }
+    and every position: Position {
+      after.backlog.row(position) == before.backlog.row(position)
+        or (after.backlog.row(position) is none
+          and before.stretch_at(name, position) is not none
+          and not before.is_handed_out(position)
+          and after.is_discarded(name, position))
     }
 }

@@ -58,8 +58,9 @@ spec fn carries_on(stretch: Stretch, previous: Reading) -> Bool {
   stretch.start == previous or (stretch.start == stretch.end and stretch.end.time <= previous.time)
 }
 
-// Each of a sensor's waiting stretches carries on from the one before it. Without this, a curve
-// that was saved in pieces would count as having nothing to spare.
+// Each of a sensor's waiting stretches carries on from the one before it, unless a discard has
+// ended that curve. Without this, a curve that was saved in pieces would count as having nothing to
+// spare.
 spec fn State.has_unbroken_curve(self, name: Name) -> Bool {
   every position: Position {
     every next: Position {
@@ -68,13 +69,19 @@ spec fn State.has_unbroken_curve(self, name: Name) -> Bool {
           and @stretch_at(name, next) is some(second)
           and @has_none_in(name, position + 1, next) {
         carries_on(second, first.end)
+          or (@is_cut_off(name, position) and second.start == second.end)
       }
     }
   }
 }
 
-// If any of a sensor's readings are waiting, this is the last of them.
+// If any of a sensor's readings are waiting, this is the last of them. But it's none if the sensor
+// has sent nothing since its cut.
 spec fn State.is_newest(self, name: Name, newest: Reading?) -> Bool {
+  if @cuts.row(name) is some(cut) and @has_none_in(name, cut + 1, @last_position + 1) {
+    return newest is none
+  }
+
   every position: Position {
     if @stretch_at(name, position) is some(last)
         and @has_none_in(name, position + 1, @last_position + 1) {

@@ -5,6 +5,7 @@ part room
 part safeguards
 part spare
 part thinning
+part proofs/discarding
 part proofs/room
 part proofs/state
 part proofs/thinning
@@ -127,7 +128,7 @@ pub fn State.is_configured_as(self, plant: Plant) -> Bool {
 // Takes up the plant's file. The waiting readings of a sensor that it leaves out are still
 // delivered, and if the sensor is put back meanwhile, its curve carries on from them.
 pub fn State.configure(edit self, plant: Plant) {
-  claim @follows(plant)
+  claim @follows(plant) and has_same_cuts(old self, self)
   claim if (old self).is_valid() { @is_valid() }
 
   @capacity = plant.capacity
@@ -145,7 +146,9 @@ pub fn State.configure(edit self, plant: Plant) {
     known = @sensors.get(name)
     if known?.policy != policy {
       sensor = Sensor { policy, newest: known?.newest else @newest_waiting(name) }
+      spec earlier = self
       @put_sensor(name, sensor, @vacancies(:sensor(name)))
+      proof total_follows(earlier, self, name)
     }
   }
 }
@@ -176,7 +179,7 @@ fn State.readings_from(
   name: Name,
   first: Position,
 ) -> store.Iter<Position, Entry, store.InMemory, store.ByIndex<Position>> {
-  claim not result.has_started and result.rows_allowed() >= window_size
+  claim not result.has_started and result.rows_allowed() >= readings_per_round
   claim result.plan.is_exact and not result.plan.is_reversed and not result.plan.is_limited
   claim every position: Position {
     result.plan.rows.get(position)
@@ -465,6 +468,7 @@ fn State.append_event(edit self, take event: Event) {
 
   @append(:event(event))
   proof held_follows_row(old self, self, @last_position)
+  proof total_stays(old self, self)
   if @event_vacancies > 0 { @event_vacancies -= 1 }
 }
 
@@ -483,6 +487,7 @@ fn State.append_reading(edit self, name: Name, reading: Reading) {
   }
 
   @sensors.put(name, Sensor { ..sensor, newest: reading, is_settled: false })
+  proof total_follows(old self, self, name)
 }
 
 fn State.append(edit self, take entry: Entry) {
@@ -542,7 +547,11 @@ pub fn State.confirm(edit self, number: BatchNumber) -> Bool {
 
   claim result == (is_open or number <= old @confirmed_batches)
   claim if not is_open { identical(self, old self) }
-  claim if is_open { only_confirms(old self, self) }
+  claim identical(@sensors, old @sensors)  // A full disk has little room for their rows.
+  claim if is_open {
+    only_confirms(old self, self) and drops_only_passed_cuts(old self, self)
+  }
+
   claim if (old self).is_valid() { @is_valid() and @committed() <= (old self).committed() }
 
   if number <= @confirmed_batches { return true }
@@ -554,7 +563,7 @@ pub fn State.confirm(edit self, number: BatchNumber) -> Bool {
   spec closed = self
   positions = @backlog.all().through(end).keys()
   for done, position in positions {
-    invariant only_removes(closed, self)
+    invariant only_removes(closed, self) and drops_only_passed_cuts(old self, self)
     invariant if (old self).has_true_counts() {
       @has_true_counts() and @committed() <= (old self).committed()
     }

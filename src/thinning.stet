@@ -10,7 +10,7 @@ const readings_per_round = 4_000
 // Tests pass less, to get many windows and rounds from a small backlog.
 pub data Effort { window: WindowSize = window_size, round: RoundSize = readings_per_round }
 pub type WindowSize = Size where 2 <= it <= window_size
-pub type RoundSize = Size where it >= 1
+pub type RoundSize = Size where 1 <= it <= readings_per_round
 
 // Does one round of thinning. Once a holder has no room, rounds go on until `has_freed_enough` for
 // it, and all messages wait for that. So this round may be for an earlier message's holder.
@@ -230,8 +230,27 @@ fn State.replace_run(edit self, name: Name, positions: [Position], stretch: Stre
   claim if is_run { has_lost(old self, self, name, positions.size - 1) }
 
   last = positions.size - 1
-  for done, position in positions[..last] {
-    invariant if is_run { has_lost(old self, self, name, done) }
+  @remove_readings(name, positions[..last])
+  spec shortened = self
+  @backlog.put(positions[last], :reading(name, stretch))
+  proof held_follows_row(shortened, self, positions[last])
+}
+
+// The caller has to bring the sensor's counts up to date.
+fn State.remove_readings(edit self, name: Name, positions: [Position]) {
+  spec are_own = every j in 0..positions.size {
+    (old self).stretch_at(name, positions[j]) is not none
+      and every i in 0..j { positions[i] != positions[j] }
+  }
+
+  claim identical(self, State { ..old self, backlog: @backlog })
+  claim if are_own { has_lost(old self, self, name, positions.size) }
+  claim every other: Position {
+    @backlog.row(other) == if positions.has(other) { none } else { (old @backlog).row(other) }
+  }
+
+  for done, position in positions {
+    invariant if are_own { has_lost(old self, self, name, done) }
     invariant every other: Position {
       @backlog.row(other)
         == if positions[..done].has(other) { none } else { (old @backlog).row(other) }
@@ -241,10 +260,6 @@ fn State.replace_run(edit self, name: Name, positions: [Position], stretch: Stre
     @backlog.remove(position)
     proof held_follows_row(earlier, self, position)
   }
-
-  spec shortened = self
-  @backlog.put(positions[last], :reading(name, stretch))
-  proof held_follows_row(shortened, self, positions[last])
 }
 
 // Returns the positions and stretches of a sensor's last settled reading and those after it.

@@ -30,13 +30,14 @@ proof fn are_all_handed_out(state: State, positions: [Position]) {
 // What's left of each curve is its end, which was outside the batch and is as it was.
 proof fn confirming_keeps_validity(before: State, after: State) {
   require before.is_valid(), only_confirms(before, after), identical(after.sensors, before.sensors)
-  require after.has_true_counts()
+  require after.has_true_counts(), drops_only_passed_cuts(before, after)
   claim after.is_valid()
 
   prove after.is_in_range()
   prove every name: Name { after.has_true_marks(name) }
   prove every name: Name { after.has_unbroken_curve(name) }
   prove every name: Name { after.knows_newest(name) }
+  prove every name: Name { after.starts_afresh(name) }
 }
 
 // The newest answer's moment is `before`, and each earlier answer keeps the moment that it had.

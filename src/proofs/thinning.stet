@@ -230,8 +230,14 @@ proof fn join_keeps_totals(
 // ## Links
 
 spec fn keeps_links(before: State, after: State, name: Name, newest: Reading?) -> Bool {
-  if before.is_in_range() and before.has_unbroken_curve(name) and before.is_newest(name, newest) {
-    after.is_in_range() and after.has_unbroken_curve(name) and after.is_newest(name, newest)
+  if before.is_in_range()
+      and before.has_unbroken_curve(name)
+      and before.is_newest(name, newest)
+      and before.starts_afresh(name) {
+    after.is_in_range()
+      and after.has_unbroken_curve(name)
+      and after.is_newest(name, newest)
+      and after.starts_afresh(name)
   } else {
     true
   }
@@ -249,7 +255,7 @@ proof fn join_keeps_links(
 ) {
   require before.has_run(name, positions, parts), curve.stands_in_for(whole, parts)
   require has_replaced(before, after, name, positions, whole)
-  require after.last_position == before.last_position
+  require after.last_position == before.last_position, has_same_cuts(before, after)
   claim keeps_links(before, after, name, newest)
 
   (first, last) = (positions[0], positions[positions.size - 1])
@@ -260,7 +266,16 @@ proof fn join_keeps_links(
     }
   }
 
-  if before.has_unbroken_curve(name) {
+  if before.has_unbroken_curve(name) and before.starts_afresh(name) {
+    // No run goes across the cut.
+    prove every i in 1..positions.size {
+      before.is_cut_off(name, positions[i - 1]) == before.is_cut_off(name, positions[i])
+    }
+
+    prove before.is_cut_off(name, first) == before.is_cut_off(name, last) by {
+      run_is_on_one_side(before, name, positions)
+    }
+
     prove every position: Position {
       every next: Position {
         if position < next
@@ -268,6 +283,7 @@ proof fn join_keeps_links(
             and after.stretch_at(name, next) is some(later)
             and after.has_none_in(name, position + 1, next) {
           carries_on(later, earlier.end)
+            or (after.is_cut_off(name, position) and later.start == later.end)
         }
       }
     } by {
@@ -281,8 +297,24 @@ proof fn join_keeps_links(
   }
 }
 
+proof fn run_is_on_one_side(state: State, name: Name, positions: [Position]) {
+  require positions.size >= 1
+  require every i in 1..positions.size {
+    state.is_cut_off(name, positions[i - 1]) == state.is_cut_off(name, positions[i])
+  }
+
+  claim state.is_cut_off(name, positions[0])
+    == state.is_cut_off(name, positions[positions.size - 1])
+
+  if positions.size > 1 {
+    run_is_on_one_side(state, name, positions[..positions.size - 1])
+  }
+}
+
 proof fn others_keep_links(before: State, after: State, name: Name) {
-  require before.is_valid(), after.last_position == before.last_position
+  require before.is_valid(),
+    after.last_position == before.last_position,
+    has_same_cuts(before, after)
   require every other: Name {
     other == name
       or (has_same_curve(before, after, other)
@@ -290,7 +322,10 @@ proof fn others_keep_links(before: State, after: State, name: Name) {
   }
 
   claim every other: Name {
-    other == name or (after.has_unbroken_curve(other) and after.knows_newest(other))
+    other == name
+      or (after.has_unbroken_curve(other)
+        and after.knows_newest(other)
+        and after.starts_afresh(other))
   }
 }
 
