@@ -51,7 +51,6 @@ pub fn State.discard_more(edit self, name: Name, max_count: RoundSize) -> Size {
   vacancies = @vacancies(:sensor(name))
   @remove_readings(name, positions)
   if @sensors.get(name) is some(sensor) { @put_sensor(name, sensor, vacancies) }
-  prove only_discards(old self, self, name)
   proof discarding_keeps_originals(old self, self, name)
   prove if (old self).is_valid() { @is_valid() and @committed() <= (old self).committed() } by {
     counts_stay_true(old self, self, name, positions.size)

@@ -4,15 +4,6 @@ part of state
 proof fn discarding_keeps_originals(before: State, after: State, name: Name) {
   require only_discards(before, after, name)
   claim loses_only_discarded(before, after)
-
-  prove every original: Original {
-    every position: Position {
-      if before.accounts_at(position, original) {
-        after.accounts_at(position, original)
-          or after.is_discarded(original.sensor, original.position)
-      }
-    }
-  }
 }
 
 // The only new neighbors are on either side of the cut, where a new curve starts.

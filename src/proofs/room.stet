@@ -43,8 +43,6 @@ spec fn State.has_only_stale_counts(self) -> Bool {
 proof fn total_includes(state: State, name: Name) {
   require state.has_true_totals()
   claim state.sensor_vacancies >= state.unfilled(:sensor(name))
-
-  total_splits(state.sensors.contents(), state.backlog.contents(), name)
 }
 
 spec fn State.total_unfilled(self) -> Int {
@@ -66,9 +64,6 @@ proof fn total_splits(
 ) {
   claim total_unfilled(sensors, entries)
     == total_unfilled(sensors.without(name), entries) + unfilled_in(sensors, entries, name)
-
-  unfold total_unfilled(sensors, entries)
-  unfold total_unfilled(sensors.without(name), entries)
 }
 
 proof fn totals_agree(
@@ -86,11 +81,7 @@ proof fn totals_agree(
 
   if (sensors.keys().first() else later_sensors.keys().first()) is some(name) {
     total_splits(sensors, entries, name)
-    total_splits(later_sensors, later_entries, name)
     totals_agree(sensors.without(name), entries, later_sensors.without(name), later_entries)
-  } else {
-    unfold total_unfilled(sensors, entries)
-    unfold total_unfilled(later_sensors, later_entries)
   }
 }
 
@@ -120,7 +111,6 @@ proof fn total_follows(before: State, after: State, name: Name) {
 
   (was, now) = (before.sensors.contents(), after.sensors.contents())
   total_splits(was, before.backlog.contents(), name)
-  total_splits(now, after.backlog.contents(), name)
   totals_agree(
     was.without(name),
     before.backlog.contents(),

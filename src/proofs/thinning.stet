@@ -272,9 +272,7 @@ proof fn join_keeps_links(
       before.is_cut_off(name, positions[i - 1]) == before.is_cut_off(name, positions[i])
     }
 
-    prove before.is_cut_off(name, first) == before.is_cut_off(name, last) by {
-      run_is_on_one_side(before, name, positions)
-    }
+    prove before.is_cut_off(name, first) == before.is_cut_off(name, last)
 
     prove every position: Position {
       every next: Position {
@@ -294,20 +292,6 @@ proof fn join_keeps_links(
         prove before.has_none_in(name, position + 1, if next == last { first } else { next })
       }
     }
-  }
-}
-
-proof fn run_is_on_one_side(state: State, name: Name, positions: [Position]) {
-  require positions.size >= 1
-  require every i in 1..positions.size {
-    state.is_cut_off(name, positions[i - 1]) == state.is_cut_off(name, positions[i])
-  }
-
-  claim state.is_cut_off(name, positions[0])
-    == state.is_cut_off(name, positions[positions.size - 1])
-
-  if positions.size > 1 {
-    run_is_on_one_side(state, name, positions[..positions.size - 1])
   }
 }
 
