@@ -35,5 +35,5 @@
 - An event's name needn't be in the plant's file, and its time doesn't affect its place in the order.
 - A sensor that's taken out of the plant's file has its waiting readings delivered, but no longer thinned, and they use the shared room. If it's put back, its curve carries on from them, unless a discard has ended it. If none is left by then, it counts as a new sensor.
 - If the capacity is lowered below what's waiting, or an edit overdraws the shared room, nothing is dropped. A message with no room is refused until thinning, confirming or discarding makes some.
-- On a full disk, batches can still be fetched and confirmed, and readings discarded, until about a megabyte that the store sets aside is used up. Each entry that goes takes 5 bytes of that, whatever the reserves. But after a power failure, after about one in 25 other restarts, or on a disk that copies on write, nothing can be saved until some space is freed. Only the open batch can be fetched meanwhile, and the server won't start if the plant's file has changed.
+- On a full disk, nothing can be saved until some space is freed after a power failure, after about one in 25 other restarts, or if the disk copies on write. Only the open batch can be fetched meanwhile, and the server won't start if the plant's file has changed.
 - A connection that's silent for ten minutes is closed.

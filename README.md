@@ -1,5 +1,5 @@
 # Treatment Plant Backlog Thinner
-A TCP server that keeps a plant's sensor readings and its pump and valve events until the records system fetches and confirms them. When the backlog is full, it removes readings that a straight line describes well enough, least important sensor first, and each thinned stretch states its worst possible error. When no more can safely go, producers are refused. Events are never thinned. Room can be reserved for the events and for each sensor, so that one broken instrument can't shut out the rest.
+A TCP server that keeps a plant's sensor readings and its pump and valve events until the records system fetches and confirms them. When the backlog is full, it removes readings that a straight line describes well enough, least important sensor first, and each thinned stretch states its worst possible error. When no more can safely go, producers are refused. Events are never thinned. Room can be reserved for the events and for each sensor, so that one broken instrument can't shut out the rest, and its readings can be discarded.
 
 ## Running it
 Describe the plant in plant.json. `capacity` is how many readings and events may wait at once. `allowed_error` is in the sensor's own unit, and sensors of the lowest `importance` are thinned first. The file is read at startup.
@@ -18,7 +18,9 @@ Give each client a `name:token` pair, with commas between pairs. Use random toke
     export PRODUCER_TOKENS=plc:change-this-plc-token RECORDS_TOKENS=records:change-this-other-token
     tmp/main --listen 127.0.0.1:7000 --data data --plant plant.json
 
-A capacity of 6 is for the example below. A million entries with the longest names took 220 MB of memory, up to 640 MB of disk, and 4 seconds to start. Allow twice that memory and disk. If memory runs short first, the backlog counts as full, and is thinned. If the disk does, producers get `ERR down`. The memory limit is the machine's, or `STET_MEMORY`. Give it 32 MB at least, and don't lower it below what the waiting entries need.
+A capacity of 6 is for the example below. A million entries with the longest names took 220 MB of memory, up to 640 MB of disk, and 4 seconds to start. Allow twice that memory and disk. If memory runs short first, the backlog counts as full, and is thinned. If the disk does, producers get `ERR down` (see A full disk). The memory limit is the machine's, or `STET_MEMORY`. Give it 32 MB at least, and don't lower it below what the waiting entries need.
+
+Data from earlier versions opens as it is. They may refuse it afterward, so keep a copy if you might go back.
 
 ## Reserves
 The file may give `event_reserve`, and a `reserve` for any sensor. Each is a whole number of places, and 0 if it's left out. The rest of the capacity is the shared room, which is 7,500 here:
@@ -46,7 +48,22 @@ The server exits with 2, and says why, if the reserves add up to more than the c
 - Make sure that the whole capacity fits in memory and on the disk, or the reserves can't be honored.
 - Set them while little is waiting. An edit may leave the shared room overdrawn, as may taking a sensor out, since its reserve is then 0. Nothing is dropped for that, but the backlog may reach its capacity before a holder has filled its reserve.
 
-Data from before there were reserves opens as it is. That version may refuse the data afterward, so keep a copy if you might go back.
+## Discarding a failed instrument's readings
+`DISCARD rain` throws away rain's waiting readings, and frees their places, even if the backlog is full or memory is short.
+
+**Good readings from before the failure go too, and can't be brought back.** To keep them, first fetch and confirm as far as the failure.
+
+- Readings in the open batch stay, and aren't counted, since a batch never changes until it's confirmed.
+- Once any have gone, the sensor's next reading starts a new curve. No line in a batch marks the gap, so note it yourself, and don't draw across it. The limits on error say nothing of discarded readings.
+- If no `OK` comes, some of the oldest may be left, and can still be delivered. Send it again to finish the job. That also takes any that have come since.
+- The sensor keeps its reserve, and its new readings are still accepted. To stop those, take it out of the plant's file. You can still discard what it left.
+
+Discarding 800,000 readings took 2 seconds.
+
+## A full disk
+Producers get `ERR down`. Fetching, confirming and discarding go on, in about a megabyte that the store sets aside. Each entry that goes uses 5 bytes of it, with or without reserves. On a simulated disk, that was some 135 batches of 1,000 with a reserve for every sensor, and 150 with none. None of them frees any disk space until the store can rewrite its log, and a large DISCARD can use up the whole megabyte.
+
+Once it's used up, the records system gets `ERR down` too. That may also happen straight after a restart, and does after a power failure. **To get delivery going again,** free about as much space as the data folder takes, by removing other files or enlarging the disk. Remove nothing from that folder. Then wait a minute, and sign in again. There's no need to restart, and nothing that was acknowledged is lost.
 
 ## An example
 A producer sends seven messages, one more than fits:
@@ -100,6 +117,7 @@ A refused message doesn't use up its number, so the lines behind it can't overta
 | `RECORDS token`, first | `OK` |
 | `FETCH max`, from 1 to 1000 | `EMPTY`, or `BATCH b count` and that many lines, oldest first. Until it's confirmed, every FETCH gets this same batch |
 | `CONFIRM b` | `OK`, and the batch is removed. It's safe to repeat. `ERR batch` if b wasn't handed out |
+| `DISCARD sensor` | `OK count`, once that many entries have gone and that's on disk. A stretch counts as one. `ERR sensor` if the name isn't in the plant's file and has no readings waiting |
 | `STATUS` | `OK waiting capacity` |
 | `ROOM` | `ROOM count` and that many lines, all true of one moment. It changes nothing |
 
@@ -112,10 +130,10 @@ A refused message doesn't use up its number, so the lines behind it can't overta
 | A line in a batch | Means |
 |-|-|
 | `PUMP name time state`, `VALVE name time state` | An event, as it was sent |
-| `READING sensor time value` | A reading, with none removed since the sensor's last |
+| `READING sensor time value` | A reading, with none thinned away since the sensor's last |
 | `STRETCH sensor time0 value0 time1 value1 removed error` | A new reading at time1. Since the last, at time0, `removed` readings have gone, and none was more than `error` above or below the straight line between the two |
 
-A `READING` whose time isn't after its sensor's last starts a new curve. The errors are true of each curve by itself, so draw the lines in the order of delivery, and don't sort a late reading into an earlier stretch.
+A `READING` whose time isn't after its sensor's last starts a new curve, and so does the first that's accepted after a discard. The errors are true of each curve by itself, so draw the lines in the order of delivery, and don't sort a late reading into an earlier stretch.
 
 Four replies close the connection: `ERR bad` for a malformed line, `ERR denied` for a wrong token, `ERR busy` for too many connections, and `ERR down` if a change couldn't be saved. After `ERR down`, the change may or may not have happened.
 
@@ -144,11 +162,12 @@ The simplest way is to give the events a producer token of their own. Each token
 
 ## What's proved, and what isn't
 **Proved of every change that the server makes,** so that code which is added later has to prove them too:
-- However often it's thinned, each accepted reading stays accounted for until its batch is confirmed. Its sensor's next entry is either that very reading, or a stretch that says readings were removed and whose stated error is true of it. That error is within the sensor's allowed error, or if that was edited while the reading waited, the largest that it has been.
-- A sensor's waiting readings form one unbroken curve, except where its clock stood still or went back. So none is kept from thinning by the way that it was saved.
+- However often it's thinned, each accepted reading stays accounted for until its batch is confirmed or it's discarded. Its sensor's next entry is either that very reading, or a stretch that says readings were removed and whose stated error is true of it. That error is within the sensor's allowed error, or if that was edited while the reading waited, the largest that it has been.
+- A sensor's waiting readings form one unbroken curve, except where its clock stood still or went back, or in what came before its latest discard. So none is kept from thinning by the way that it was saved.
+- A sensor's first reading after a discard starts a new curve, whatever edits of the plant's file come between. So it's never a stretch from a discarded reading.
 - No waiting event is altered or removed, except by confirming its batch, and a new entry always goes behind all the others.
 - A batch that has been handed out isn't altered until it's confirmed, and then none of it stays behind.
-- The saved counts of each reserve's empty places, and their totals, are true of the backlog.
+- The counts of each reserve's empty places that the server goes by, and their totals, are true of the backlog.
 - A producer's next number never goes back, and never moves on by more than the entries that were added.
 
 **Proved of the functions that handle each request:**
@@ -156,9 +175,11 @@ The simplest way is to give the events a producer token of their own. Each token
 - A producer's turn answers at least one of its messages, unless thinning still has rounds to do. So if its round finishes the thinning, and its next message needs no more, that message is answered before another producer can take the room.
 - A new batch is the oldest entries, as many as were asked for or are waiting. A batch holds, once each and in order, just the entries that its confirmation removes. Any other confirmation changes nothing.
 - `ERR full` is the answer only when the message has no room or memory is short, and no sensor that may be thinned for it has a single reading outside the open batch that can safely be removed.
-- A holder that's under its reserve doesn't get `ERR full`, unless memory is short or the shared room is overdrawn. No message, thinning or confirmation overdraws it.
+- A holder that's under its reserve doesn't get `ERR full`, unless memory is short or the shared room is overdrawn. No message, thinning, confirmation or discard overdraws it.
 - Unless memory is short, thinning takes no sensor below its reserve, except the one whose message set it off.
 - A round of thinning touches a sensor only if it leaves nothing to spare in the less important ones that may still be thinned. Each stretch that it makes counts exactly the readings that it replaces.
+- A round of DISCARD removes only that sensor's readings, none of them in the open batch, and counts them exactly. They're the newest of those that it began with, so no stretch that's left starts at one. It counts 0 only if none of those is left outside the batch, and then changes nothing. A name is refused just when it isn't in the plant's file and has no readings waiting.
+- A confirmation changes no sensor's saved row.
 - A join is refused only if the stretches don't follow on from each other, or their stated errors leave room for a reading that would be too far from the new line.
 
 **Where the proofs stop.** They're about the saved state, from a parsed message to the entries of a batch, and not about the lines on a connection. They take the store library's word for how its tables work. They cover the calls that return, so they don't say that thinning ever finishes. They follow a store from when it was empty, and nothing checks the rows that are already on disk at startup.
@@ -169,9 +190,10 @@ The simplest way is to give the events a producer token of their own. Each token
 - that thinning starts only when a message has no room, and goes on until its holder has room for a tenth or nothing more can go
 - telling when memory is short, and that thinning then frees some
 - that producers get their turns in order, so that a busy one delays another by only a few saves
-- that what's acknowledged survives crashes and disk faults
+- that DISCARD goes on to its last round and adds up the counts, how fast it is, and that it works while memory is short
+- that what's acknowledged, including a discard, survives crashes and disk faults, and how much can be done on a full disk
 - sign-in, the reading and writing of lines, and that each answer is sent to its client in order
 - reading the plant's file, refusing reserves that don't fit, and forgetting a sensor that has left it
-- what `ROOM` shows, and that data from before there were reserves is counted rightly
+- what `ROOM` shows, and that data from earlier versions is counted rightly
 
-src/traffic.tests draws traffic, and sets all that's delivered beside all that was sent. It has two producers, groups of messages, fractions, reserves and edits of the plant's file. src/delivery.tests runs it on the state, with fetches, confirmations and restarts between rounds of thinning, and src/main.tests runs it on the whole server, with clients at once and power losses. test/outage.py takes the built server through a long outage, test/memory.py fills its memory, and test/reserves.py gives it older data, a noisy sensor, and a million entries for 5,000 sensors.
+src/traffic.tests draws traffic, and sets all that's delivered beside all that was sent. It has two producers, groups of messages, fractions, reserves and edits of the plant's file. src/delivery.tests runs it on the state, with fetches, confirmations and restarts between rounds of thinning or discarding, and src/main.tests runs it on the whole server, with clients at once and power losses. test/outage.py takes the built server through a long outage, test/memory.py fills its memory, and test/reserves.py gives it older data, a noisy sensor, and a million entries for 5,000 sensors. test/discard.py has it discard on older data, at full size, through a kill, and short of memory.
