@@ -32,6 +32,7 @@ pub State is saved_state.Stored {
       }
 
       proved require skips_no_number(before, after)
+      proved require keeps_cuts(before, after)
     }
   }
 }
@@ -104,6 +105,13 @@ spec fn skips_no_number(before: State, after: State) -> Bool {
   every producer: Text {
     (after.next_numbers.row(producer) else 1) - (before.next_numbers.row(producer) else 1)
       <= after.last_position - before.last_position
+  }
+}
+
+// Without its cut, a sensor's next reading could be joined to one that was discarded.
+spec fn keeps_cuts(before: State, after: State) -> Bool {
+  drops_only_passed_cuts(before, after) or every name: Name {
+    before.cuts.row(name) is none or after.cuts.row(name) is not none
   }
 }
 

@@ -288,6 +288,7 @@ pub fn State.take_turn(
   memory: Memory = :enough,
 ) -> List<Answer> {
   claim if (old self).is_valid() { @is_valid() and keeps_originals(old self, self) }
+  claim has_same_cuts(old self, self)
   claim result.size <= messages.size
 
   // A producer is kept waiting only by thinning that has more rounds to do.
