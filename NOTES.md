@@ -22,7 +22,7 @@
 - Signing in doesn't close a producer's earlier connections.
 - DISCARD takes the readings that were waiting when it began, newest first and a few thousand at a time, and others are served in between. A reading that's accepted meanwhile stays, and starts the new curve. One that's fetched meanwhile stays too.
 - Once any of a sensor's readings have been discarded, its next starts a new curve, even if some are left, or the sensor is edited or taken out and put back first.
-- All producers wait while thinning goes on, even those with room, but the records system is still served. Thinning that has begun is finished for the same holder, even if its producer hangs up or the server restarts.
+- All producers wait while thinning goes on, even those with room, but the records system is still served. Thinning that has begun is finished for the same holder, even if its producer hangs up or the server restarts. If an edit has left that holder no places at all, it ends once the backlog is within its capacity.
 - Memory is short at 70% of its limit, less 8 MB. Thinning then goes on until it no longer is, and not just for a tenth. Little memory comes back while only a few sensors are thinned, and none while the store rewrites its log. So that may take most of the readings that can go, and `ERR full` may outlast a delivery for the length of a rewrite.
 - A full disk doesn't start thinning. Producers get `ERR down`, so the capacity has to fit the disk.
 - A sensor that's being thinned may lose readings up to its whole allowed error. Among sensors of equal importance, the one with the oldest reading that might still go is next. So they don't lose equal shares, and a steady one may lose all of its own first.

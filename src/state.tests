@@ -204,6 +204,23 @@ test "thinning is finished for the holder that it began for, and then starts for
   expect state.count("flow") == 45 and state.count("level") == 45
 }
 
+test "thinning for a sensor that has left, with no shared room, stops at the capacity" {
+  var state = state_of(reserved(101, flow: 50, level: 50, events: 1))
+  for time in 0..50 {
+    expect state.read("flow", time, 0) and state.read("level", time, 0)
+  }
+
+  state.make_room(:sensor("flow"), effort: least_effort)
+  sensors =
+    Map<Name, Policy>.of_pairs([("level", Policy { allowed_error: 1, importance: 2, reserve: 10 })])
+  state.configure(Plant { capacity: 90, event_reserve: 80, sensors })
+  while unfinished_thinning(state) == :sensor("flow") {
+    state.make_room(:events, effort: least_effort)
+  }
+
+  expect state.waiting() == 90
+}
+
 test "a holder with room isn't thinned for taking a turn during another's thinning" {
   var state = state_of(reserved(101, flow: 50, level: 50, events: 1))
   for time in 0..49 { expect state.read("flow", time, 0) }

@@ -74,8 +74,11 @@ pub fn Setup.has_room(self, take held: Held, holder: Holder, messages: Int = 1) 
   true
 }
 
+// A tenth is 0 for a sensor that has left a file with no shared room. A backlog that's over its
+// capacity hasn't room even for that.
 pub fn Setup.has_room_for_a_tenth(self, held: Held, holder: Holder) -> Bool {
-  @has_room(held, holder, (@reserve(holder) + @shared_size() + 9) / 10)
+  held.values().sum() <= @capacity
+    and @has_room(held, holder, (@reserve(holder) + @shared_size() + 9) / 10)
 }
 
 pub fn Setup.may_thin(self, held: Held, sensor: Sensor, holder: Holder) -> Bool {
