@@ -161,38 +161,48 @@ Keep such lines as they are until each gets `OK`, or `ERR expected` with a highe
 The simplest way is to give the events a producer token of their own. Each token has its own numbers, so no event is ever behind a reading.
 
 ## What's proved, and what isn't
+The proofs are about the saved backlog, from a message that has been read off the connection to the entries of a batch. Thinning and DISCARD work in rounds, with a save after each, and the proofs are about one round at a time.
+
 **Proved of every change that the server makes,** so that code which is added later has to prove them too:
-- However often it's thinned, each accepted reading stays accounted for until its batch is confirmed or it's discarded. Its sensor's next entry is either that very reading, or a stretch that says readings were removed and whose stated error is true of it. That error is within the sensor's allowed error, or if that was edited while the reading waited, the largest that it has been.
-- A sensor's waiting readings form one unbroken curve, except where its clock stood still or went back, or in what came before its latest discard. So none is kept from thinning by the way that it was saved.
-- A sensor's first reading after a discard starts a new curve, whatever edits of the plant's file come between. So it's never a stretch from a discarded reading.
-- No waiting event is altered or removed, except by confirming its batch, and a new entry always goes behind all the others.
-- A batch that has been handed out isn't altered until it's confirmed, and then none of it stays behind.
-- The counts of each reserve's empty places that the server goes by, and their totals, are true of the backlog.
+- However often it's thinned, no accepted reading is lost until its batch is confirmed or it's discarded. Either it's still there, or its sensor's next entry is a stretch whose line passes within the stated error of it.
+- That stated error is within the sensor's allowed error. If that was edited while the reading waited, it's within the largest that it has been.
+- Each of a sensor's waiting entries carries on from the one before, unless its clock stood still or went back, or a discard has ended that curve.
+- Once a DISCARD has removed anything, that sensor's next reading starts a new curve, even if the plant's file is edited first. So it's never a stretch from a discarded reading.
+- No waiting event is altered or removed, except by confirming its batch. A new entry always goes behind all the others.
+- A batch that has been handed out isn't altered until it's confirmed, and then all of it goes.
+- The server's counts of the empty places in the reserves are right.
 - A producer's next number never goes back, and never moves on by more than the entries that were added.
 
-**Proved of the functions that handle each request:**
-- Of messages that are sent together, each answer is the one for its own message. A message is accepted if it's in turn, any sensor that it names is known, and it has room once those before it are in, though it may have to wait for thinning first. It's never accepted without room. The accepted ones go in the backlog as they were parsed, in order, and each uses up its number. A refused one changes nothing, though it may have set off thinning first.
-- A producer's turn answers at least one of its messages, unless thinning still has rounds to do. So if its round finishes the thinning, and its next message needs no more, that message is answered before another producer can take the room.
-- A new batch is the oldest entries, as many as were asked for or are waiting. A batch holds, once each and in order, just the entries that its confirmation removes. Any other confirmation changes nothing.
-- `ERR full` is the answer only when the message has no room or memory is short, and no sensor that may be thinned for it has a single reading outside the open batch that can safely be removed.
-- A holder that's under its reserve doesn't get `ERR full`, unless memory is short or the shared room is overdrawn. No message, thinning, confirmation or discard overdraws it.
-- Unless memory is short, thinning takes no sensor below its reserve, except the one whose message set it off.
-- A round of thinning touches a sensor only if it leaves nothing to spare in the less important ones that may still be thinned. Each stretch that it makes counts exactly the readings that it replaces.
-- A round of DISCARD removes only that sensor's readings, none of them in the open batch, and counts them exactly. They're the newest of those that it began with, so no stretch that's left starts at one. It counts 0 only if none of those is left outside the batch, and then changes nothing. A name is refused just when it isn't in the plant's file and has no readings waiting.
-- A confirmation changes no sensor's saved row.
-- A join is refused only if the stretches don't follow on from each other, or their stated errors leave room for a reading that would be too far from the new line.
+**Proved of the code that handles each request today:**
+- *Sending.* A message is accepted just when it has the next number, any sensor that it names is in the plant's file, and it has room. It may have to wait for thinning first. While memory is short, the backlog counts as full.
+- Messages that are sent together each get their own answer. The accepted ones are saved unaltered and in order, and each uses up its number. A refused one changes nothing, though it may have set off thinning.
+- When a producer's turn comes, at least one of its messages is answered, unless thinning isn't finished. So if thinning ends in its turn, it's answered before another producer can take the room.
+- `ERR full` comes only when the message has no room, and no sensor that may be thinned for it has a reading to spare (see below).
+- A sensor that's under its reserve doesn't get `ERR full`, and nor do the events while they're under theirs, unless memory is short or the shared room is overdrawn. Only an edit of the plant's file can overdraw it.
+- *Thinning.* A sensor is thinned only when the less important ones that may be thinned have no reading to spare.
+- Unless memory is short, no sensor is thinned below its reserve, except the one whose message set the thinning off.
+- Each stretch counts exactly the readings that it replaces.
+- *Fetching and confirming.* A new batch is the oldest entries, in order, as many as were asked for or are waiting. Confirming it removes just those entries. Any other confirmation changes nothing.
+- *Discarding.* Nothing but a DISCARD discards a reading. Each round removes only that sensor's readings, none of them in the open batch, and counts them exactly. No stretch that's left starts at one of them.
+- `OK 0` means that the sensor had nothing waiting outside the open batch, and nothing changed. `ERR sensor` comes just when the name isn't in the plant's file and has no readings waiting.
 
-**Where the proofs stop.** They're about the saved state, from a parsed message to the entries of a batch, and not about the lines on a connection. They take the store library's word for how its tables work. They cover the calls that return, so they don't say that thinning ever finishes. They follow a store from when it was empty, and nothing checks the rows that are already on disk at startup.
+**A reading to spare** is one that can go by itself: the line between its two neighbors would stay within the allowed error, even if each reading that has already gone were as far off as its stretch permits. So a message may be refused while the true curve has slack. The first and last readings of a curve are never spare, nor are those in the open batch, or those of a sensor that has left the plant's file.
 
-**Checked on every change,** which isn't saved otherwise: that a new stretch starts where the first of those that it replaces did. The rules above about errors, counts, events, batches and numbers going back are checked on the changed rows too.
+**Where the proofs stop:**
+- They don't say that thinning or a DISCARD ever finishes.
+- They count places, and not memory. So a place that DISCARD or a confirmation frees may be of no use while memory is short.
+- A producer is its name, and not its token. Tokens with the same name share one set of numbers, so one's message can be taken for the other's, and lost.
+- They trust the store library, and they assume data that this version wrote, starting from empty. Nothing checks the entries that are already on disk at startup.
+
+**Checked on every change,** which isn't saved if it fails: that a new stretch starts where the first of the entries that it replaces did. The rules above about errors, counts of removed readings, events, batches and numbers going back are checked then too.
 
 **Only tested:**
 - that thinning starts only when a message has no room, and goes on until its holder has room for a tenth or nothing more can go
 - telling when memory is short, and that thinning then frees some
 - that producers get their turns in order, so that a busy one delays another by only a few saves
-- that DISCARD goes on to its last round and adds up the counts, how fast it is, and that it works while memory is short
+- that DISCARD goes on to its last round and adds up the counts, how fast it is, and that it removes its readings while memory is short
 - that what's acknowledged, including a discard, survives crashes and disk faults, and how much can be done on a full disk
-- sign-in, the reading and writing of lines, and that each answer is sent to its client in order
+- sign-in, which decides whose numbers a connection uses, the reading and writing of lines, and that each answer is sent to its client in order
 - reading the plant's file, refusing reserves that don't fit, and forgetting a sensor that has left it
 - what `ROOM` shows, and that data from earlier versions is counted rightly
 
