@@ -87,6 +87,58 @@ test "a shutdown doesn't wait for an idle client" {
   })
 }
 
+// ## Tokens
+
+// Stops the server, and starts it with this list of producers.
+fn restart_with_producers(list: Str) -> scenarios.Checkpoint {
+  send_sigterm()
+  since = checkpoint()
+  start(["PRODUCER_TOKENS={list}"])
+  since
+}
+
+test "the server refuses to start if two producer tokens have the same name" {
+  with_server(() => {
+    send_events(1, 1)
+    send_sigterm()
+    changes = scenarios.main_host().edit_disk(disk => disk.changes_tried)
+    since = checkpoint()
+    list = each("plc:secret-a,plc:secret-b", "plc:secret-a,rtu:secret-b,plc:secret-c")
+    start(["PRODUCER_TOKENS={list}"])
+    expect since.exit_codes() == [2] and since.was_logged("plc") and not since.was_logged("rtu")
+    expect not since.was_logged("secret") and since.output().is_empty()
+    expect scenarios.main_host().edit_disk(disk => disk.changes_tried) == changes
+  })
+}
+
+test "producers whose names differ only in case have their own numbers" {
+  with_server(() => {
+    _ = restart_with_producers("plc:A,PLC:B")
+    expect send("a", "PRODUCER A") == "OK 1" and send("b", "PRODUCER B") == "OK 1"
+    expect send("a", "READING 1 flow 1 5") == "OK 1" and send("b", "PUMP 1 p1 2 on") == "OK 1"
+    sign_in_records("again")
+    expect send("again", "FETCH 10") == "BATCH 1 2\nREADING flow 1 5\nPUMP p1 2 on"
+  })
+}
+
+test "a replaced token carries on with its name's numbers, and a renamed producer starts at 1" {
+  with_server(() => {
+    send_events(1, 2)
+    _ = restart_with_producers("plc:B")
+    expect send("replaced", "PRODUCER B") == "OK 3"
+    _ = restart_with_producers("new:plc-0123456789abcdef")
+    expect sign_in_producer("renamed") == "OK 1"
+  })
+}
+
+test "records tokens may share a name" {
+  with_server(() => {
+    send_sigterm()
+    start(["RECORDS_TOKENS=records:A,records:B"])
+    expect send("a", "RECORDS A") == "OK" and send("b", "RECORDS B") == "OK"
+  })
+}
+
 // ## Producers
 
 test "a message is accepted only in its turn, and each producer has its own numbers" {
