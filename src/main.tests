@@ -131,6 +131,38 @@ test "a replaced token carries on with its name's numbers, and a renamed produce
   })
 }
 
+// The list may be pairs or a JSON object, where a name can be spelled in more than one way.
+test "whatever the list, each token's event is delivered, or the server doesn't start" (seed: u64) {
+  var source = Source(seed)
+  pool: List<Text> = ["plc", "PLC", "plc2", "p l c", "rtu", "é"]
+  names = List.filled_by(1 + source.below(4), _ => pool[source.below(pool.size)])
+  is_json = source.below(2) == 0
+  tail = if is_json { ",rtu:x" } else { ":rtu" }
+  tokens = List.filled_by(names.size, i => "secret-{i}{tail.repeat(source.below(2))}")
+  items = List.filled_by(names.size, i => {
+    if not is_json { return "{names[i]}:{tokens[i]}" }
+    "\"{tokens[i]}\": \"{names[i].replace("c", if source.below(2) == 0 { "c" } else { `\u0063` })}\""
+  })
+
+  with_server(() => {
+    list = items.join(",")
+    since = restart_with_producers(if is_json { " \{{list}}" } else { list })
+    expect not since.was_logged("secret")
+    if since.exit_codes() == [2] {
+      expect names.any(name => names.count(other => other == name) > 1 and since.was_logged(name))
+      return
+    }
+
+    for i, token in tokens {
+      expect send("{i}", "PRODUCER {token}\nPUMP 1 p{i} 1 on") == "OK 1\nOK 1"
+    }
+
+    sign_in_records("again")
+    events = List.filled_by(tokens.size, i => "\nPUMP p{i} 1 on")
+    expect send("again", "FETCH 10") == "BATCH 1 {tokens.size}{events.join("")}"
+  })
+}
+
 test "records tokens may share a name" {
   with_server(() => {
     send_sigterm()
