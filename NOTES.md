@@ -1,7 +1,7 @@
 # Notes
 
 ## Open questions about the spec
-- **Should DISCARD take a sensor's readings out of the open batch?** The ticket says that its waiting readings go, and those are waiting too. But a batch stays as it is until it's confirmed (rule 4), so they stay, and aren't counted in the reply.
+None.
 
 ## Rules that must always hold
 1. However often my readings are thinned, the curve that I get is never further from any of them than its sensor's allowed error. Discarded readings are no part of the curve.
@@ -16,7 +16,8 @@
 10. Unless memory is short, no sensor is thinned below its reserve for another's sake.
 11. With no reserves, every answer is as it was before there were reserves.
 12. A discarded reading is never delivered afterward, not even as the start of a stretch or after a crash.
-13. DISCARD never touches an event or another sensor's readings.
+13. DISCARD never touches an event or another sensor's readings. It leaves the open batch alone, and out of its count.
+14. No producer's message is ever taken for one that another token in the same list sent.
 
 ## Other rules
 - Signing in doesn't close a producer's earlier connections.

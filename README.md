@@ -18,6 +18,8 @@ Give each client a `name:token` pair, with commas between pairs. Use random toke
     export PRODUCER_TOKENS=plc:change-this-plc-token RECORDS_TOKENS=records:change-this-other-token
     tmp/main --listen 127.0.0.1:7000 --data data --plant plant.json
 
+Each producer token needs a name of its own. If two have the same, the server gives that name and exits with 2, before it opens the data. Names that differ only in case aren't the same, and records tokens may share one. **Message numbers belong to the name.** So a producer whose token is replaced carries on from its next number, and one that's renamed starts at 1. Rename one only when all that it sent has been answered, and don't give its old name to another.
+
 A capacity of 6 is for the example below. A million entries with the longest names took 220 MB of memory, up to 640 MB of disk, and 4 seconds to start. Allow twice that memory and disk. If memory runs short first, the backlog counts as full, and is thinned. If the disk does, producers get `ERR down` (see A full disk). The memory limit is the machine's, or `STET_MEMORY`. Give it 32 MB at least, and don't lower it below what the waiting entries need.
 
 Data from earlier versions opens as it is. They may refuse it afterward, so keep a copy if you might go back.
@@ -158,7 +160,7 @@ After a lost connection, sign in again. Each number below the one in the reply i
 
 Keep such lines as they are until each gets `OK`, or `ERR expected` with a higher number. Or reset the old connection and wait a quarter of an hour, by when the server has closed it. If one is still refused after that, you may set it aside.
 
-The simplest way is to give the events a producer token of their own. Each token has its own numbers, so no event is ever behind a reading.
+The simplest way is to give the events a producer token of their own, under another name. Each name has its own numbers, so no event is ever behind a reading.
 
 ## What's proved, and what isn't
 The proofs are about the saved backlog, from a message that has been read off the connection to the entries of a batch. Thinning and DISCARD work in rounds, with a save after each, and the proofs are about one round at a time.
@@ -191,7 +193,7 @@ The proofs are about the saved backlog, from a message that has been read off th
 **Where the proofs stop:**
 - They don't say that thinning or a DISCARD ever finishes.
 - They count places, and not memory. So a place that DISCARD or a confirmation frees may be of no use while memory is short.
-- A producer is its name, and not its token. Tokens with the same name share one set of numbers, so one's message can be taken for the other's, and lost.
+- A producer is its name, and not its token. That no two tokens have the same name is checked at startup, and that's only tested.
 - They trust the store library, and they assume data that this version wrote, starting from empty. Nothing checks the entries that are already on disk at startup.
 
 **Checked on every change,** which isn't saved if it fails: that a new stretch starts where the first of the entries that it replaces did. The rules above about errors, counts of removed readings, events, batches and numbers going back are checked then too.

@@ -7,13 +7,13 @@ import net
 import settings
 import system
 import tasks
-import server/config
 import server/listener
 import server/rules
 import server/saved_state
 import ./plant { Plant }
 import ./state { database }
 import ./talk
+import ./tokens { Tokens }
 
 data Options is cli.Cli {
   listen: net.Address,  // where producers and the records system connect
@@ -31,7 +31,7 @@ fn configure(description: Plant) {
   })
 }
 
-fn serve(address: net.Address, tokens: talk.Tokens) {
+fn serve(address: net.Address, tokens: Tokens) {
   has_listened = listener.serve(
     address.host,
     address.port,
@@ -49,10 +49,7 @@ fn main() {
   system.private_file_modes()  // so that this machine's other users can't read what it saves
   options = cli.read<Options>("thinner")
   description = settings.json_file<Plant>(options.plant.path())
-  tokens = talk.Tokens {
-    producers: config.tokens_from_env("PRODUCER_TOKENS"),
-    records: config.tokens_from_env("RECORDS_TOKENS"),
-  }
+  tokens = Tokens.from_env()
 
   with saved_state.Store = database.open_in(options.data.path()) {
     configure(description)

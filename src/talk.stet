@@ -9,6 +9,7 @@ import server/rules
 import ./entries { Name }
 import ./protocol { BadLine }
 import ./state { BatchNumber, BatchSize, database, Memory, Message, round_size }
+import ./tokens { Tokens }
 
 const max_line_size = 512
 const max_messages_per_save = 500
@@ -24,8 +25,6 @@ pub const options: listener.Options = listener.Options {
   files_per_connection: 0,
   memory_per_connection: 512 << 10,  // enough for the largest batch
 }
-
-pub data Tokens { producers: config.Tokens, records: config.Tokens }
 
 data Denied {}
 
