@@ -25,11 +25,11 @@ def token(name):
     return f"{name}-0123456789abcdef"
 
 
-def start_server():
+def start_server(producers=PRODUCERS):
     server = subprocess.Popen(
         [os.environ["PROGRAM"], "--listen", f"127.0.0.1:{PORT}", "--data", "data", "--plant", "plant.json"],
         env=os.environ | {
-            "PRODUCER_TOKENS": ",".join(f"{name}:{token(name)}" for name in PRODUCERS),
+            "PRODUCER_TOKENS": ",".join(f"{name}:{token(name)}" for name in producers),
             "RECORDS_TOKENS": f"records:{token('records')}",
         },
         stdout=subprocess.PIPE,
