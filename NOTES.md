@@ -18,9 +18,9 @@ None.
 12. A discarded reading is never delivered afterward, not even as the start of a stretch or after a crash.
 13. DISCARD never touches an event or another sensor's readings. It leaves the open batch alone, and out of its count.
 14. No producer's message is ever taken for one that another token in the same list sent.
+15. Producers can't keep the records system from collecting what's waiting by taking the connections.
 
 ## Other rules
-- Signing in doesn't close a producer's earlier connections.
 - DISCARD takes the readings that were waiting when it began, newest first and a few thousand at a time, and others are served in between. A reading that's accepted meanwhile stays, and starts the new curve. One that's fetched meanwhile stays too.
 - Once any of a sensor's readings have been discarded, its next starts a new curve, even if some are left, or the sensor is edited or taken out and put back first.
 - All producers wait while thinning goes on, even those with room, but the records system is still served. Thinning that has begun is finished for the same holder, even if its producer hangs up or the server restarts. If an edit has left that holder no places at all, it ends once the backlog is within its capacity.

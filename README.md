@@ -67,6 +67,15 @@ Producers get `ERR down`. Fetching, confirming and discarding go on, in about a 
 
 Once it's used up, the records system gets `ERR down` too. That may also happen straight after a restart, and does after a power failure. **To get delivery going again,** free about as much space as the data folder takes, by removing other files or enlarging the disk. Remove nothing from that folder. Then wait a minute, and sign in again. There's no need to restart, and nothing that was acknowledged is lost.
 
+## Connections
+The server has one connection for each megabyte of its memory limit, or three quarters of its limit on open files if that's fewer. It logs the number as it starts.
+
+- Producers may hold three quarters of them, rounded down. The rest are for the records system, and for clients that haven't signed in yet, which are closed to make room if need be.
+- A producer gets another only while it holds fewer than are still free for producers. So it can take half of what the others leave, and the last goes only to one that has none. In 32 MB, producers may hold 24 of the 32: the first up to 12, and a second then up to 6.
+- An extra connection gets `ERR busy` as it signs in. No earlier one is closed for it, so close those that you've finished with. One that was lost counts until it has been silent for ten minutes.
+
+Allow for more producers than you have, since enough of them together can still shut out another. The records system has no limit of its own. Don't put it behind the same public address as the producers, since one such address may hold only half of a busy server's connections.
+
 ## An example
 A producer sends seven messages, one more than fits:
 
@@ -187,6 +196,7 @@ The proofs are about the saved backlog, from a message that has been read off th
 - *Fetching and confirming.* A new batch is the oldest entries, in order, as many as were asked for or are waiting. Confirming it removes just those entries. Any other confirmation changes nothing.
 - *Discarding.* Nothing but a DISCARD discards a reading. Each round removes only that sensor's readings, none of them in the open batch, and counts them exactly. No stretch that's left starts at one of them.
 - `OK 0` means that the sensor had nothing waiting outside the open batch, and nothing changed. `ERR sensor` comes just when the name isn't in the plant's file and has no readings waiting.
+- *Connections.* Signed-in producers are never given all of them. A producer that has none gets any that's free for producers, and one that has some never gets the last. That each connection is counted from its sign-in to its end is only tested.
 
 **A reading to spare** is one that can go by itself: the line between its two neighbors would stay within the allowed error, even if each reading that has already gone were as far off as its stretch permits. So a message may be refused while the true curve has slack. The first and last readings of a curve are never spare, nor are those in the open batch, or those of a sensor that has left the plant's file.
 

@@ -11,6 +11,7 @@ import server/listener
 import server/rules
 import server/saved_state
 import ./plant { Plant }
+import ./seats { Seating, Seats }
 import ./state { database }
 import ./talk
 import ./tokens { Tokens }
@@ -32,15 +33,17 @@ fn configure(description: Plant) {
 }
 
 fn serve(address: net.Address, tokens: Tokens) {
-  has_listened = listener.serve(
-    address.host,
-    address.port,
-    talk.options,
-    port => Console.line("listening on {address.line_with_port(port)}"),
-    connection => talk.handle_connection(edit connection, tokens),
-    talk.send_goodbye,
-  )
-  if not has_listened { tasks.quit(1) }
+  with Seats = Seating(talk.options.effective_max_connections()) {
+    has_listened = listener.serve(
+      address.host,
+      address.port,
+      talk.options,
+      port => Console.line("listening on {address.line_with_port(port)}"),
+      connection => talk.handle_connection(edit connection, tokens),
+      talk.send_goodbye,
+    )
+    if not has_listened { tasks.quit(1) }
+  }
 }
 
 // The exit code is 2 for a bad setting, 3 if the data is in use, 4 if it's damaged, and 1 for any

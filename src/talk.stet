@@ -8,6 +8,7 @@ import server/listener
 import server/rules
 import ./entries { Name }
 import ./protocol { BadLine }
+import ./seats { Seats }
 import ./state { BatchNumber, BatchSize, database, Memory, Message, round_size }
 import ./tokens { Tokens }
 
@@ -55,6 +56,7 @@ fn serve_client(edit connection: listener.Connection, tokens: Tokens) {
   match protocol.parse_sign_in(next_line(edit connection)) {
     :producer(token) => {
       producer = token_owner(connection, token, tokens.producers)
+      _seat = Seats.take_seat(producer) else fail listener.EndReason.full
       serve_producer(edit connection, producer)
     }
     :records(token) => {
