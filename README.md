@@ -60,6 +60,13 @@ The server exits with 2, and says why, if the reserves add up to more than the c
 - If no `OK` comes, some of the oldest may be left, and can still be delivered. Send it again to finish the job. That also takes any that have come since.
 - The sensor keeps its reserve, and its new readings are still accepted. To stop those, take it out of the plant's file. You can still discard what it left.
 
+**Taking a sensor out of the file can hold up its producer's events.** Its next reading gets `ERR sensor`, which doesn't use up the number. So all that's behind it gets `ERR expected`, however often it's retried. Stop the producer sending that sensor's readings first, including any that it has kept, or have it get past `ERR sensor` like this:
+1. Stop sending, and read the reply to every line that has been sent. Those behind the refused reading weren't saved.
+2. Drop that sensor's readings, or set them aside until it's put back.
+3. Number what's left afresh from the refused number, note the new numbers, and send it in its order.
+
+So if `READING 1 rain 1 0` and `PUMP 2 p1 2 on` get `ERR sensor` and `ERR expected 1`, send `PUMP 1 p1 2 on`. If a lost connection left any lines unanswered, first do as "Setting a refused message aside" says, or an event could be lost or saved twice.
+
 Discarding 800,000 readings took 2 seconds.
 
 ## A full disk
@@ -119,7 +126,7 @@ A request is a line of words, of at most 512 bytes. Replies come in order, so a 
 | `READING n sensor time value`, `PUMP n name time state` or `VALVE n name time state` | `OK n`, once the message is on disk |
 | | `ERR full`: there's no room for it, so keep it and send it again later, or set it aside (below) |
 | | `ERR expected m`: it's out of turn, and m is next |
-| | `ERR sensor`: that sensor isn't in the plant's file |
+| | `ERR sensor`: that sensor isn't in the plant's file. Retrying won't help, so drop it or set it aside |
 
 A refused message doesn't use up its number, so the lines behind it can't overtake it. After a lost connection, sign in again and go on from the number in the reply, with each message under the number that it had. Some may still have been on their way to the disk, so `ERR expected m` can follow, and means that all before m are saved.
 
@@ -149,7 +156,7 @@ A `READING` whose time isn't after its sensor's last starts a new curve, and so 
 Four replies close the connection: `ERR bad` for a malformed line, `ERR denied` for a wrong token, `ERR busy` for too many connections, and `ERR down` if a change couldn't be saved. After `ERR down`, the change may or may not have happened.
 
 ## Setting a refused message aside
-After `ERR full`, a producer may send another message under the same number, so that an event needn't wait behind a refused reading. The server knows a message only by its number. So **reuse a number only when every line that you've sent has had its reply.**
+After `ERR full` or `ERR sensor`, a producer may send another message under the same number, so that an event needn't wait behind a refused reading. The server knows a message only by its number. So **reuse a number only when every line that you've sent has had its reply.**
 
 With lines in flight, stop sending and read the rest of the replies. Those behind the refused one get `ERR expected`, and weren't saved. Then number what's left afresh:
 

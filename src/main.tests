@@ -702,6 +702,17 @@ test "a sensor that has left the file can be discarded while it has readings wai
   })
 }
 
+test "a reading of a sensor that has left the file holds up an event, until that's renumbered" {
+  with_plant(plant_without_rain, () => {
+    for _ in 0..2 {
+      expect send("plc", "READING 1 rain 1 0\nPUMP 2 p1 2 on") == "ERR sensor\nERR expected 1"
+    }
+
+    expect send("plc", "PUMP 1 p1 2 on") == "OK 1"
+    expect fetch_ten() == ["BATCH 1 1", "PUMP p1 2 on"]
+  })
+}
+
 test "a malformed DISCARD, or one from a producer, closes the connection and discards nothing" {
   with_plant(plant_with(6), () => {
     send_readings(1, "rain", [0, 9])
