@@ -25,9 +25,9 @@ def token(name):
     return f"{name}-0123456789abcdef"
 
 
-def start_server(producers=PRODUCERS):
+def start_server(producers=PRODUCERS, wrapper=()):
     server = subprocess.Popen(
-        [os.environ["PROGRAM"], "--listen", f"127.0.0.1:{PORT}", "--data", "data", "--plant", "plant.json"],
+        [*wrapper, os.environ["PROGRAM"], "--listen", f"127.0.0.1:{PORT}", "--data", "data", "--plant", "plant.json"],
         env=os.environ | {
             "PRODUCER_TOKENS": ",".join(f"{name}:{token(name)}" for name in producers),
             "RECORDS_TOKENS": f"records:{token('records')}",
