@@ -1129,3 +1129,61 @@ test "after a power loss with no free space, nothing is saved until some is free
     expect send("freed", "FETCH 1\nCONFIRM 1") == "BATCH 1 1\nPUMP p1 1 on\nOK"
   })
 }
+
+// ## A disk that's short
+
+// Each producer sends events until it gets ERR down. Returns how many were accepted in all.
+fn fill_disk(name: Str, group_size: Size) -> Int {
+  counts = tasks.map(Producer.all, producer => {
+    close(producer.name)
+    reply = sign_in_producer(producer.name, producer.name)
+    first = reply.trim_prefix("OK ").to_int() else panic("not OK")
+    var next = first
+    loop {
+      events = List.filled_by(group_size, i => "PUMP {next + i} {name} {next + i} {name}")
+      for line in send(producer.name, events.join("\n")).lines() {
+        if line == "ERR down" { return next - first }
+        expect line == "OK {next}"
+        next += 1
+      }
+    }
+  })
+
+  counts.sum()
+}
+
+// Fetches and confirms all that's waiting, and returns how many entries that was.
+fn collect_all(batch_size: Int) -> Int {
+  close("records")
+  sign_in_records("records")
+  var count = 0
+  loop {
+    lines = send("records", "FETCH {batch_size}").lines()
+    if lines == ["EMPTY"] { return count }
+    header = lines[0].words().list()
+    expect header[0] == "BATCH" and send("records", "CONFIRM {header[1]}") == "OK"
+    count += lines.size - 1
+  }
+}
+
+test "however producers fill the disk, and whatever restarts follow, all of it is delivered" {
+  set_time_limit(120s)
+  var source = Source(u64(each(0..6)))
+  with_plant(plant_with(1_000_000), () => {
+    expect sign_in_producer("lab", "lab") == "OK 1"
+    free_bytes = 3_000_000 + source.below(1_000_000)
+    scenarios.main_host().edit_disk(disk => { disk.free_bytes = free_bytes })
+    for _ in 0..2 {
+      accepted = fill_disk("p".repeat(32 + source.below(33)), 50 + source.below(451))
+      expect accepted > 1_000
+      match source.below(3) {
+        0 => power_loss()
+        1 => scenarios.kill()
+        else => send_sigterm()
+      }
+
+      start([])
+      expect collect_all(100 + source.below(901)) == accepted
+    }
+  })
+}
