@@ -70,12 +70,19 @@ So if `READING 1 rain 1 0` and `PUMP 2 p1 2 on` get `ERR sensor` and `ERR expect
 Discarding 800,000 readings took 2 seconds.
 
 ## A full disk
-Producers get `ERR down`. Fetching, confirming and discarding go on, in about a megabyte that the store sets aside. Each entry that goes uses 5 bytes of it, with or without reserves. On a simulated disk, that was some 135 batches of 1,000 with a reserve for every sensor, and 150 with none. None of them frees any disk space until the store can rewrite its log, and a large DISCARD can use up the whole megabyte.
+Delivery needs disk space too, since each fetch and confirmation is added to the store's log. So producers get `ERR down` while there's less free than **the size of the log, plus 16 bytes for each waiting entry, plus a megabyte.** That's enough to deliver all that's waiting in batches of 100 or more, or to discard it, even after a power failure. The backlog can therefore use a little under half of the disk: 30 MB took 260,000 readings with short names.
 
-Once it's used up, the records system gets `ERR down` too. That may also happen straight after a restart, and does after a power failure. **To get delivery going again,** free about as much space as the data folder takes, by removing other files or enlarging the disk. Remove nothing from that folder. Then wait a minute, and sign in again. There's no need to restart, and nothing that was acknowledged is lost.
+As the backlog is delivered, a producer's retry has the log rewritten, and producers are accepted again with no help from you. A disk that's short starts no thinning, so the capacity has to fit in that half.
+
+The records system can still get `ERR down` if:
+- **Its batches are smaller.** Each takes over 100 bytes, whatever its size. On that disk, batches of 10 delivered everything, but batches of 1 stopped after 150,000.
+- **Other files fill the disk,** or an earlier version did. Delivery then goes on for a while, in about a megabyte that the store sets aside if it has had 21 MB free. That's 118 to 150 batches of 1,000, but may be none after a restart, and is none after a power failure.
+- **The free space that the disk reports isn't all there,** as with some quotas, a limit on file size, or a disk that reports none.
+
+**To get delivery going again,** free about as much space as the data folder takes, by removing other files or enlarging the disk. Remove nothing from that folder. Then wait a minute, and sign in again. There's no need to restart or to stop the producers, and nothing that was acknowledged is lost.
 
 ## Connections
-The server has one connection for each megabyte of its memory limit, or three quarters of its limit on open files if that's fewer. It logs the number as it starts.
+The server has one connection for each megabyte of its memory limit, or three quarters of its limit on open files if that's fewer.
 
 - Producers may hold three quarters of them, rounded down. The rest are for the records system, and for clients that haven't signed in yet, which are closed to make room if need be.
 - A producer gets another only while it holds fewer than are still free for producers. So it can take half of what the others leave, and the last goes only to one that has none. In 32 MB, producers may hold 24 of the 32: the first up to 12, and a second then up to 6.
@@ -153,7 +160,7 @@ A refused message doesn't use up its number, so the lines behind it can't overta
 
 A `READING` whose time isn't after its sensor's last starts a new curve, and so does the first that's accepted after a discard. The errors are true of each curve by itself, so draw the lines in the order of delivery, and don't sort a late reading into an earlier stretch.
 
-Four replies close the connection: `ERR bad` for a malformed line, `ERR denied` for a wrong token, `ERR busy` for too many connections, and `ERR down` if a change couldn't be saved. After `ERR down`, the change may or may not have happened.
+Four replies close the connection: `ERR bad` for a malformed line, `ERR denied` for a wrong token, `ERR busy` for too many connections, and `ERR down` if a change couldn't be saved, or the disk is too short for a producer's. After `ERR down`, the change may or may not have happened.
 
 ## Setting a refused message aside
 After `ERR full` or `ERR sensor`, a producer may send another message under the same number, so that an event needn't wait behind a refused reading. The server knows a message only by its number. So **reuse a number only when every line that you've sent has had its reply.**
@@ -220,9 +227,10 @@ The proofs are about the saved backlog, from a message that has been read off th
 - telling when memory is short, and that thinning then frees some
 - that producers get their turns in order, so that a busy one delays another by only a few saves
 - that DISCARD goes on to its last round and adds up the counts, how fast it is, and that it removes its readings while memory is short
-- that what's acknowledged, including a discard, survives crashes and disk faults, and how much can be done on a full disk
+- that what's acknowledged, including a discard, survives crashes and disk faults
+- that producers leave the disk space that delivery needs, that they're accepted again afterward, and how much can be done on a full disk
 - sign-in, which decides whose numbers a connection uses, the reading and writing of lines, and that each answer is sent to its client in order
 - reading the plant's file, refusing reserves that don't fit, and forgetting a sensor that has left it
 - what `ROOM` shows, and that data from earlier versions is counted rightly
 
-src/traffic.tests draws traffic, and sets all that's delivered beside all that was sent. It has two producers, groups of messages, fractions, reserves and edits of the plant's file. src/delivery.tests runs it on the state, with fetches, confirmations and restarts between rounds of thinning or discarding, and src/main.tests runs it on the whole server, with clients at once and power losses. test/outage.py takes the built server through a long outage, test/memory.py fills its memory, and test/reserves.py gives it older data, a noisy sensor, and a million entries for 5,000 sensors. test/discard.py has it discard on older data, at full size, through a kill, and short of memory.
+src/traffic.tests draws traffic, and sets all that's delivered beside all that was sent. It has two producers, groups of messages, fractions, reserves and edits of the plant's file. src/delivery.tests runs it on the state, with fetches, confirmations and restarts between rounds of thinning or discarding, and src/main.tests runs it on the whole server, with clients at once and power losses. test/outage.py takes the built server through a long outage, test/memory.py fills its memory, and test/reserves.py gives it older data, a noisy sensor, and a million entries for 5,000 sensors. test/discard.py has it discard on older data, at full size, through a kill, and short of memory. test/connections.py has producers try to take every connection, and test/disk.py a small disk. slow/disk.py does that at full size, and is run by hand. Those disks are pretended, and no test has filled a real one.

@@ -32,14 +32,14 @@ fn configure(description: Plant) {
   })
 }
 
-fn serve(address: net.Address, tokens: Tokens) {
+fn serve(address: net.Address, tokens: Tokens, folder: Path) {
   with Seats = Seating(talk.options.effective_max_connections()) {
     has_listened = listener.serve(
       address.host,
       address.port,
       talk.options,
       port => Console.line("listening on {address.line_with_port(port)}"),
-      connection => talk.handle_connection(edit connection, tokens),
+      connection => talk.handle_connection(edit connection, tokens, folder),
       talk.send_goodbye,
     )
     if not has_listened { tasks.quit(1) }
@@ -53,9 +53,10 @@ fn main() {
   options = cli.read<Options>("thinner")
   description = settings.json_file<Plant>(options.plant.path())
   tokens = Tokens.from_env()
+  folder = options.data.path()
 
-  with saved_state.Store = database.open_in(options.data.path()) {
+  with saved_state.Store = database.open_in(folder) {
     configure(description)
-    database.upkeep().run(() => serve(options.listen, tokens))
+    database.upkeep().run(() => serve(options.listen, tokens, folder))
   }
 }

@@ -101,13 +101,13 @@ test "the server refuses to start if two producer tokens have the same name" {
   with_server(() => {
     send_events(1, 1)
     send_sigterm()
-    changes = scenarios.main_host().edit_disk(disk => disk.changes_tried)
+    changes = count_disk_changes()
     since = checkpoint()
     list = each("plc:secret-a,plc:secret-b", "plc:secret-a,rtu:secret-b,plc:secret-c")
     start(["PRODUCER_TOKENS={list}"])
     expect since.exit_codes() == [2] and since.was_logged("plc") and not since.was_logged("rtu")
     expect not since.was_logged("secret") and since.output().is_empty()
-    expect scenarios.main_host().edit_disk(disk => disk.changes_tried) == changes
+    expect count_disk_changes() == changes
   })
 }
 
@@ -815,13 +815,17 @@ test "two discards at once count each entry once, and leave what's fetched or se
 
 // Sends lines without waiting, and returns one reply for each.
 fn send_all(connection: Str, lines: [Text]) -> List<Text> {
+  replies = send_until_closed(connection, lines)
+  expect replies.size == lines.size
+  replies
+}
+
+fn send_until_closed(connection: Str, lines: [Text]) -> List<Text> {
   reply = write_bytes_until(connection, "{lines.join("\n")}\n", 60s, so_far => {
     so_far.bytes().count(byte => byte == '\n') >= lines.size
   })
 
-  replies = reply.bytes().utf8_lossy().lines().map(line => "{line}")
-  expect replies.size == lines.size
-  replies
+  reply.bytes().utf8_lossy().lines().map(line => "{line}")
 }
 
 fn note_replies(edit owed: Owed, producer: Producer, group: [Sent], replies: [Text]) {
@@ -1132,16 +1136,22 @@ test "after a power loss with no free space, nothing is saved until some is free
 
 // ## A disk that's short
 
+fn set_free_bytes(bytes: Int) {
+  scenarios.main_host().edit_disk(disk => { disk.free_bytes = bytes })
+}
+
+fn count_disk_changes() -> Int { scenarios.main_host().edit_disk(disk => disk.changes_tried) }
+
 // Each producer sends events until it gets ERR down. Returns how many were accepted in all.
-fn fill_disk(name: Str, group_size: Size) -> Int {
-  counts = tasks.map(Producer.all, producer => {
-    close(producer.name)
-    reply = sign_in_producer(producer.name, producer.name)
+fn fill_disk(producers: [Text], name: Str, group_size: Size) -> Int {
+  counts = tasks.map(producers, producer => {
+    close(producer)
+    reply = sign_in_producer(producer, producer)
     first = reply.trim_prefix("OK ").to_int() else panic("not OK")
     var next = first
     loop {
       events = List.filled_by(group_size, i => "PUMP {next + i} {name} {next + i} {name}")
-      for line in send(producer.name, events.join("\n")).lines() {
+      for line in send_until_closed(producer, events) {
         if line == "ERR down" { return next - first }
         expect line == "OK {next}"
         next += 1
@@ -1171,10 +1181,10 @@ test "however producers fill the disk, and whatever restarts follow, all of it i
   var source = Source(u64(each(0..6)))
   with_plant(plant_with(1_000_000), () => {
     expect sign_in_producer("lab", "lab") == "OK 1"
-    free_bytes = 3_000_000 + source.below(1_000_000)
-    scenarios.main_host().edit_disk(disk => { disk.free_bytes = free_bytes })
+    set_free_bytes(3_000_000 + source.below(1_000_000))
     for _ in 0..2 {
-      accepted = fill_disk("p".repeat(32 + source.below(33)), 50 + source.below(451))
+      name = "p".repeat(32 + source.below(33))
+      accepted = fill_disk(["plc", "lab"], name, 50 + source.below(451))
       expect accepted > 1_000
       match source.below(3) {
         0 => power_loss()
@@ -1185,5 +1195,38 @@ test "however producers fill the disk, and whatever restarts follow, all of it i
       start([])
       expect collect_all(100 + source.below(901)) == accepted
     }
+  })
+}
+
+test "many producers whose turns come together don't each count on the same space" {
+  set_time_limit(120s)
+  with_plant(plant_with(1_000_000), () => {
+    producers = List.filled_by(60, i => "plc{i}")
+    _ = restart_with_producers(producers.map(name => "{name}:{name}-0123456789abcdef").join(","))
+    for producer in producers { expect sign_in_producer(producer, producer) == "OK 1" }
+
+    set_free_bytes(2_500_000)
+    set_disk_fault(:slow(5ms))
+    accepted = fill_disk(producers, "p".repeat(64), 300)
+    expect scenarios.main_host().edit_disk(disk => disk.free_bytes) > 2_000_000
+    expect accepted > 0 and collect_all(100) == accepted
+  })
+}
+
+test "a disk that's short starts no thinning, and retries write nothing until there's space" {
+  with_server(() => {
+    send_readings(1, "flow", [1; 6])
+    set_free_bytes(1_000_000)
+    expect send("plc", "PUMP 7 p1 7 on") == "ERR down"
+    wait(10s)
+    changes = count_disk_changes()
+    for retry in 0..3 {
+      expect sign_in_producer("{retry}") == "OK 7"
+        and send("{retry}", "PUMP 7 p1 7 on") == "ERR down"
+    }
+
+    expect count_disk_changes() == changes and send("records", "STATUS") == "OK 6 6"
+    set_free_bytes(3_000_000)
+    expect sign_in_producer("last") == "OK 7" and send("last", "PUMP 7 p1 7 on") == "OK 7"
   })
 }

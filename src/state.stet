@@ -164,6 +164,9 @@ fn State.newest_waiting(self, name: Name) -> Reading? {
 
 pub fn State.waiting(self) -> Size { @backlog.size() }
 
+// How many entries have ever been added, plus how many have been removed.
+pub fn State.turnover(self) -> Int { 2 * @last_position - @waiting() }
+
 pub type Memory = enough | short
 
 // While memory is short, only a small round of thinning or discarding is sure to fit.

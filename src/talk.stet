@@ -6,6 +6,7 @@ import server/auth_throttle
 import server/config
 import server/listener
 import server/rules
+import ./disk
 import ./entries { Name }
 import ./protocol { BadLine }
 import ./seats { Seats }
@@ -29,8 +30,8 @@ pub const options: listener.Options = listener.Options {
 
 data Denied {}
 
-pub fn handle_connection(edit connection: listener.Connection, tokens: Tokens) {
-  serve_client(edit connection, tokens) catch e {
+pub fn handle_connection(edit connection: listener.Connection, tokens: Tokens, folder: Path) {
+  serve_client(edit connection, tokens, folder) catch e {
     match e {
       listener.EndReason(reason) => fail reason
       // The client may be speaking another protocol, so its later lines mustn't run as commands.
@@ -52,12 +53,12 @@ pub fn send_goodbye(socket: net.Conn, reason: listener.EndReason) {
   }
 }
 
-fn serve_client(edit connection: listener.Connection, tokens: Tokens) {
+fn serve_client(edit connection: listener.Connection, tokens: Tokens, folder: Path) {
   match protocol.parse_sign_in(next_line(edit connection)) {
     :producer(token) => {
       producer = token_owner(connection, token, tokens.producers)
       _seat = Seats.take_seat(producer) else fail listener.EndReason.full
-      serve_producer(edit connection, producer)
+      serve_producer(edit connection, producer, folder)
     }
     :records(token) => {
       _ = token_owner(connection, token, tokens.records)
@@ -84,11 +85,11 @@ fn current_memory() -> Memory {
 
 // ## Producers
 
-fn serve_producer(edit connection: listener.Connection, producer: Str) {
+fn serve_producer(edit connection: listener.Connection, producer: Str, folder: Path) {
   connection.send("OK {database.state().next_number(producer)}\n")
   loop {
     messages = next_messages(edit connection)
-    answer_all(edit connection, producer, messages)
+    answer_all(edit connection, producer, messages, folder)
   }
 }
 
@@ -106,9 +107,15 @@ fn next_messages(edit connection: listener.Connection) -> List<Message> {
   messages
 }
 
-fn answer_all(edit connection: listener.Connection, producer: Str, messages: [Message]) {
+fn answer_all(
+  edit connection: listener.Connection,
+  producer: Str,
+  messages: [Message],
+  folder: Path,
+) {
   var answered = 0
   loop {
+    disk.ensure_space(folder)
     memory = current_memory()
     answers = database.change(
       rules.no_caller(),
