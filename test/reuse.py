@@ -4,7 +4,7 @@ import json, os, random, shutil, sys, time
 from contextlib import contextmanager
 
 sys.dont_write_bytecode = True
-from outage import Client, sign_in_records, start_server, token
+from outage import ALLOWED, Client, check, fetch, message_line, sign_in_records, start_server, token
 
 SENSORS = ["rain"] + [f"s{i}" for i in range(1, 20)]
 
@@ -81,5 +81,57 @@ def thinned_places_are_used():
     shutil.rmtree("data")
 
 
+def places_come_back_and_nothing_is_lost(seed):
+    """Draws the memory, the sensors, and which of them are thinned or discarded."""
+    rng = random.Random(seed)
+    sensors = [f"s{i}-".ljust(rng.randint(32, 64), "x") for i in range([4, 12, 40][seed % 3])]
+    setup = (rng.randint(24, 32), sensors, ALLOWED / 1e6)
+    steady = []
+
+    def message(number):
+        turn, sensor = number // len(sensors), sensors[number % len(sensors)]
+        if number % 97 == 0:
+            return ("PUMP", "p1", number, "on")
+        return ("READING", sensor, 1_800_000_000_000 + number, 0 if sensor in steady else turn % 2 * 9_000_000)
+
+    def line(number):
+        return message_line(number, message(number))
+
+    # This is how many entries fit if none is ever removed.
+    with running(*setup) as (producer, records):
+        producer.send_until_full(line)
+        fits = waiting(records)
+    shutil.rmtree("data")
+
+    steady += rng.sample(sensors, rng.randint(1, len(sensors) // 2))
+    cuts = {}
+
+    def refill(goal):
+        producer.retry_until(line, lambda: waiting(records) >= goal)
+        assert waiting(records) >= goal, (seed, waiting(records), goal)
+
+    def discard():
+        sensor = rng.choice([name for name in sensors if name not in steady and name not in cuts])
+        cuts[sensor] = producer.accepted
+        return int(records.ask(f"DISCARD {sensor}")[1])
+
+    with running(*setup) as (producer, records):
+        refill(fits * 0.95)
+        refill(min(waiting(records), fits) - discard() / 4)
+        discard()
+        time.sleep(rng.uniform(0, 0.2))  # The server is killed as it takes those places back.
+
+    with running(*setup) as (_, records):
+        delivered = []
+        while batch := fetch(records):
+            delivered += batch[1]
+            assert records.ask(f"CONFIRM {batch[0]}") == ["OK"]
+    kept = [message(n) for n in range(1, producer.accepted + 1) if n > cuts.get(message(n)[1], 0)]
+    check({"plc0": kept}, delivered)
+    shutil.rmtree("data")
+
+
 discarded_places_are_used()
 thinned_places_are_used()
+for seed in range(3):
+    places_come_back_and_nothing_is_lost(seed)
