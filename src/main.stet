@@ -8,11 +8,10 @@ import settings
 import system
 import tasks
 import server/listener
-import server/rules
-import server/saved_state
+import server/mailbox
+import ./keeper
 import ./plant { Plant }
 import ./seats { Seating, Seats }
-import ./state { database }
 import ./talk
 import ./tokens { Tokens }
 
@@ -22,24 +21,14 @@ data Options is cli.Cli {
   plant: cli.File,      // the JSON file that describes the plant
 }
 
-// A store that's opened on a full disk may refuse every change, even an empty one. So this makes
-// none unless the file has changed, and the server can still start and hand out its open batch.
-fn configure(description: Plant) {
-  if database.state().is_configured_as(description) { return }
-  database.change(rules.no_caller(), (state, tx) => {
-    tx.allow_when_full()
-    state.configure(description)
-  })
-}
-
-fn serve(address: net.Address, tokens: Tokens, folder: Path) {
+fn serve(address: net.Address, tokens: Tokens) {
   with Seats = Seating(talk.options.effective_max_connections()) {
     has_listened = listener.serve(
       address.host,
       address.port,
       talk.options,
       port => Console.line("listening on {address.line_with_port(port)}"),
-      connection => talk.handle_connection(edit connection, tokens, folder),
+      connection => talk.handle_connection(edit connection, tokens),
       talk.send_goodbye,
     )
     if not has_listened { tasks.quit(1) }
@@ -55,8 +44,14 @@ fn main() {
   tokens = Tokens.from_env()
   folder = options.data.path()
 
-  with saved_state.Store = database.open_in(folder) {
-    configure(description)
-    database.upkeep().run(() => serve(options.listen, tokens, folder))
+  with keeper.Calls = mailbox.new() {
+    _ = tasks.all(
+      () => keeper.run(folder, description),
+      () => {
+        keeper.wait_until_open()
+        serve(options.listen, tokens)
+        keeper.stop()
+      },
+    )
   }
 }
