@@ -19,13 +19,14 @@ None.
 13. DISCARD never touches an event or another sensor's readings. It leaves the open batch alone, and out of its count.
 14. No producer's message is ever taken for one that another token in the same list sent.
 15. Producers can't keep the records system from collecting what's waiting, by taking either the disk or the connections.
+16. Making freed places usable never loses, alters or reorders anything that's waiting, even in a crash.
 
 ## Other rules
 - DISCARD takes the readings that were waiting when it began, newest first and a few thousand at a time, and others are served in between. A reading that's accepted meanwhile stays, and starts the new curve. One that's fetched meanwhile stays too.
 - Once any of a sensor's readings have been discarded, its next starts a new curve, even if some are left, or the sensor is edited or taken out and put back first.
 - All producers wait while thinning goes on, even those with room, but the records system is still served. Thinning that has begun is finished for the same holder, even if its producer hangs up or the server restarts. If an edit has left that holder no places at all, it ends once the backlog is within its capacity.
-- Memory is short at 70% of its limit, less 8 MB. Thinning then goes on until it no longer is, and not just for a tenth. Little memory comes back while only a few sensors are thinned, and none while the store rewrites its log. So that may take most of the readings that can go, and `ERR full` may outlast a delivery for the length of a rewrite.
-- While the disk is short, every message gets `ERR down`, even one that's out of turn or within its reserve. A producer may first wait for the log to be rewritten, which is done again only once a tenth of the backlog has come or gone.
+- Memory is short at 70% of its limit, less 8 MB. Thinning then goes on until it no longer is, and not just for a tenth. Little memory comes back while only a few sensors are thinned, and none while the store rewrites its log. So that may take all of the readings that can go, and a reload comes only after that. `ERR full` may outlast a delivery for the length of a rewrite.
+- While the disk is short, every message gets `ERR down`, even one that's out of turn or within its reserve. A producer may first wait for the log to be rewritten, which is done again only once a tenth of the backlog has come or gone. Other producers may be refused meanwhile.
 - A sensor that's being thinned may lose readings up to its whole allowed error. Among sensors of equal importance, the one with the oldest reading that might still go is next. So they don't lose equal shares, and a steady one may lose all of its own first.
 - A reading goes only if it's near enough to the line between its two neighbors, and a run doesn't go when no single one can. With 0.5 allowed, 0, 0.4, -0.4, 0 has nothing to spare.
 - Errors are rounded up to a millionth, and are cautious: a removed reading is assumed to be as far off as its stretch's error permits. So a stretch that was thinned more than once may state more than its true error, and producers may be refused while the true curve has slack.

@@ -20,7 +20,7 @@ Give each client a `name:token` pair, with commas between pairs. Use random toke
 
 Each producer token needs a name of its own. If two have the same, the server gives that name and exits with 2, before it opens the data. Names that differ only in case aren't the same, and records tokens may share one. **Message numbers belong to the name.** So a producer whose token is replaced carries on from its next number, and one that's renamed starts at 1. Rename one only when all that it sent has been answered, and don't give its old name to another.
 
-A capacity of 6 is for the example below. A million entries with the longest names took 220 MB of memory, up to 640 MB of disk, and 4 seconds to start. Allow twice that memory and disk. If memory runs short first, the backlog counts as full, and is thinned. If the disk does, producers get `ERR down` (see A full disk). The memory limit is the machine's, or `STET_MEMORY`. Give it 32 MB at least, and don't lower it below what the waiting entries need.
+A capacity of 6 is for the example below. A million entries with the longest names took 220 MB of memory, up to 640 MB of disk, and 4 seconds to start. Allow twice that memory and disk. If memory runs short first, the backlog counts as full, and is thinned (see Short memory). If the disk does, producers get `ERR down` (see A full disk). The memory limit is the machine's, or `STET_MEMORY`. Give it 32 MB at least, and don't lower it below what the waiting entries need.
 
 Data from earlier versions opens as it is. They may refuse it afterward, so keep a copy if you might go back.
 
@@ -51,7 +51,7 @@ The server exits with 2, and says why, if the reserves add up to more than the c
 - Set them while little is waiting. An edit may leave the shared room overdrawn, as may taking a sensor out, since its reserve is then 0. Nothing is dropped for that, but the backlog may reach its capacity before a holder has filled its reserve.
 
 ## Discarding a failed instrument's readings
-`DISCARD rain` throws away rain's waiting readings, and frees their places, even if the backlog is full or memory is short.
+`DISCARD rain` throws away rain's waiting readings, and frees their places, even if the backlog is full or memory is short (see Short memory).
 
 **Good readings from before the failure go too, and can't be brought back.** To keep them, first fetch and confirm as far as the failure.
 
@@ -68,6 +68,14 @@ The server exits with 2, and says why, if the reserves add up to more than the c
 So if `READING 1 rain 1 0` and `PUMP 2 p1 2 on` get `ERR sensor` and `ERR expected 1`, send `PUMP 1 p1 2 on`. If a lost connection left any lines unanswered, first do as "Setting a refused message aside" says, or an event could be lost or saved twice.
 
 Discarding 800,000 readings took 2 seconds.
+
+## Short memory
+Confirming frees memory at once. Thinning and DISCARD free little by themselves, since the entries that they remove lie among the others. So the server *reloads* the backlog: it rewrites its log, drops the backlog from memory, and reads it back tightly packed. It stays within its memory limit, no connection is closed, and nothing that's waiting changes.
+
+- **How much comes back:** about all of it. In 64 MB, each discard of 38,000 readings let in 43,000 events or more. After thinning had left 480,000 entries, 750,000 fitted, where 765,000 do in a fresh backlog.
+- **How soon:** a reload begins when a DISCARD ends with memory short, or a message gets `ERR full` while it's short. So a producer may be refused once, and should retry. It takes a few seconds for each million entries. The client that set it off waits for the rewrite, and then all clients wait for the reading.
+- It isn't done until at least 1,000 entries have been thinned or discarded since the last, nor until the server has run for four times as long as the last reading took. That rest was 2 seconds in 64 MB, and would be 40 in 1 GB.
+- It needs disk space for a copy of the log, which producers leave free. If the log can't be rewritten, there's no reload for a minute. If it can't be read back, the server exits, as it would at startup.
 
 ## A full disk
 Delivery needs disk space too, since each fetch and confirmation is added to the store's log. So producers get `ERR down` while there's less free than **the size of the log, plus 16 bytes for each waiting entry, plus a megabyte.** That's enough to deliver all that's waiting in batches of 100 or more, or to discard it, even after a power failure. The backlog can therefore use a little under half of the disk: 30 MB took 260,000 readings with short names.
@@ -216,7 +224,7 @@ The proofs are about the saved backlog, from a message that has been read off th
 
 **Where the proofs stop:**
 - They don't say that thinning or a DISCARD ever finishes.
-- They count places, and not memory. So a place that DISCARD or a confirmation frees may be of no use while memory is short.
+- They count places, and not memory. So they don't say that a freed place can be used while memory is short.
 - A producer is its name, and not its token. That no two tokens have the same name is checked at startup, and that's only tested.
 - They trust the store library, and they assume data that this version wrote, starting from empty. Nothing checks the entries that are already on disk at startup.
 
@@ -224,7 +232,7 @@ The proofs are about the saved backlog, from a message that has been read off th
 
 **Only tested:**
 - that thinning starts only when a message has no room, and goes on until its holder has room for a tenth or nothing more can go
-- telling when memory is short, and that thinning then frees some
+- telling when memory is short, how much a reload gets back, and that a reload changes nothing that's waiting, even in a crash
 - that producers get their turns in order, so that a busy one delays another by only a few saves
 - that DISCARD goes on to its last round and adds up the counts, how fast it is, and that it removes its readings while memory is short
 - that what's acknowledged, including a discard, survives crashes and disk faults
@@ -233,4 +241,4 @@ The proofs are about the saved backlog, from a message that has been read off th
 - reading the plant's file, refusing reserves that don't fit, and forgetting a sensor that has left it
 - what `ROOM` shows, and that data from earlier versions is counted rightly
 
-src/traffic.tests draws traffic, and sets all that's delivered beside all that was sent. It has two producers, groups of messages, fractions, reserves and edits of the plant's file. src/delivery.tests runs it on the state, with fetches, confirmations and restarts between rounds of thinning or discarding, and src/main.tests runs it on the whole server, with clients at once and power losses. test/outage.py takes the built server through a long outage, test/memory.py fills its memory, and test/reserves.py gives it older data, a noisy sensor, and a million entries for 5,000 sensors. test/discard.py has it discard on older data, at full size, through a kill, and short of memory. test/connections.py has producers try to take every connection, and test/disk.py a small disk. slow/disk.py does that at full size, and is run by hand. Those disks are pretended, and no test has filled a real one.
+src/traffic.tests draws traffic, and sets all that's delivered beside all that was sent. It has two producers, groups of messages, fractions, reserves and edits of the plant's file. src/delivery.tests runs it on the state, with fetches, confirmations and restarts between rounds of thinning or discarding, and src/main.tests runs it on the whole server, with clients at once and power losses. test/outage.py takes the built server through a long outage, test/memory.py fills its memory, and test/reserves.py gives it older data, a noisy sensor, and a million entries for 5,000 sensors. test/discard.py has it discard on older data, at full size, through a kill, and short of memory. test/connections.py has producers try to take every connection, and test/disk.py a small disk. That disk is pretended, and no test has filled a real one. test/reuse.py refills the memory that thinning and DISCARD free. The scripts in slow/ run those two at full size, and are run by hand.

@@ -25,9 +25,8 @@ fn Space.fits_rewrite(self) -> Bool { @free >= min(@log_size, @waiting * entry_b
 
 // Fails if the disk is too short for a producer's turn, even once the log has been rewritten.
 pub fn ensure_space(folder: Path) {
-  space = measure(folder)
-  if not space.is_short() { return }
-  if space.fits_rewrite() { rewrite_if_due() }
+  if not measure(folder).is_short() { return }
+  rewrite_if_due(folder)
   if measure(folder).is_short() {
     fail error.other("the rest of the disk is kept for delivering the backlog")
   }
@@ -67,10 +66,20 @@ fn LastRewrite.begin(edit self, turnover: Int, waiting: Size) -> Bool {
 
 fn LastRewrite.forget(edit self) { @turnover = none }
 
-fn rewrite_if_due() {
-  if not Rewrites.begin(database.state().turnover(), database.state().waiting()) { return }
-  database.erase_removed_data() catch e {
-    Rewrites.forget()
-    fail e
+fn rewrite_if_due(folder: Path) {
+  is_due = Rewrites.begin(database.state().turnover(), database.state().waiting())
+  if is_due and not try_rewrite(folder) { Rewrites.forget() }
+}
+
+// Returns whether the log now holds just what's waiting.
+pub fn try_rewrite(folder: Path) -> Bool {
+  {
+    if not measure(folder).fits_rewrite() { return false }
+    database.erase_removed_data()
+  } catch e {
+    Log.line("can't rewrite the log: {e}")
+    return false
   }
+
+  true
 }

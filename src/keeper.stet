@@ -2,19 +2,15 @@
 // reply only once it's safely on disk, and a read sees only what's on disk.
 import error
 import tasks
-import server/config
 import server/mailbox
 import server/rules
 import server/saved_state
 import ./disk
 import ./entries { Name }
+import ./memory { Gauge, Reloads }
 import ./plant { Plant }
 import ./protocol
-import ./state { Answer, BatchNumber, BatchSize, database, Memory, Message, round_size }
-
-// The memory that's kept free for a round of thinning or discarding, which copies the rows around
-// those it edits.
-const round_memory = 8 << 20
+import ./state { Answer, BatchNumber, BatchSize, database, Message, round_size }
 
 pub type Call =
   | next_number(producer: Text)
@@ -42,11 +38,32 @@ pub fn stop() {
   on_stop.wake_all()
 }
 
-// Opens the store, and answers calls until `stop`.
+// Opens the store, and answers calls until `stop`. They wait in line during a reload.
 pub fn run(folder: Path, description: Plant) {
+  with Reloads = memory.Schedule() {
+    keep_open(folder, description)
+    while Reloads.is_due() {
+      Log.line("memory is short, so the backlog is being reloaded to free some")
+      keep_open(folder, none)
+    }
+  }
+}
+
+// Returns once it's stopped, or a reload is due. The plant's file is taken up only at startup.
+fn keep_open(folder: Path, description: Plant?) {
+  since = Clock.monotonic()
   with saved_state.Store = database.open_in(folder) {
-    configure(description)
+    Reloads.note_load(since, Clock.monotonic())
+    if description is some(plant) {
+      configure(plant)
+      Reloads.note_gaps(database.state().removed())  // Any of these may still be in the log.
+    }
+
     database.upkeep().run(() => tasks.cancel_on_wake(on_stop, () => answer_calls(folder)))
+    if Reloads.is_due() {
+      // All that was acknowledged is on disk already, so the reload can go ahead.
+      database.close() catch e { Log.line("can't close the store cleanly: {e}") }
+    }
   }
 }
 
@@ -62,37 +79,40 @@ fn configure(description: Plant) {
 
 // Each call has a task of its own, so that changes share a sync and reads don't wait for one.
 fn answer_calls(folder: Path) {
-  tasks.workers(
-    limits: tasks.request_limits,
-    () => if mailbox.receive(Calls) is some(received) { :ok(received) } else { :done },
-    ((ticket, call)) => {
-      Calls.reply(ticket, Outcome.replies(answer(call, folder)) catch e { :failed(e) })
-    },
-  )
+  tasks.workers(limits: tasks.request_limits, next_call, ((ticket, call)) => {
+    Calls.reply(ticket, Outcome.replies(answer(call, folder)) catch e { :failed(e) })
+  })
+}
+
+fn next_call() -> tasks.Next<(mailbox.Ticket, Call)> {
+  if Reloads.is_due() { return :done }
+  :ok(tasks.cancel_on_wake(memory.on_reload_due, () => mailbox.receive(Calls)) else return :done)
 }
 
 fn answer(call: Call, folder: Path) -> List<Text> {
   match call {
     :next_number(producer) => ["OK {database.state().next_number(producer)}"]
-    :turn(producer, messages) => {
-      disk.ensure_space(folder)
-      take_turn(producer, messages).map(it => protocol.answer_line(it))
-    }
+    :turn(producer, messages) =>
+      take_turn(producer, messages, folder).map(it => protocol.answer_line(it))
     :records(:fetch(max_size)) => [fetch(max_size)]
     :records(:confirm(number)) => [confirm(number)]
-    :records(:discard(name)) => [discard(name)]
+    :records(:discard(name)) => [discard(name, folder)]
     :records(:status) => [status()]
     :records(:room) => [protocol.room_text(database.state().room())]
   }
 }
 
-fn current_memory() -> Memory {
-  if config.has_memory_for_growth(round_memory) { :enough } else { :short }
-}
+fn take_turn(producer: Str, messages: [Message], folder: Path) -> List<Answer> {
+  disk.ensure_space(folder)
+  supply = Gauge.read()
+  (answers, thinned) = database.change(rules.no_caller(), (state, _) => {
+    removed = state.removed()
+    (state.take_turn(producer, messages, supply), state.removed() - removed)
+  })
 
-fn take_turn(producer: Str, messages: [Message]) -> List<Answer> {
-  memory = current_memory()
-  database.change(rules.no_caller(), (state, _) => state.take_turn(producer, messages, memory))
+  Reloads.note_gaps(thinned)
+  if supply is :short and answers.has(:full) { memory.request_reload(folder) }
+  answers
 }
 
 // Fetching and confirming have to work on a full disk, since they're how it gets emptied.
@@ -117,19 +137,21 @@ fn confirm(number: BatchNumber) -> Text {
 }
 
 // Each round is a change of its own, so other clients are served in between.
-fn discard(name: Name) -> Text {
+fn discard(name: Name, folder: Path) -> Text {
   var count = discard_round(name, is_first: true) else return "ERR sensor"
   var total = count
   while count > 0 {
+    Reloads.note_gaps(count)
     count = discard_round(name, is_first: false) else panic("only the first round refuses a name")
     total += count
   }
 
+  if Gauge.read() is :short { memory.request_reload(folder) }
   "OK {total}"
 }
 
 fn discard_round(name: Name, is_first: Bool) -> Size? {
-  max_count = round_size(current_memory())
+  max_count = round_size(Gauge.read())
   database.change(rules.no_caller(), (state, tx) => {
     tx.allow_when_full()
     if is_first { state.discard(name, max_count) } else { state.discard_more(name, max_count) }

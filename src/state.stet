@@ -164,8 +164,11 @@ fn State.newest_waiting(self, name: Name) -> Reading? {
 
 pub fn State.waiting(self) -> Size { @backlog.size() }
 
-// How many entries have ever been added, plus how many have been removed.
-pub fn State.turnover(self) -> Int { 2 * @last_position - @waiting() }
+// How many entries have ever left the backlog, in whatever way.
+pub fn State.removed(self) -> Int { @last_position - @waiting() }
+
+// How many have come, plus how many have gone.
+pub fn State.turnover(self) -> Int { @last_position + @removed() }
 
 pub type Memory = enough | short
 

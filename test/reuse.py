@@ -72,6 +72,7 @@ def discarded_places_are_used():
 
 
 def thinned_places_are_used():
+    """slow/reuse.py runs this."""
     rng = random.Random(0)
     with running(64, SENSORS) as (producer, records):
         producer.send_until_full(lambda n: f"READING {n} {SENSORS[(n - 1) % 20]} {n} {rng.uniform(49.6, 50.4):.6f}")
@@ -131,7 +132,7 @@ def places_come_back_and_nothing_is_lost(seed):
     shutil.rmtree("data")
 
 
-discarded_places_are_used()
-thinned_places_are_used()
-for seed in range(3):
-    places_come_back_and_nothing_is_lost(seed)
+if __name__ == "__main__":
+    discarded_places_are_used()
+    for seed in range(3):
+        places_come_back_and_nothing_is_lost(seed)
