@@ -218,7 +218,7 @@ The proofs are about the saved backlog, from a message that has been read off th
 - *Fetching and confirming.* A new batch is the oldest entries, in order, as many as were asked for or are waiting. Confirming it removes just those entries. Any other confirmation changes nothing.
 - *Discarding.* Nothing but a DISCARD discards a reading. Each round removes only that sensor's readings, none of them in the open batch, and counts them exactly. No stretch that's left starts at one of them.
 - `OK 0` means that the sensor had nothing waiting outside the open batch, and nothing changed. `ERR sensor` comes just when the name isn't in the plant's file and has no readings waiting.
-- *Connections.* Signed-in producers are never given all of them. A producer that has none gets any that's free for producers, and one that has some never gets the last. That each connection is counted from its sign-in to its end is only tested.
+- *Connections.* Signed-in producers are never given all of them. A producer that has none gets any that's free for producers, and one that has some never gets the last. The sizes of the shares, and that each connection is counted from its sign-in to its end, are only tested.
 
 **A reading to spare** is one that can go by itself: the line between its two neighbors would stay within the allowed error, even if each reading that has already gone were as far off as its stretch permits. So a message may be refused while the true curve has slack. The first and last readings of a curve are never spare, nor are those in the open batch, or those of a sensor that has left the plant's file.
 

@@ -8,6 +8,7 @@ pub unique type Seat { number: Size } cleanup Seats.leave(number)
 
 pub type Seating { size: Size, taken: Map<Size, Text> = Map(), last_number: Size = 0 }
   claim @taken.size <= @size
+  claim every number: Size { number <= @last_number or not @taken.has(number) }
 
 // A quarter of the connections are kept for the records system, and for clients that haven't yet
 // said who they are.
@@ -23,6 +24,13 @@ pub fn Seating.take_seat(edit self, producer: Str) -> Seat? {
   spec is_first = (old @taken).count((_, name) => name == producer) == 0
   claim if is_first and old @taken.size < @size { result is not none }
   claim if not is_first and result is not none { @taken.size < @size }
+
+  // Each seat that's given out is counted, as its producer's.
+  claim if result is some(seat) {
+    @taken.size == old @taken.size + 1
+      and @taken.get(seat.number) is some(name)
+      and name == producer
+  }
 
   free = @size - @taken.size
   if @taken.count((_, name) => name == producer) >= free { return none }
