@@ -94,7 +94,7 @@ The server has one connection for each megabyte of its memory limit, or three qu
 
 - Producers may hold three quarters of them, rounded down. The rest are for the records system, and for clients that haven't signed in yet, which are closed to make room if need be.
 - A producer gets another only while it holds fewer than are still free for producers. So it can take half of what the others leave, and the last goes only to one that has none. In 32 MB, producers may hold 24 of the 32: the first up to 12, and a second then up to 6.
-- An extra connection gets `ERR busy` as it signs in. No earlier one is closed for it, so close those that you've finished with. One that was lost counts until it has been silent for ten minutes.
+- An extra connection gets `ERR busy` as it signs in. No earlier one is closed for it, so close those that you've finished with. A connection that's silent for ten minutes is closed, and one that was lost counts until then.
 
 Allow for more producers than you have, since enough of them together can still shut out another. The records system has no limit of its own. Don't put it behind the same public address as the producers, since one such address may hold only half of a busy server's connections.
 
@@ -148,7 +148,7 @@ A refused message doesn't use up its number, so the lines behind it can't overta
 | The records system sends | And gets |
 |-|-|
 | `RECORDS token`, first | `OK` |
-| `FETCH max`, from 1 to 1000 | `EMPTY`, or `BATCH b count` and that many lines, oldest first. Until it's confirmed, every FETCH gets this same batch |
+| `FETCH max`, from 1 to 1000 | `EMPTY`, or `BATCH b count` and that many lines, oldest first. Until it's confirmed, its entries count as waiting, and every FETCH gets this same batch, whichever token asks and however much later |
 | `CONFIRM b` | `OK`, and the batch is removed. It's safe to repeat. `ERR batch` if b wasn't handed out |
 | `DISCARD sensor` | `OK count`, once that many entries have gone and that's on disk. A stretch counts as one. `ERR sensor` if the name isn't in the plant's file and has no readings waiting |
 | `STATUS` | `OK waiting capacity` |
