@@ -7,6 +7,7 @@ import itertools, json, os, pathlib, shutil, socket, subprocess, tarfile
 from contextlib import contextmanager
 
 PORT = int(os.environ["PORT"])
+PRODUCER = "plc0"  # The data in saved/ has this name's message numbers.
 FULL, DOWN = "ERR full", "ERR down"
 
 
@@ -32,7 +33,7 @@ def unpack_data(name):
 
 
 @contextmanager
-def running(plant, *, keep_data=False, memory_mb=None, producers=("plc",), wrapper=()):
+def running(plant, *, keep_data=False, memory_mb=None, producers=(PRODUCER,), wrapper=()):
     """Starts the server, on empty data unless that's kept, and kills it as the block ends."""
     if not keep_data:
         remove_data()
@@ -93,7 +94,7 @@ def in_groups(messages):
 class Producer(Client):
     """`accepted` is how many of its messages the server has, including those from before it signed in."""
 
-    def __init__(self, name="plc"):
+    def __init__(self, name=PRODUCER):
         super().__init__()
         self.accepted = number_in(self.ask(f"PRODUCER {token(name)}")) - 1
 

@@ -70,6 +70,7 @@ def serve(listener):
             pass  # A signal has interrupted the call, or killed the program.
 
 
+os.makedirs("data", mode=0o700, exist_ok=True)
 helper_end, program_end = socket.socketpair()
 if os.fork() == 0:
     os.close(1)
