@@ -1,135 +1,106 @@
 #!/usr/bin/env python3
 """Fills the built server's memory, frees places by DISCARD or thinning, and has events use them."""
-import json, os, random, shutil, sys, time
-from contextlib import contextmanager
+import itertools, random, sys, time
 
 sys.dont_write_bytecode = True
-from outage import ALLOWED, Client, check, fetch, message_line, sign_in_records, start_server, token
+from harness import FULL, Producer, Records, policy, running
+from judging import ALLOWED, as_message, check
 
 SENSORS = ["rain"] + [f"s{i}" for i in range(1, 20)]
 
 
-@contextmanager
-def running(megabytes, sensors, allowed_error=0.5):
-    policies = {name: {"allowed_error": allowed_error, "importance": 1} for name in sensors}
-    with open("plant.json", "w") as file:
-        json.dump({"capacity": 10_000_000, "event_reserve": 500, "sensors": policies}, file)
-    os.environ["STET_MEMORY"] = f"{megabytes}M"
-    server = start_server()
-    try:
-        yield Producer(), sign_in_records()
-    finally:
-        server.kill()
-        server.wait()
+def plant_of(sensors, allowed_error=0.5):
+    return dict(capacity=10_000_000, event_reserve=500, sensors={name: policy(1, allowed_error) for name in sensors})
 
 
-class Producer:
-    """Keeps to one connection, which the server mustn't close."""
+def fill(producer, message_for):
+    """Sends the message for each of the producer's next numbers, until ERR full."""
+    producer.send(map(message_for, itertools.count(producer.accepted + 1)), until=FULL)
 
-    def __init__(self):
-        self.client = Client()
-        self.accepted = int(self.client.ask(f"PRODUCER {token('plc0')}")[1]) - 1
 
-    def send_until_full(self, line):
-        while True:
-            numbers = range(self.accepted + 1, self.accepted + 501)
-            self.client.send(map(line, numbers))
-            replies = [self.client.receive() for _ in numbers]
-            for number, reply in zip(numbers, replies):
-                if reply == ["ERR", "full"]:
-                    return
-                assert reply == ["OK", str(number)], reply
-                self.accepted = number
-
-    def retry_until(self, line, is_done):
-        deadline = time.monotonic() + 60
-        self.send_until_full(line)
-        while not is_done() and time.monotonic() < deadline:
-            time.sleep(1)
-            self.send_until_full(line)
+def fill_until(producer, message_for, is_done):
+    """Retries for a minute at most. It keeps to one connection, which a reload mustn't close."""
+    deadline = time.monotonic() + 60
+    fill(producer, message_for)
+    while not is_done() and time.monotonic() < deadline:
+        time.sleep(1)
+        fill(producer, message_for)
 
 
 def pump(number):
-    return f"PUMP {number} p1 {number} on"
-
-
-def waiting(records):
-    return int(records.ask("STATUS")[1])
+    return f"PUMP p1 {number} on"
 
 
 def discarded_places_are_used():
-    with running(64, SENSORS) as (producer, records):
-        producer.send_until_full(lambda n: f"READING {n} {SENSORS[(n - 1) % 20]} {n} {(n - 1) // 20 % 2 * 9}")
+    with running(plant_of(SENSORS), memory_mb=64):
+        producer, records = Producer(), Records()
+        fill(producer, lambda n: f"READING {SENSORS[(n - 1) % 20]} {n} {(n - 1) // 20 % 2 * 9}")
         readings = producer.accepted
-        discarded = int(records.ask("DISCARD rain")[1])
+        discarded = records.discard("rain")
         assert readings > 740_000 and discarded == len(range(0, readings, 20))
 
         goal = readings + discarded * 3 / 4
-        producer.retry_until(pump, lambda: producer.accepted >= goal)
+        fill_until(producer, pump, lambda: producer.accepted >= goal)
         print(f"discarding {discarded} of {readings} let in {producer.accepted - readings}")
         assert producer.accepted >= goal
-    shutil.rmtree("data")
 
 
 def thinned_places_are_used():
     """slow/reuse.py runs this."""
     rng = random.Random(0)
-    with running(64, SENSORS) as (producer, records):
-        producer.send_until_full(lambda n: f"READING {n} {SENSORS[(n - 1) % 20]} {n} {rng.uniform(49.6, 50.4):.6f}")
-        producer.retry_until(pump, lambda: waiting(records) >= 650_000)
-        print(f"{waiting(records)} are waiting after thinning")
-        assert waiting(records) >= 650_000
-    shutil.rmtree("data")
+    with running(plant_of(SENSORS), memory_mb=64):
+        producer, records = Producer(), Records()
+        fill(producer, lambda n: f"READING {SENSORS[(n - 1) % 20]} {n} {rng.uniform(49.6, 50.4):.6f}")
+        fill_until(producer, pump, lambda: records.waiting() >= 650_000)
+        print(f"{records.waiting()} are waiting after thinning")
+        assert records.waiting() >= 650_000
 
 
 def places_come_back_and_nothing_is_lost(seed):
     """Draws the memory, the sensors, and which of them are thinned or discarded."""
     rng = random.Random(seed)
     sensors = [f"s{i}-".ljust(rng.randint(32, 64), "x") for i in range([4, 12, 40][seed % 3])]
-    setup = (rng.randint(24, 32), sensors, ALLOWED / 1e6)
+    plant, megabytes = plant_of(sensors, ALLOWED / 1e6), rng.randint(24, 32)
     steady = []
 
-    def message(number):
+    def sent(number):
         turn, sensor = number // len(sensors), sensors[number % len(sensors)]
         if number % 97 == 0:
             return ("PUMP", "p1", number, "on")
         return ("READING", sensor, 1_800_000_000_000 + number, 0 if sensor in steady else turn % 2 * 9_000_000)
 
-    def line(number):
-        return message_line(number, message(number))
+    def message_for(number):
+        return as_message(sent(number))
 
     # This is how many entries fit if none is ever removed.
-    with running(*setup) as (producer, records):
-        producer.send_until_full(line)
-        fits = waiting(records)
-    shutil.rmtree("data")
+    with running(plant, memory_mb=megabytes):
+        producer, records = Producer(), Records()
+        fill(producer, message_for)
+        fits = records.waiting()
 
     steady += rng.sample(sensors, rng.randint(1, len(sensors) // 2))
     cuts = {}
 
     def refill(goal):
-        producer.retry_until(line, lambda: waiting(records) >= goal)
-        assert waiting(records) >= goal, (seed, waiting(records), goal)
+        fill_until(producer, message_for, lambda: records.waiting() >= goal)
+        assert records.waiting() >= goal, (seed, records.waiting(), goal)
 
     def discard():
         sensor = rng.choice([name for name in sensors if name not in steady and name not in cuts])
         cuts[sensor] = producer.accepted
-        return int(records.ask(f"DISCARD {sensor}")[1])
+        return records.discard(sensor)
 
-    with running(*setup) as (producer, records):
+    with running(plant, memory_mb=megabytes):
+        producer, records = Producer(), Records()
         refill(fits * 0.95)
-        refill(min(waiting(records), fits) - discard() / 4)
+        refill(min(records.waiting(), fits) - discard() / 4)
         discard()
         time.sleep(rng.uniform(0, 0.2))  # The server is killed as it takes those places back.
 
-    with running(*setup) as (_, records):
-        delivered = []
-        while batch := fetch(records):
-            delivered += batch[1]
-            assert records.ask(f"CONFIRM {batch[0]}") == ["OK"]
-    kept = [message(n) for n in range(1, producer.accepted + 1) if n > cuts.get(message(n)[1], 0)]
-    check({"plc0": kept}, delivered)
-    shutil.rmtree("data")
+    with running(plant, memory_mb=megabytes, keep_data=True):
+        delivered = Records().receive_all()
+    kept = [sent(n) for n in range(1, producer.accepted + 1) if n > cuts.get(sent(n)[1], 0)]
+    check(kept, delivered)
 
 
 if __name__ == "__main__":
