@@ -6,6 +6,7 @@ import server/scenarios {
   write_bytes_until, write_file,
 }
 import ./memory { Gauge }
+import ./plant_file { equal_sensors, flow_and_level, rain_and_flow, without_rain }
 import ./state { Memory }
 import ./traffic { first_setup, Owed, Point, Producer, Sent, Source }
 
@@ -22,18 +23,8 @@ const arguments: List<Str> = [
   "RECORDS_TOKENS=records:records-0123456789abcdef",
 ]
 
-const plant_file = """
-  \{
-    "capacity": 6,
-    "sensors": \{
-      "flow": \{"allowed_error": 0.5, "importance": 1},
-      "level": \{"allowed_error": 0.01, "importance": 2}
-    }
-  }
-  """
-
 // Starts the server, and signs in the connections "plc" and "records".
-fn with_server(scenario: fn()) { with_plant(plant_file, () => scenario()) }
+fn with_server(scenario: fn()) { with_plant(flow_and_level(), () => scenario()) }
 
 fn with_plant(file: Str, scenario: fn()) {
   scenarios.run(main, settings: arguments, files: [("plant.json", file)], () => {
@@ -397,32 +388,15 @@ test "however little room there is, a busy producer delays another by only a few
 
 // ## Reserves
 
-// A plant with the sensors rain and flow, of which rain is thinned first. An empty reserve is left
-// out of the file.
-fn plant_with(capacity: Int, events: Str = "", rain: Str = "", flow: Str = "") -> Text {
-  """
-    \{
-      "capacity": {capacity}{optional_field("event_reserve", events)},
-      "sensors": \{
-        "rain": \{"allowed_error": 0.5, "importance": 1{optional_field("reserve", rain)}},
-        "flow": \{"allowed_error": 0.5, "importance": 2{optional_field("reserve", flow)}}
-      }
-    }
-    """
-}
-
-fn optional_field(name: Str, value: Str) -> Text {
-  if value.is_empty() { "" } else { ", \"{name}\": {value}" }
-}
-
 test "a file whose reserves don't fit, or leave a holder no room, is refused with the reason" {
+  fraction = rain_and_flow(5, events: 2, flow: 1).replace(`"reserve": 1`, `"reserve": 1.5`)
   (file, reason) = each(
-    (plant_with(5, events: "2", flow: "4"), "the reserves add up to more than the capacity"),
-    (plant_with(5, events: "2", flow: "-1"), ":5: reserve must be at least 0"),
-    (plant_with(5, events: "2", flow: "1.5"), ":5: reserve must be a whole number"),
-    (plant_with(5, events: "-1"), ":2: event_reserve must be at least 0"),
-    (plant_with(5, events: "2", flow: "3"), "no shared room, and a sensor has no reserve"),
-    (plant_with(5, rain: "2", flow: "3"), "no shared room, and the events have no reserve"),
+    (rain_and_flow(5, events: 2, flow: 4), "the reserves add up to more than the capacity"),
+    (rain_and_flow(5, events: 2, flow: -1), ":5: reserve must be at least 0"),
+    (fraction, ":5: reserve must be a whole number"),
+    (rain_and_flow(5, events: -1), ":2: event_reserve must be at least 0"),
+    (rain_and_flow(5, events: 2, flow: 3), "no shared room, and a sensor has no reserve"),
+    (rain_and_flow(5, rain: 2, flow: 3), "no shared room, and the events have no reserve"),
   )
   scenarios.run(main, autostart: false, settings: arguments, files: [("plant.json", file)], () => {
     since = checkpoint()
@@ -458,13 +432,13 @@ fn restart_with(file: Str) {
 }
 
 test "the reserves may take up the whole capacity" {
-  with_plant(plant_with(5, events: "2", rain: "1", flow: "2"), () => {
+  with_plant(rain_and_flow(5, events: 2, rain: 1, flow: 2), () => {
     expect room() == ["ROOM 4", "SHARED 0 0", "EVENTS 0 2", "SENSOR flow 0 2", "SENSOR rain 0 1"]
   })
 }
 
 test "entries fill their holder's reserve first, and are held until they're confirmed" {
-  with_plant(plant_with(20, events: "2", flow: "3"), () => {
+  with_plant(rain_and_flow(20, events: 2, flow: 3), () => {
     send_readings(1, "flow", [0, 9, 0, 9])
     send_events(5, 1)
     send_readings(6, "rain", [0, 9])
@@ -474,13 +448,13 @@ test "entries fill their holder's reserve first, and are held until they're conf
 
     expect send("records", "CONFIRM 1") == "OK"
     expect room() == ["ROOM 4", "SHARED 2 15", "EVENTS 1 2", "SENSOR flow 2 3", "SENSOR rain 2 0"]
-    restart_with(plant_with(20, rain: "1", flow: "1"))
+    restart_with(rain_and_flow(20, rain: 1, flow: 1))
     expect room() == ["ROOM 4", "SHARED 3 18", "EVENTS 1 0", "SENSOR flow 2 1", "SENSOR rain 2 1"]
   })
 }
 
 test "a noisy sensor fills the shared room, and the others still have their reserves" {
-  file = plant_with(8, events: "2", flow: "3")
+  file = rain_and_flow(8, events: 2, flow: 3)
   with_plant(file, () => {
     send_readings(1, "rain", [0, 9, 0])
     expect send("plc", "READING 4 rain 4 9") == "ERR full"
@@ -505,7 +479,7 @@ test "a noisy sensor fills the shared room, and the others still have their rese
 }
 
 test "a sensor within its reserve is thinned for its own reading, but not for another's" {
-  with_plant(plant_with(6, rain: "4"), () => {
+  with_plant(rain_and_flow(6, rain: 4), () => {
     send_readings(1, "rain", [1, 1, 1, 1])
     send_readings(5, "flow", [0, 9])
     expect send("plc", "READING 7 flow 3 0") == "ERR full" and room().has("SENSOR rain 4 4")
@@ -515,7 +489,7 @@ test "a sensor within its reserve is thinned for its own reading, but not for an
 }
 
 test "for another's sake, a sensor is thinned as far as its reserve and no further" {
-  with_plant(plant_with(8, rain: "4"), () => {
+  with_plant(rain_and_flow(8, rain: 4), () => {
     send_readings(1, "rain", [1; 8])
     send_events(9, 4)
     expect send("plc", "PUMP 13 p1 13 on") == "ERR full"
@@ -524,7 +498,7 @@ test "for another's sake, a sensor is thinned as far as its reserve and no furth
 }
 
 test "a less important sensor in the shared room is thinned before the message's own" {
-  with_plant(plant_with(8, flow: "4"), () => {
+  with_plant(rain_and_flow(8, flow: 4), () => {
     send_readings(1, "rain", [1; 4])
     send_readings(5, "flow", [1; 4])
     expect send("plc", "READING 9 flow 5 1") == "OK 9"
@@ -541,10 +515,9 @@ test "a less important sensor in the shared room is thinned before the message's
 }
 
 test "an edit that overdraws the shared room drops nothing, and the capacity still binds" {
-  with_plant(plant_with(6), () => {
+  with_plant(rain_and_flow(6), () => {
     send_readings(1, "rain", [0, 9, 0, 9, 0])
-    flow = `"flow": {"allowed_error": 0.5, "importance": 2}`
-    restart_with("\{\"capacity\": 6, \"event_reserve\": 3, \"sensors\": \{{flow}}}")
+    restart_with(without_rain(6, events: 3))
     expect room() == ["ROOM 4", "SHARED 5 3", "EVENTS 0 3", "SENSOR flow 0 0", "SENSOR rain 5 0"]
     expect send("plc", "READING 6 flow 1 0") == "ERR full"
     expect send("plc", "PUMP 6 p1 6 on\nPUMP 7 p1 7 off") == "OK 6\nERR full"
@@ -556,7 +529,7 @@ test "an edit that overdraws the shared room drops nothing, and the capacity sti
 }
 
 test "when two producers want the last shared place, one gets it, and no reserve is touched" {
-  with_plant(plant_with(3, events: "2"), () => {
+  with_plant(rain_and_flow(3, events: 2), () => {
     expect sign_in_producer("lab", "lab") == "OK 1"
     replies = simulate(only: [], () => {
       tasks.all(() => send("plc", "READING 1 rain 1 0"), () => send("lab", "READING 1 flow 1 0"))
@@ -568,7 +541,7 @@ test "when two producers want the last shared place, one gets it, and no reserve
 }
 
 test "a busy producer that's thinned for its own sake delays another by only a few saves" {
-  with_plant(plant_with(9, events: "1", rain: "4", flow: "4"), () => {
+  with_plant(rain_and_flow(9, events: 1, rain: 4, flow: 4), () => {
     expect sign_in_producer("lab", "lab") == "OK 1"
     send_readings(1, "rain", [1; 4])
     set_disk_fault(:slow(10ms))
@@ -579,7 +552,7 @@ test "a busy producer that's thinned for its own sake delays another by only a f
 }
 
 test "a refused reading can be set aside once the lines behind it have been answered" {
-  with_plant(plant_with(3, events: "2"), () => {
+  with_plant(rain_and_flow(3, events: 2), () => {
     expect send("plc", "READING 1 rain 1 0\nREADING 2 rain 2 9\nPUMP 3 p1 2 on\nPUMP 4 p1 3 off")
       == "OK 1\nERR full\nERR expected 2\nERR expected 2"
     expect send("plc", "PUMP 2 p1 2 on\nPUMP 3 p1 3 off") == "OK 2\nOK 3"
@@ -591,7 +564,7 @@ test "a refused reading can be set aside once the lines behind it have been answ
 
 // This is why README.md has a producer wait before it reuses a number from a lost connection.
 test "a line on an earlier connection can take a refused number, until that connection is closed" {
-  with_plant(plant_with(3, events: "2"), () => {
+  with_plant(rain_and_flow(3, events: 2), () => {
     send_readings(1, "rain", [0])
     expect sign_in_producer("retry") == "OK 2" and send("retry", "READING 2 rain 2 9") == "ERR full"
     expect send("records", "FETCH 1\nCONFIRM 1").ends_with("OK")
@@ -603,17 +576,10 @@ test "a line on an earlier connection can take a refused number, until that conn
   })
 }
 
-// A plant whose sensors all have the same reserve.
-fn plant_of_sensors(capacity: Int, names: [Text], reserve: Int = 1) -> Text {
-  policy = "\{\"allowed_error\": 0, \"importance\": 0, \"reserve\": {reserve}}"
-  sensors = names.map(name => "\"{name}\": {policy}").join(", ")
-  "\{\"capacity\": {capacity}, \"sensors\": \{{sensors}}}"
-}
-
 test "sensors are listed in byte order, and one that has left the file only while it holds any" {
-  with_plant(plant_of_sensors(9, ["a1", "a", "_", "B", "a-", "gone"]), () => {
+  with_plant(equal_sensors(9, ["a1", "a", "_", "B", "a-", "gone"]), () => {
     for i, name in ["a1", "a", "B", "a-"] { send_readings(i + 1, name, [0]) }
-    restart_with(plant_of_sensors(9, ["a-", "_", "9"]))
+    restart_with(equal_sensors(9, ["a-", "_", "9"]))
     expect room() == [
       "ROOM 8",
       "SHARED 3 6",
@@ -633,7 +599,7 @@ test "sensors are listed in byte order, and one that has left the file only whil
 fn fetch_ten() -> List<Text> { send("records", "FETCH 10").lines().map(line => "{line}") }
 
 test "discarding a sensor's readings frees their places, and leaves the rest in order" {
-  with_plant(plant_with(6), () => {
+  with_plant(rain_and_flow(6), () => {
     send_readings(1, "rain", [0, 9, 0, 9])
     expect send("plc", "READING 5 flow 1 5\nPUMP 6 p1 5 on\nREADING 7 flow 2 6")
       == "OK 5\nOK 6\nERR full"
@@ -644,7 +610,7 @@ test "discarding a sensor's readings frees their places, and leaves the rest in 
 }
 
 test "a discard survives a crash, the sensor keeps its reserve, and the numbers stay used" {
-  file = plant_with(8, events: "2", rain: "2")
+  file = rain_and_flow(8, events: 2, rain: 2)
   with_plant(file, () => {
     send_readings(1, "rain", [0, 9, 0, 9, 0, 9])
     expect send("records", "DISCARD rain") == "OK 6"
@@ -659,7 +625,7 @@ test "a discard survives a crash, the sensor keeps its reserve, and the numbers 
 }
 
 test "a stretch counts as one, and an event with the sensor's name stays" {
-  with_plant(plant_with(3), () => {
+  with_plant(rain_and_flow(3), () => {
     send_readings(1, "rain", [1, 1, 1])
     expect send("plc", "PUMP 4 rain 4 on") == "OK 4"
     expect send("records", "DISCARD rain\nDISCARD rain") == "OK 2\nOK 0"
@@ -668,7 +634,7 @@ test "a stretch counts as one, and an event with the sensor's name stays" {
 }
 
 test "after a discard, the sensor's next reading starts a new curve" {
-  with_plant(plant_with(3), () => {
+  with_plant(rain_and_flow(3), () => {
     send_readings(1, "rain", [1, 1])
     expect send("records", "DISCARD rain") == "OK 2"
     send_readings(3, "rain", [1, 1, 1], first_time: 3)
@@ -679,7 +645,7 @@ test "after a discard, the sensor's next reading starts a new curve" {
 }
 
 test "if nothing goes, the curve carries on from what was delivered or handed out" {
-  with_plant(plant_with(2), () => {
+  with_plant(rain_and_flow(2), () => {
     send_readings(1, "rain", [1])
     expect fetch_ten() == ["BATCH 1 1", "READING rain 1 1"]
     (lines, replies) =
@@ -691,14 +657,11 @@ test "if nothing goes, the curve carries on from what was delivered or handed ou
   })
 }
 
-const plant_without_rain =
-  `{"capacity": 6, "sensors": {"flow": {"allowed_error": 0.5, "importance": 2}}}`
-
 test "a sensor that has left the file can be discarded while it has readings waiting" {
-  with_plant(plant_with(6), () => {
+  with_plant(rain_and_flow(6), () => {
     send_readings(1, "rain", [0, 9, 0])
     send_events(4, 1)
-    restart_with(plant_without_rain)
+    restart_with(without_rain(6))
     expect send("records", "DISCARD p1\nDISCARD rain\nDISCARD rain")
       == "ERR sensor\nOK 3\nERR sensor"
     expect room() == ["ROOM 3", "SHARED 1 6", "EVENTS 1 0", "SENSOR flow 0 0"]
@@ -706,7 +669,7 @@ test "a sensor that has left the file can be discarded while it has readings wai
 }
 
 test "a reading of a sensor that has left the file holds up an event, until that's renumbered" {
-  with_plant(plant_without_rain, () => {
+  with_plant(without_rain(6), () => {
     for _ in 0..2 {
       expect send("plc", "READING 1 rain 1 0\nPUMP 2 p1 2 on") == "ERR sensor\nERR expected 1"
     }
@@ -717,7 +680,7 @@ test "a reading of a sensor that has left the file holds up an event, until that
 }
 
 test "a malformed DISCARD, or one from a producer, closes the connection and discards nothing" {
-  with_plant(plant_with(6), () => {
+  with_plant(rain_and_flow(6), () => {
     send_readings(1, "rain", [0, 9])
     (connection, line) = each(
       ("records", "DISCARD"),
@@ -734,19 +697,19 @@ test "a malformed DISCARD, or one from a producer, closes the connection and dis
 }
 
 test "the open batch stays as it is, and no edit of the file joins a new curve to it" {
-  with_plant(plant_with(6), () => {
+  with_plant(rain_and_flow(6), () => {
     send_readings(1, "rain", [1, 1, 1])
     batch = send("records", "FETCH 1")
     expect send("records", "DISCARD rain") == "OK 2"
     if each(false, true) {
-      restart_with(plant_without_rain)
+      restart_with(without_rain(6))
       expect send("records", "DISCARD rain") == "OK 0"
     }
 
-    restart_with(plant_with(each(4, 6), rain: each("", "1")))
+    restart_with(rain_and_flow(each(4, 6), rain: each(0, 1)))
     expect send("records", "FETCH 10\nCONFIRM 1") == "{batch}\nOK"
     send_readings(4, "rain", [1, 1, 1], first_time: 4)
-    restart_with(plant_with(3))
+    restart_with(rain_and_flow(3))
     send_events(7, 1)
     expect fetch_ten()
       == ["BATCH 2 3", "READING rain 4 1", "STRETCH rain 4 1 6 1 1 0", "PUMP p1 7 on"]
@@ -763,14 +726,14 @@ fn send_long_rain() {
 
 test "a power loss between two rounds leaves a curve's start, and a new curve isn't joined to it" {
   set_time_limit(120s)
-  with_plant(plant_with(long_rain), () => {
+  with_plant(rain_and_flow(long_rain), () => {
     send_long_rain()
     set_disk_fault(:slow(2s))
     expect write_bytes("records", "DISCARD rain\n", 3s).bytes().is_empty()
     power_loss()
     set_disk_fault(:ok)
     start([])
-    restart_with(plant_with(5))
+    restart_with(rain_and_flow(5))
     expect send("records", "STATUS") == "OK 5000 5"
 
     send_readings(9_001, "rain", [1, 1, 1], first_time: 9_001)
@@ -792,7 +755,7 @@ test "a power loss between two rounds leaves a curve's start, and a new curve is
 
 test "two discards at once count each entry once, and leave what's fetched or sent meanwhile" {
   set_time_limit(120s)
-  with_plant(plant_with(long_rain), () => {
+  with_plant(rain_and_flow(long_rain), () => {
     send_long_rain()
     for connection in ["first", "second"] { sign_in_records(connection) }
     set_disk_fault(:slow(1s))
@@ -1019,7 +982,7 @@ test "whatever fails, an acknowledged discard stays done, and sending it again f
     reply = simulate(() => send("records", "DISCARD flow"))
 
     wait(10s)
-    restart_with(plant_file)
+    restart_with(flow_and_level())
     again = send("records", "DISCARD flow")
     expect again == "OK 0" or (again == "OK 2" and reply != "OK 2")
     expect fetch_ten() == ["BATCH 1 1", "PUMP p1 1 on"]
@@ -1066,7 +1029,7 @@ test "after a stop or a kill with no free space on the disk, batches can be fetc
 test "at a few lengths of the log, such a restart saves nothing until some space is freed" {
   var stuck = 0
   for padding in 0..504 by 16 {
-    with_plant(plant_with(8), () => {
+    with_plant(rain_and_flow(8), () => {
       names = List.filled_by(8, i => "p".repeat(1 + (padding - 63 * i).clamp(0, 63)))
       _ = send_all("plc", List.filled_by(8, i => "PUMP {i + 1} {names[i]} 1 on"))
       scenarios.kill()
@@ -1090,7 +1053,7 @@ test "at a few lengths of the log, such a restart saves nothing until some space
 
 test "on a full disk, a batch that frees places in a thousand reserves can be confirmed" {
   names = List.filled_by(1_000, i => "{i}".pad_end(64, 'x'))
-  with_plant(plant_of_sensors(1_001, names), () => {
+  with_plant(equal_sensors(1_001, names), () => {
     readings = List.filled_by(1_000, i => "READING {i + 1} {names[i]} 1 0")
     for group in readings.chunks(500) { _ = send_all("plc", group) }
 
@@ -1106,7 +1069,7 @@ test "on a full disk, a batch that frees places in a thousand reserves can be co
 test "on a full disk, far more than 17 such batches can be confirmed" {
   set_time_limit(120s)
   (names, batches) = (List.filled_by(1_000, i => "{i}".pad_end(64, 'x')), 25)
-  with_plant(plant_of_sensors(1_000 * batches + 1, names, reserve: batches), () => {
+  with_plant(equal_sensors(1_000 * batches + 1, names, reserve: batches), () => {
     readings = List.filled_by(1_000 * batches, i => "READING {i + 1} {names[i % 1_000]} {i} 0")
     for group in readings.chunks(500) { _ = send_all("plc", group) }
 
@@ -1182,7 +1145,7 @@ fn collect_all(batch_size: Int) -> Int {
 test "however producers fill the disk, and whatever restarts follow, all of it is delivered" {
   set_time_limit(120s)
   var source = Source(u64(each(0..6)))
-  with_plant(plant_with(1_000_000), () => {
+  with_plant(rain_and_flow(1_000_000), () => {
     expect sign_in_producer("lab", "lab") == "OK 1"
     set_free_bytes(3_000_000 + source.below(1_000_000))
     for _ in 0..2 {
@@ -1203,7 +1166,7 @@ test "however producers fill the disk, and whatever restarts follow, all of it i
 
 test "many producers whose turns come together don't each count on the same space" {
   set_time_limit(120s)
-  with_plant(plant_with(1_000_000), () => {
+  with_plant(rain_and_flow(1_000_000), () => {
     producers = List.filled_by(60, i => "plc{i}")
     _ = restart_with_producers(producers.map(name => "{name}:{name}-0123456789abcdef").join(","))
     for producer in producers { expect sign_in_producer(producer, producer) == "OK 1" }
@@ -1257,7 +1220,7 @@ fn with_short_memory(rain: Size, scenario: fn()) {
   scenarios.run(
     main_with_fixed_memory,
     settings: arguments,
-    files: [("plant.json", plant_with(10_000))],
+    files: [("plant.json", rain_and_flow(10_000))],
     () => {
       expect sign_in_producer("plc") == "OK 1" and sign_in_producer("lab", "lab") == "OK 1"
       expect send("plc", "PUMP 1 p1 1 on\nREADING 2 flow 1 0") == "OK 1\nOK 2"
@@ -1311,7 +1274,7 @@ test "whatever fails during a reload, all that's waiting stays as it was" {
     reply = simulate(() => send("records", "DISCARD rain\nSTATUS"))
 
     wait(10s)
-    restart_with(plant_with(10_000))
+    restart_with(rain_and_flow(10_000))
     expect send("records", "DISCARD rain") == "OK 0" or not reply.starts_with("OK 1000")
     expect send("records", "FETCH 5\nCONFIRM 1") == "{first_batch}\nOK"
     expect fetch_ten() == ["BATCH 2 2", "READING flow 1 0", "READING flow 2 9"]

@@ -2,6 +2,7 @@
 // set beside all that was sent. The judging here calls nothing of the server's.
 import random
 import ./curve { Amount }
+import ./plant_file { plant_file, SensorLine }
 
 const unit = 1_000_000  // Values and errors here are in millionths.
 
@@ -28,18 +29,14 @@ pub fn first_setup(capacity: Int) -> Setup {
 }
 
 pub fn Setup.file(self) -> Text {
-  sensors = @sensors.map((sensor, limits) => {
-    allowed = Amount.units(limits.allowed).text()
-    rest = "\"importance\": {limits.importance}{reserve_field("reserve", limits.reserve)}"
-    "\"{sensor.name}\": \{\"allowed_error\": {allowed}, {rest}}"
+  sensors = @sensors.map((sensor, limits) => SensorLine {
+    name: sensor.name,
+    allowed_error: Amount.units(limits.allowed),
+    importance: limits.importance,
+    reserve: limits.reserve,
   })
 
-  events = reserve_field("event_reserve", @event_reserve)
-  "\{\"capacity\": {@capacity}{events}, \"sensors\": \{{sensors.join(", ")}}}"
-}
-
-fn reserve_field(name: Str, places: Int) -> Text {
-  if places == 0 { "" } else { ", \"{name}\": {places}" }
+  plant_file(@capacity, sensors, @event_reserve)
 }
 
 // ## The room
