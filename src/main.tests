@@ -7,46 +7,15 @@ import server/scenarios {
 }
 import ./memory { Gauge }
 import ./plant_file { equal_sensors, flow_and_level, rain_and_flow, without_rain }
+import ./scenes/server {
+  arguments, count_disk_changes, fetch_ten, free_bytes, restart_with, restart_with_producers, room,
+  send, send_all, send_events, send_readings, send_until_closed, set_free_bytes, sign_in_producer,
+  sign_in_records, with_plant, with_server,
+}
 import ./state { Memory }
 import ./traffic { first_setup, Owed, Point, Producer, Sent, Source }
 
 with scenarios
-
-const arguments: List<Str> = [
-  "--listen",
-  "127.0.0.1:8090",
-  "--data",
-  "data",
-  "--plant",
-  "plant.json",
-  "PRODUCER_TOKENS=plc:plc-0123456789abcdef,lab:lab-0123456789abcdef",
-  "RECORDS_TOKENS=records:records-0123456789abcdef",
-]
-
-// Starts the server, and signs in the connections "plc" and "records".
-fn with_server(scenario: fn()) { with_plant(flow_and_level(), () => scenario()) }
-
-fn with_plant(file: Str, scenario: fn()) {
-  scenarios.run(main, settings: arguments, files: [("plant.json", file)], () => {
-    expect sign_in_producer("plc") == "OK 1"
-    sign_in_records("records")
-    scenario()
-  })
-}
-
-// Sends lines on the named connection, which stays open. Returns the reply, which is empty if there
-// wasn't one.
-fn send(connection: Str, lines: Str) -> Text {
-  write_bytes(connection, "{lines}\n", 10s).bytes().utf8_lossy().trim_end()
-}
-
-fn sign_in_producer(connection: Str, producer: Str = "plc") -> Text {
-  send(connection, "PRODUCER {producer}-0123456789abcdef")
-}
-
-fn sign_in_records(connection: Str) {
-  expect send(connection, "RECORDS records-0123456789abcdef") == "OK"
-}
 
 // ## Connections
 
@@ -82,14 +51,6 @@ test "a shutdown doesn't wait for an idle client" {
 }
 
 // ## Tokens
-
-// Stops the server, and starts it with this list of producers.
-fn restart_with_producers(list: Str) -> scenarios.Checkpoint {
-  send_sigterm()
-  since = checkpoint()
-  start(["PRODUCER_TOKENS={list}"])
-  since
-}
 
 test "the server refuses to start if two producer tokens have the same name" {
   with_server(() => {
@@ -252,8 +213,7 @@ test "a confirmation removes only the batch that it names" {
 
 test "a full backlog refuses an event, and no later one overtakes it" {
   with_server(() => {
-    for n in 1..=6 { expect send("plc", "PUMP {n} p1 {n} on") == "OK {n}" }
-
+    send_events(1, 6)
     expect send("plc", "PUMP 7 p1 7 off") == "ERR full"
     expect send("records", "STATUS") == "OK 6 6"
     expect send("records", "FETCH 2").starts_with("BATCH 1 2")
@@ -267,8 +227,7 @@ test "a full backlog refuses an event, and no later one overtakes it" {
 
 test "when two producers want the last place, only one gets it" {
   with_server(() => {
-    for n in 1..=5 { expect send("plc", "PUMP {n} p1 {n} on") == "OK {n}" }
-
+    send_events(1, 5)
     expect sign_in_producer("lab", "lab") == "OK 1"
     replies = simulate(only: [], () => {
       tasks.all(() => send("plc", "PUMP 6 p1 6 off"), () => send("lab", "VALVE 1 v1 6 open"))
@@ -353,8 +312,7 @@ fn send_during_stream(line: Str, delay: Duration) -> (Text, Duration) {
 test "a busy producer doesn't keep taking the place that thinning frees for an event" {
   with_server(() => {
     expect sign_in_producer("lab", "lab") == "OK 1"
-    for n in 1..=3 { expect send("plc", "PUMP {n} p1 {n} on") == "OK {n}" }
-
+    send_events(1, 3)
     set_disk_fault(:slow(10ms))
     (reply, wait_time) = send_during_stream("PUMP 4 p1 4 off", each(100ms, 105ms, 110ms, 115ms))
     expect reply == "OK 4" and wait_time < 200ms
@@ -373,7 +331,7 @@ test "however little room there is, a busy producer delays another by only a few
 ) {
   with_plant(first_setup(events + 2 + free).file(), () => {
     expect sign_in_producer("lab", "lab") == "OK 1"
-    for n in 1..=events { expect send("plc", "PUMP {n} p1 {n} on") == "OK {n}" }
+    send_events(1, events)
 
     save_time = 50ms
     set_disk_fault(:slow(save_time))
@@ -403,32 +361,6 @@ test "a file whose reserves don't fit, or leave a holder no room, is refused wit
     start([])
     expect since.exit_codes() == [2] and since.was_logged(reason)
   })
-}
-
-fn room() -> List<Text> { send("records", "ROOM").lines().map(line => "{line}") }
-
-// Sends a sensor's readings a millisecond apart, and expects each to be accepted.
-fn send_readings(first_number: Int, sensor: Str, values: [Int], first_time: Int = 1) {
-  for i, value in values {
-    number = first_number + i
-    expect send("plc", "READING {number} {sensor} {first_time + i} {value}") == "OK {number}"
-  }
-}
-
-fn send_events(first_number: Int, count: Int) {
-  for n in first_number..first_number + count {
-    expect send("plc", "PUMP {n} p1 {n} on") == "OK {n}"
-  }
-}
-
-// Cuts the power, starts the server with this plant's file, and signs in "plc" and "records" again.
-fn restart_with(file: Str) {
-  power_loss()
-  write_file("plant.json", file)
-  start([])
-  for connection in ["plc", "records"] { close(connection) }
-  expect sign_in_producer("plc").starts_with("OK")
-  sign_in_records("records")
 }
 
 test "the reserves may take up the whole capacity" {
@@ -595,8 +527,6 @@ test "sensors are listed in byte order, and one that has left the file only whil
 }
 
 // ## Discarding
-
-fn fetch_ten() -> List<Text> { send("records", "FETCH 10").lines().map(line => "{line}") }
 
 test "discarding a sensor's readings frees their places, and leaves the rest in order" {
   with_plant(rain_and_flow(6), () => {
@@ -779,21 +709,6 @@ test "two discards at once count each entry once, and leave what's fetched or se
 // ## Drawn traffic
 // delivery.tests judges each change of the state. These judge the whole server, by its replies.
 
-// Sends lines without waiting, and returns one reply for each.
-fn send_all(connection: Str, lines: [Text]) -> List<Text> {
-  replies = send_until_closed(connection, lines)
-  expect replies.size == lines.size
-  replies
-}
-
-fn send_until_closed(connection: Str, lines: [Text]) -> List<Text> {
-  reply = write_bytes_until(connection, "{lines.join("\n")}\n", 60s, so_far => {
-    so_far.bytes().count(byte => byte == '\n') >= lines.size
-  })
-
-  reply.bytes().utf8_lossy().lines().map(line => "{line}")
-}
-
 fn note_replies(edit owed: Owed, producer: Producer, group: [Sent], replies: [Text]) {
   for i, sent in group { owed.note_reply(producer, sent, replies[i]) }
 }
@@ -818,19 +733,13 @@ fn receive_the_rest(edit owed: Owed) {
   expect owed.is_empty()
 }
 
-// Cuts the power, starts the server with the plant's file as it now is, and signs everyone in
-// again.
-fn restart(owed: Owed) {
-  power_loss()
-  set_disk_fault(:ok)
-  write_file("plant.json", owed.setup.file())
-  start([])
-  for connection in ["plc", "lab", "records"] { close(connection) }
+// The plant's file may have been edited, but each producer has to find its number as it left it.
+fn restart_and_check_numbers(owed: Owed) {
+  restart_with(owed.setup.file())
   for producer in Producer.all {
+    close(producer.name)
     expect sign_in_producer(producer.name, producer.name) == "OK {owed.next_number(producer)}"
   }
-
-  sign_in_records("records")
 }
 
 test "two producers and the records system at once lose nothing, through restarts" (seed: u64) {
@@ -872,7 +781,7 @@ fn run_clients_at_once(take source: Source) {
       if source.below(2) == 0 { confirm_batch(edit owed, replace(edit open_batch, "EMPTY")) }
       if source.below(3) == 0 {
         owed.note_setup(source.edited(owed.setup))
-        restart(owed)
+        restart_and_check_numbers(owed)
       }
     }
 
@@ -902,7 +811,7 @@ test "a fetch and a power loss between two rounds of thinning lose nothing" {
     last = readings[capacity]
     expect write_bytes("plc", "{last.line()}\n", 1s).bytes().is_empty()
     batch = send("records", "FETCH 1000")
-    restart(owed)
+    restart_and_check_numbers(owed)
 
     waiting = send("records", "STATUS").words().list()[1].to_int() else panic("not a number")
     expect capacity * 9 / 10 < waiting < capacity
@@ -992,7 +901,7 @@ test "whatever fails, an acknowledged discard stays done, and sending it again f
 test "readings can be discarded on a full disk" {
   with_server(() => {
     send_readings(1, "flow", [0, 9])
-    scenarios.main_host().edit_disk(disk => { disk.free_bytes = 0 })
+    set_free_bytes(0)
     expect send("records", "DISCARD flow\nSTATUS") == "OK 2\nOK 0 6"
   })
 }
@@ -1017,7 +926,7 @@ test "after a stop or a kill with no free space on the disk, batches can be fetc
     pump = "p".repeat(64)
     expect send("plc", "PUMP 1 {pump} 1 on\nPUMP 2 {pump} 2 off") == "OK 1\nOK 2"
     if each(true, false) { send_sigterm() } else { scenarios.kill() }
-    scenarios.main_host().edit_disk(disk => { disk.free_bytes = 0 })
+    set_free_bytes(0)
     start([])
     sign_in_records("again")
     expect send("again", "FETCH 1\nCONFIRM 1") == "BATCH 1 1\nPUMP {pump} 1 on\nOK"
@@ -1033,12 +942,12 @@ test "at a few lengths of the log, such a restart saves nothing until some space
       names = List.filled_by(8, i => "p".repeat(1 + (padding - 63 * i).clamp(0, 63)))
       _ = send_all("plc", List.filled_by(8, i => "PUMP {i + 1} {names[i]} 1 on"))
       scenarios.kill()
-      scenarios.main_host().edit_disk(disk => { disk.free_bytes = 0 })
+      set_free_bytes(0)
       start([])
       sign_in_records("full")
       if send("full", "FETCH 1") == "ERR down" {
         stuck += 1
-        scenarios.main_host().edit_disk(disk => { disk.free_bytes = 1 << 30 })
+        set_free_bytes(1 << 30)
         wait(1m)
       }
 
@@ -1058,7 +967,7 @@ test "on a full disk, a batch that frees places in a thousand reserves can be co
     for group in readings.chunks(500) { _ = send_all("plc", group) }
 
     send_sigterm()
-    scenarios.main_host().edit_disk(disk => { disk.free_bytes = 0 })
+    set_free_bytes(0)
     start([])
     sign_in_records("again")
     expect send("again", "FETCH 1000").starts_with("BATCH 1 1000")
@@ -1074,7 +983,7 @@ test "on a full disk, far more than 17 such batches can be confirmed" {
     for group in readings.chunks(500) { _ = send_all("plc", group) }
 
     wait(1m)
-    scenarios.main_host().edit_disk(disk => { disk.free_bytes = 0 })
+    set_free_bytes(0)
     for number in 1..=batches {
       expect send("records", "FETCH 1000").starts_with("BATCH {number} 1000")
       expect send("records", "CONFIRM {number}") == "OK"
@@ -1088,12 +997,12 @@ test "after a power loss with no free space, nothing is saved until some is free
   with_server(() => {
     expect send("plc", "PUMP 1 p1 1 on") == "OK 1"
     power_loss()
-    scenarios.main_host().edit_disk(disk => { disk.free_bytes = 0 })
+    set_free_bytes(0)
     start([])
     sign_in_records("full")
     expect send("full", "FETCH 1") == "ERR down"
 
-    scenarios.main_host().edit_disk(disk => { disk.free_bytes = 1 << 30 })
+    set_free_bytes(1 << 30)
     wait(1m)
     sign_in_records("freed")
     expect send("freed", "FETCH 1\nCONFIRM 1") == "BATCH 1 1\nPUMP p1 1 on\nOK"
@@ -1101,12 +1010,6 @@ test "after a power loss with no free space, nothing is saved until some is free
 }
 
 // ## A disk that's short
-
-fn set_free_bytes(bytes: Int) {
-  scenarios.main_host().edit_disk(disk => { disk.free_bytes = bytes })
-}
-
-fn count_disk_changes() -> Int { scenarios.main_host().edit_disk(disk => disk.changes_tried) }
 
 // Each producer sends events until it gets ERR down. Returns how many were accepted in all.
 fn fill_disk(producers: [Text], name: Str, group_size: Size) -> Int {
@@ -1174,7 +1077,7 @@ test "many producers whose turns come together don't each count on the same spac
     set_free_bytes(2_500_000)
     set_disk_fault(:slow(5ms))
     accepted = fill_disk(producers, "p".repeat(64), 300)
-    expect scenarios.main_host().edit_disk(disk => disk.free_bytes) > 2_000_000
+    expect free_bytes() > 2_000_000
     expect accepted > 0 and collect_all(100) == accepted
   })
 }
