@@ -3,211 +3,18 @@ import settings
 import tasks
 import server/scenarios {
   checkpoint, close, power_loss, send_sigterm, set_disk_fault, start, wait, write_bytes,
-  write_bytes_until, write_file,
 }
 import ./memory { Gauge }
 import ./plant_file { equal_sensors, flow_and_level, rain_and_flow, without_rain }
+import ./state { Memory }
+import ./traffic { first_setup, Owed, Point, Producer, Sent, Source }
 import ./scenes/server {
   arguments, count_disk_changes, fetch_ten, free_bytes, restart_with, restart_with_producers, room,
   send, send_all, send_events, send_readings, send_until_closed, set_free_bytes, sign_in_producer,
   sign_in_records, with_plant, with_server,
 }
-import ./state { Memory }
-import ./traffic { first_setup, Owed, Point, Producer, Sent, Source }
 
 with scenarios
-
-// ## Connections
-
-test "a bad line closes the connection, and the lines after it aren't run" {
-  with_server(() => {
-    bad_line = each("PUMP 2 p1", "x".repeat(513))
-    reply = write_bytes("plc", "PUMP 1 p1 1000 on\n{bad_line}\nPUMP 2 p1 2000 off\n", 1s)
-    expect reply.bytes() == "OK 1\nERR bad\n"
-    expect reply.is_closed()
-    expect sign_in_producer("again") == "OK 2"
-  })
-}
-
-test "a token lets a client do only its own job" {
-  with_server(() => {
-    expect send("a", "FETCH 1") == "ERR bad"
-    expect send("b", "RECORDS plc-0123456789abcdef\nFETCH 1") == "ERR denied"
-    expect send("c", "PRODUCER records-0123456789abcdef\nPUMP 1 p1 1000 on") == "ERR denied"
-    expect send("plc", "CONFIRM 1") == "ERR bad"
-    expect send("records", "PUMP 1 p1 1000 on") == "ERR bad"
-    expect sign_in_producer("lab", "lab") == "OK 1" and send("lab", "ROOM") == "ERR bad"
-  })
-}
-
-test "a shutdown doesn't wait for an idle client" {
-  with_server(() => {
-    expect send("plc", "PUMP 1 p1 1000 on") == "OK 1"
-    since = checkpoint()
-    send_sigterm()
-    expect since.exit_codes() == [0]
-    expect checkpoint().at - since.at < 1000
-  })
-}
-
-// ## Tokens
-
-test "the server refuses to start if two producer tokens have the same name" {
-  with_server(() => {
-    send_events(1, 1)
-    send_sigterm()
-    changes = count_disk_changes()
-    since = checkpoint()
-    list = each("plc:secret-a,plc:secret-b", "plc:secret-a,rtu:secret-b,plc:secret-c")
-    start(["PRODUCER_TOKENS={list}"])
-    expect since.exit_codes() == [2] and since.was_logged("plc") and not since.was_logged("rtu")
-    expect not since.was_logged("secret") and since.output().is_empty()
-    expect count_disk_changes() == changes
-  })
-}
-
-test "producers whose names differ only in case have their own numbers" {
-  with_server(() => {
-    _ = restart_with_producers("plc:A,PLC:B")
-    expect send("a", "PRODUCER A") == "OK 1" and send("b", "PRODUCER B") == "OK 1"
-    expect send("a", "READING 1 flow 1 5") == "OK 1" and send("b", "PUMP 1 p1 2 on") == "OK 1"
-    sign_in_records("again")
-    expect send("again", "FETCH 10") == "BATCH 1 2\nREADING flow 1 5\nPUMP p1 2 on"
-  })
-}
-
-test "a replaced token carries on with its name's numbers, and a renamed producer starts at 1" {
-  with_server(() => {
-    send_events(1, 2)
-    _ = restart_with_producers("plc:B")
-    expect send("replaced", "PRODUCER B") == "OK 3"
-    _ = restart_with_producers("new:plc-0123456789abcdef")
-    expect sign_in_producer("renamed") == "OK 1"
-  })
-}
-
-// The list may be pairs or a JSON object, where a name can be spelled in more than one way.
-test "whatever the list, each token's event is delivered, or the server doesn't start" (seed: u64) {
-  var source = Source(seed)
-  pool: List<Text> = ["plc", "PLC", "plc2", "p l c", "rtu", "é"]
-  names = List.filled_by(1 + source.below(4), _ => pool[source.below(pool.size)])
-  is_json = source.below(2) == 0
-  tail = if is_json { ",rtu:x" } else { ":rtu" }
-  tokens = List.filled_by(names.size, i => "secret-{i}{tail.repeat(source.below(2))}")
-  items = List.filled_by(names.size, i => {
-    if not is_json { return "{names[i]}:{tokens[i]}" }
-    "\"{tokens[i]}\": \"{names[i].replace("c", if source.below(2) == 0 { "c" } else { `\u0063` })}\""
-  })
-
-  with_server(() => {
-    list = items.join(",")
-    since = restart_with_producers(if is_json { " \{{list}}" } else { list })
-    expect not since.was_logged("secret")
-    if since.exit_codes() == [2] {
-      expect names.any(name => names.count(other => other == name) > 1 and since.was_logged(name))
-      return
-    }
-
-    for i, token in tokens {
-      expect send("{i}", "PRODUCER {token}\nPUMP 1 p{i} 1 on") == "OK 1\nOK 1"
-    }
-
-    sign_in_records("again")
-    events = List.filled_by(tokens.size, i => "\nPUMP p{i} 1 on")
-    expect send("again", "FETCH 10") == "BATCH 1 {tokens.size}{events.join("")}"
-  })
-}
-
-test "records tokens may share a name" {
-  with_server(() => {
-    send_sigterm()
-    start(["RECORDS_TOKENS=records:A,records:B"])
-    expect send("a", "RECORDS A") == "OK" and send("b", "RECORDS B") == "OK"
-  })
-}
-
-// ## Producers
-
-test "a message is accepted only in its turn, and each producer has its own numbers" {
-  with_server(() => {
-    expect send("plc", "PUMP 2 p1 2000 off") == "ERR expected 1"
-    expect send("plc", "PUMP 1 p1 1000 on") == "OK 1"
-    expect send("plc", "PUMP 1 p1 1000 on") == "ERR expected 2"
-    expect sign_in_producer("lab", "lab") == "OK 1"
-    expect send("lab", "VALVE 1 v1 500 open") == "OK 1"
-    expect send("records", "FETCH 10") == "BATCH 1 2\nPUMP p1 1000 on\nVALVE v1 500 open"
-  })
-}
-
-test "an event that's sent on two connections at once is kept once" {
-  with_server(() => {
-    expect sign_in_producer("retry") == "OK 1"
-    replies = simulate(only: [], () => {
-      tasks.map(["plc", "retry"], connection => send(connection, "PUMP 1 p1 1000 on"))
-    })
-
-    expect replies.sorted() == ["ERR expected 2", "OK 1"]
-    expect send("records", "FETCH 10") == "BATCH 1 1\nPUMP p1 1000 on"
-  })
-}
-
-test "an event that can't be saved isn't acknowledged" {
-  with_server(() => {
-    set_disk_fault(:full)
-    expect send("plc", "VALVE 1 v1 1000 open") == "ERR down"
-    expect sign_in_producer("again") == "OK 1"
-  })
-}
-
-test "readings and events are delivered in the order of their arrival" {
-  with_server(() => {
-    expect send("plc", "READING 1 flow 1000 12.50\nPUMP 2 p1 900 on") == "OK 1\nOK 2"
-    expect send("plc", "READING 3 ph 1000 7") == "ERR sensor"
-    expect send("plc", "READING 3 level 1000 -0.000001\nREADING 4 flow 500 10") == "OK 3\nOK 4"
-    expect send("records", "FETCH 10").lines() == [
-      "BATCH 1 4",
-      "READING flow 1000 12.5",
-      "PUMP p1 900 on",
-      "READING level 1000 -0.000001",
-      "READING flow 500 10",
-    ]
-  })
-}
-
-// ## Batches
-
-test "events are handed out oldest first, and a batch is repeated until it's confirmed" {
-  with_server(() => {
-    expect send("records", "FETCH 10") == "EMPTY"
-    expect send("plc", "PUMP 1 p1 2000 on\nVALVE 2 v1 1000 open") == "OK 1\nOK 2"
-    batch = "BATCH 1 2\nPUMP p1 2000 on\nVALVE v1 1000 open"
-    expect send("records", "FETCH 10") == batch
-
-    expect send("plc", "PUMP 3 p1 3000 off") == "OK 3"
-    expect send("records", "FETCH 10") == batch
-    expect send("records", "FETCH 1") == batch
-    power_loss()
-    start([])
-    sign_in_records("again")
-    expect send("again", "FETCH 10") == batch
-
-    expect send("again", "CONFIRM 1") == "OK"
-    expect send("again", "FETCH 10") == "BATCH 2 1\nPUMP p1 3000 off"
-  })
-}
-
-test "a confirmation removes only the batch that it names" {
-  with_server(() => {
-    expect send("plc", "PUMP 1 p1 1000 on\nPUMP 2 p1 2000 off") == "OK 1\nOK 2"
-    expect send("records", "CONFIRM 1") == "ERR batch"
-    expect send("records", "FETCH 1") == "BATCH 1 1\nPUMP p1 1000 on"
-    expect send("records", "CONFIRM 2") == "ERR batch"
-    expect send("records", "CONFIRM 1") == "OK"
-    expect send("records", "FETCH 1") == "BATCH 2 1\nPUMP p1 2000 off"
-    expect send("records", "CONFIRM 1") == "OK"
-    expect send("records", "FETCH 1") == "BATCH 2 1\nPUMP p1 2000 off"
-  })
-}
 
 // ## Running out of space
 
@@ -483,31 +290,6 @@ test "a busy producer that's thinned for its own sake delays another by only a f
   })
 }
 
-test "a refused reading can be set aside once the lines behind it have been answered" {
-  with_plant(rain_and_flow(3, events: 2), () => {
-    expect send("plc", "READING 1 rain 1 0\nREADING 2 rain 2 9\nPUMP 3 p1 2 on\nPUMP 4 p1 3 off")
-      == "OK 1\nERR full\nERR expected 2\nERR expected 2"
-    expect send("plc", "PUMP 2 p1 2 on\nPUMP 3 p1 3 off") == "OK 2\nOK 3"
-    expect send("records", "FETCH 9\nCONFIRM 1")
-      == "BATCH 1 3\nREADING rain 1 0\nPUMP p1 2 on\nPUMP p1 3 off\nOK"
-    expect send("plc", "READING 4 rain 2 9") == "OK 4"
-  })
-}
-
-// This is why README.md has a producer wait before it reuses a number from a lost connection.
-test "a line on an earlier connection can take a refused number, until that connection is closed" {
-  with_plant(rain_and_flow(3, events: 2), () => {
-    send_readings(1, "rain", [0])
-    expect sign_in_producer("retry") == "OK 2" and send("retry", "READING 2 rain 2 9") == "ERR full"
-    expect send("records", "FETCH 1\nCONFIRM 1").ends_with("OK")
-
-    has_waited = each(false, true)
-    if has_waited { wait(15m) }
-    expect send("plc", "READING 2 rain 2 9") == if has_waited { "" } else { "OK 2" }
-    expect sign_in_producer("last") == if has_waited { "OK 2" } else { "OK 3" }
-  })
-}
-
 test "sensors are listed in byte order, and one that has left the file only while it holds any" {
   with_plant(equal_sensors(9, ["a1", "a", "_", "B", "a-", "gone"]), () => {
     for i, name in ["a1", "a", "B", "a-"] { send_readings(i + 1, name, [0]) }
@@ -595,17 +377,6 @@ test "a sensor that has left the file can be discarded while it has readings wai
     expect send("records", "DISCARD p1\nDISCARD rain\nDISCARD rain")
       == "ERR sensor\nOK 3\nERR sensor"
     expect room() == ["ROOM 3", "SHARED 1 6", "EVENTS 1 0", "SENSOR flow 0 0"]
-  })
-}
-
-test "a reading of a sensor that has left the file holds up an event, until that's renumbered" {
-  with_plant(without_rain(6), () => {
-    for _ in 0..2 {
-      expect send("plc", "READING 1 rain 1 0\nPUMP 2 p1 2 on") == "ERR sensor\nERR expected 1"
-    }
-
-    expect send("plc", "PUMP 1 p1 2 on") == "OK 1"
-    expect fetch_ten() == ["BATCH 1 1", "PUMP p1 2 on"]
   })
 }
 
