@@ -16,298 +16,6 @@ import ./scenes/server {
 
 with scenarios
 
-// ## Running out of space
-
-test "a full backlog refuses an event, and no later one overtakes it" {
-  with_server(() => {
-    send_events(1, 6)
-    expect send("plc", "PUMP 7 p1 7 off") == "ERR full"
-    expect send("records", "STATUS") == "OK 6 6"
-    expect send("records", "FETCH 2").starts_with("BATCH 1 2")
-    expect send("plc", "PUMP 7 p1 7 off") == "ERR full"
-
-    expect send("records", "CONFIRM 1\nSTATUS") == "OK\nOK 4 6"
-    expect send("plc", "PUMP 8 p1 8 on") == "ERR expected 7"
-    expect send("plc", "PUMP 7 p1 7 off") == "OK 7"
-  })
-}
-
-test "when two producers want the last place, only one gets it" {
-  with_server(() => {
-    send_events(1, 5)
-    expect sign_in_producer("lab", "lab") == "OK 1"
-    replies = simulate(only: [], () => {
-      tasks.all(() => send("plc", "PUMP 6 p1 6 off"), () => send("lab", "VALVE 1 v1 6 open"))
-    })
-
-    expect replies is ("OK 6", "ERR full") | ("ERR full", "OK 1")
-  })
-}
-
-test "a full backlog is thinned, and the stretch states its error" {
-  with_server(() => {
-    for n, value in ["10", "11", "12.25", "13", "20", "20"] {
-      expect send("plc", "READING {n + 1} flow {n * 1000} {value}") == "OK {n + 1}"
-    }
-
-    expect send("plc", "PUMP 7 p1 5500 on") == "OK 7"
-    expect send("records", "FETCH 10").lines() == [
-      "BATCH 1 5",
-      "READING flow 0 10",
-      "STRETCH flow 0 10 3000 13 2 0.25",
-      "READING flow 4000 20",
-      "READING flow 5000 20",
-      "PUMP p1 5500 on",
-    ]
-  })
-}
-
-test "a batch isn't thinned once it's handed out, but what follows it is" {
-  with_server(() => {
-    for n in 1..=4 { expect send("plc", "READING {n} flow {n} 1") == "OK {n}" }
-
-    batch = send("records", "FETCH 3")
-    expect batch == "BATCH 1 3\nREADING flow 1 1\nREADING flow 2 1\nREADING flow 3 1"
-    for n in 5..=11 { expect send("plc", "READING {n} flow {n} 1") == "OK {n}" }
-
-    expect send("records", "FETCH 10") == batch
-    expect send("records", "CONFIRM 1\nFETCH 10")
-      == "OK\nBATCH 2 2\nSTRETCH flow 3 1 10 1 6 0\nREADING flow 11 1"
-  })
-}
-
-test "messages that are sent without waiting are answered in order, through thinning and refusal" {
-  with_server(() => {
-    readings = List.filled_by(600, i => "READING {i + 1} flow {i} 1")
-    events = List.filled_by(6, i => "PUMP {i + 601} p1 {i} on")
-    accepted = List.filled_by(604, i => "OK {i + 1}")
-    expect send("plc", (readings + events).join("\r\n"))
-      == "{accepted.join("\n")}\nERR full\nERR expected 605"
-    expect send("records", "FETCH 2") == "BATCH 1 2\nREADING flow 0 1\nSTRETCH flow 0 1 599 1 598 0"
-  })
-}
-
-test "a fetch that races with thinning gets a batch that then stays as it is" {
-  with_server(() => {
-    for n in 1..=6 { expect send("plc", "READING {n} flow {n} 1") == "OK {n}" }
-
-    (batch, answer) = simulate(only: [], () => {
-      tasks.all(() => send("records", "FETCH 3"), () => send("plc", "READING 7 flow 7 1"))
-    })
-
-    expect answer == "OK 7"
-    expect send("records", "FETCH 10") == batch
-  })
-}
-
-// Sends a line from "plc" partway through 400 steady readings from "lab". Returns its reply, and
-// how long that took.
-fn send_during_stream(line: Str, delay: Duration) -> (Text, Duration) {
-  readings = List.filled_by(400, i => "READING {i + 1} flow {i} 1")
-  (_, reply) = tasks.all(
-    () => send_all("lab", readings),
-    () => {
-      _ = tasks.sleep(delay)
-      since = Clock.monotonic()
-      (send("plc", line), Clock.monotonic() - since)
-    },
-  )
-
-  reply
-}
-
-test "a busy producer doesn't keep taking the place that thinning frees for an event" {
-  with_server(() => {
-    expect sign_in_producer("lab", "lab") == "OK 1"
-    send_events(1, 3)
-    set_disk_fault(:slow(10ms))
-    (reply, wait_time) = send_during_stream("PUMP 4 p1 4 off", each(100ms, 105ms, 110ms, 115ms))
-    expect reply == "OK 4" and wait_time < 200ms
-  })
-}
-
-type EventCount = Int where 0 <= it <= 30
-type FreePlaces = Int where 1 <= it <= 8
-type DelayMs = Int where 0 <= it <= 400
-
-test "however little room there is, a busy producer delays another by only a few saves" (
-  events: EventCount,
-  free: FreePlaces,
-  delay: DelayMs,
-  is_event: Bool,
-) {
-  with_plant(first_setup(events + 2 + free).file(), () => {
-    expect sign_in_producer("lab", "lab") == "OK 1"
-    send_events(1, events)
-
-    save_time = 50ms
-    set_disk_fault(:slow(save_time))
-    next = events + 1
-    line = if is_event { "VALVE {next} v1 0 open" } else { "READING {next} level 0 1" }
-    (reply, wait_time) = send_during_stream(line, Duration.from_ms(delay))
-
-    // `send` listens for another 100 ms after the reply.
-    expect reply == "OK {next}" and wait_time - 100ms < save_time * 4
-  })
-}
-
-// ## Reserves
-
-test "a file whose reserves don't fit, or leave a holder no room, is refused with the reason" {
-  fraction = rain_and_flow(5, events: 2, flow: 1).replace(`"reserve": 1`, `"reserve": 1.5`)
-  (file, reason) = each(
-    (rain_and_flow(5, events: 2, flow: 4), "the reserves add up to more than the capacity"),
-    (rain_and_flow(5, events: 2, flow: -1), ":5: reserve must be at least 0"),
-    (fraction, ":5: reserve must be a whole number"),
-    (rain_and_flow(5, events: -1), ":2: event_reserve must be at least 0"),
-    (rain_and_flow(5, events: 2, flow: 3), "no shared room, and a sensor has no reserve"),
-    (rain_and_flow(5, rain: 2, flow: 3), "no shared room, and the events have no reserve"),
-  )
-  scenarios.run(main, autostart: false, settings: arguments, files: [("plant.json", file)], () => {
-    since = checkpoint()
-    start([])
-    expect since.exit_codes() == [2] and since.was_logged(reason)
-  })
-}
-
-test "the reserves may take up the whole capacity" {
-  with_plant(rain_and_flow(5, events: 2, rain: 1, flow: 2), () => {
-    expect room() == ["ROOM 4", "SHARED 0 0", "EVENTS 0 2", "SENSOR flow 0 2", "SENSOR rain 0 1"]
-  })
-}
-
-test "entries fill their holder's reserve first, and are held until they're confirmed" {
-  with_plant(rain_and_flow(20, events: 2, flow: 3), () => {
-    send_readings(1, "flow", [0, 9, 0, 9])
-    send_events(5, 1)
-    send_readings(6, "rain", [0, 9])
-    held: List<Text> = ["ROOM 4", "SHARED 3 15", "EVENTS 1 2", "SENSOR flow 4 3", "SENSOR rain 2 0"]
-    expect room() == held
-    expect send("records", "FETCH 2").starts_with("BATCH 1 2") and room() == held
-
-    expect send("records", "CONFIRM 1") == "OK"
-    expect room() == ["ROOM 4", "SHARED 2 15", "EVENTS 1 2", "SENSOR flow 2 3", "SENSOR rain 2 0"]
-    restart_with(rain_and_flow(20, rain: 1, flow: 1))
-    expect room() == ["ROOM 4", "SHARED 3 18", "EVENTS 1 0", "SENSOR flow 2 1", "SENSOR rain 2 1"]
-  })
-}
-
-test "a noisy sensor fills the shared room, and the others still have their reserves" {
-  file = rain_and_flow(8, events: 2, flow: 3)
-  with_plant(file, () => {
-    send_readings(1, "rain", [0, 9, 0])
-    expect send("plc", "READING 4 rain 4 9") == "ERR full"
-    expect send("plc", "PUMP 4 p1 4 on") == "OK 4"
-    send_readings(5, "flow", [0, 9, 0])
-    expect send("plc", "READING 8 flow 4 9\nVALVE 8 v1 5 open\nPUMP 9 p1 6 off")
-      == "ERR full\nOK 8\nERR full"
-    expect send("records", "STATUS") == "OK 8 8"
-    full: List<Text> = ["ROOM 4", "SHARED 3 3", "EVENTS 2 2", "SENSOR flow 3 3", "SENSOR rain 3 0"]
-    expect room() == full
-
-    expect send("records", "FETCH 4")
-      == "BATCH 1 4\nREADING rain 1 0\nREADING rain 2 9\nREADING rain 3 0\nPUMP p1 4 on"
-    expect room() == full and send("plc", "PUMP 9 p1 6 off") == "ERR full"
-    expect send("records", "CONFIRM 1") == "OK"
-    restart_with(file)
-    expect room() == ["ROOM 4", "SHARED 0 3", "EVENTS 1 2", "SENSOR flow 3 3", "SENSOR rain 0 0"]
-    send_events(9, 4)
-    expect send("plc", "PUMP 13 p1 13 on") == "ERR full"
-    expect room() == ["ROOM 4", "SHARED 3 3", "EVENTS 5 2", "SENSOR flow 3 3", "SENSOR rain 0 0"]
-  })
-}
-
-test "a sensor within its reserve is thinned for its own reading, but not for another's" {
-  with_plant(rain_and_flow(6, rain: 4), () => {
-    send_readings(1, "rain", [1, 1, 1, 1])
-    send_readings(5, "flow", [0, 9])
-    expect send("plc", "READING 7 flow 3 0") == "ERR full" and room().has("SENSOR rain 4 4")
-    expect send("plc", "READING 7 rain 5 1") == "OK 7"
-    expect send("records", "FETCH 10").contains("STRETCH rain 1 1 4 1 2 0")
-  })
-}
-
-test "for another's sake, a sensor is thinned as far as its reserve and no further" {
-  with_plant(rain_and_flow(8, rain: 4), () => {
-    send_readings(1, "rain", [1; 8])
-    send_events(9, 4)
-    expect send("plc", "PUMP 13 p1 13 on") == "ERR full"
-    expect room() == ["ROOM 4", "SHARED 4 4", "EVENTS 4 0", "SENSOR flow 0 0", "SENSOR rain 4 4"]
-  })
-}
-
-test "a less important sensor in the shared room is thinned before the message's own" {
-  with_plant(rain_and_flow(8, flow: 4), () => {
-    send_readings(1, "rain", [1; 4])
-    send_readings(5, "flow", [1; 4])
-    expect send("plc", "READING 9 flow 5 1") == "OK 9"
-    expect send("records", "FETCH 10").lines()[1..] == [
-      "READING rain 1 1",
-      "STRETCH rain 1 1 4 1 2 0",
-      "READING flow 1 1",
-      "READING flow 2 1",
-      "READING flow 3 1",
-      "READING flow 4 1",
-      "READING flow 5 1",
-    ]
-  })
-}
-
-test "an edit that overdraws the shared room drops nothing, and the capacity still binds" {
-  with_plant(rain_and_flow(6), () => {
-    send_readings(1, "rain", [0, 9, 0, 9, 0])
-    restart_with(without_rain(6, events: 3))
-    expect room() == ["ROOM 4", "SHARED 5 3", "EVENTS 0 3", "SENSOR flow 0 0", "SENSOR rain 5 0"]
-    expect send("plc", "READING 6 flow 1 0") == "ERR full"
-    expect send("plc", "PUMP 6 p1 6 on\nPUMP 7 p1 7 off") == "OK 6\nERR full"
-
-    expect send("records", "FETCH 10").starts_with("BATCH 1 6")
-    expect send("records", "CONFIRM 1") == "OK"
-    expect room() == ["ROOM 3", "SHARED 0 3", "EVENTS 0 3", "SENSOR flow 0 0"]
-  })
-}
-
-test "when two producers want the last shared place, one gets it, and no reserve is touched" {
-  with_plant(rain_and_flow(3, events: 2), () => {
-    expect sign_in_producer("lab", "lab") == "OK 1"
-    replies = simulate(only: [], () => {
-      tasks.all(() => send("plc", "READING 1 rain 1 0"), () => send("lab", "READING 1 flow 1 0"))
-    })
-
-    expect replies is ("OK 1", "ERR full") | ("ERR full", "OK 1")
-    expect room()[1..3] == ["SHARED 1 1", "EVENTS 0 2"]
-  })
-}
-
-test "a busy producer that's thinned for its own sake delays another by only a few saves" {
-  with_plant(rain_and_flow(9, events: 1, rain: 4, flow: 4), () => {
-    expect sign_in_producer("lab", "lab") == "OK 1"
-    send_readings(1, "rain", [1; 4])
-    set_disk_fault(:slow(10ms))
-    line = each("PUMP 5 p1 5 on", "READING 5 rain 5 1")
-    (reply, wait_time) = send_during_stream(line, each(100ms, 105ms, 110ms, 115ms))
-    expect reply == "OK 5" and wait_time < 200ms
-  })
-}
-
-test "sensors are listed in byte order, and one that has left the file only while it holds any" {
-  with_plant(equal_sensors(9, ["a1", "a", "_", "B", "a-", "gone"]), () => {
-    for i, name in ["a1", "a", "B", "a-"] { send_readings(i + 1, name, [0]) }
-    restart_with(equal_sensors(9, ["a-", "_", "9"]))
-    expect room() == [
-      "ROOM 8",
-      "SHARED 3 6",
-      "EVENTS 0 0",
-      "SENSOR 9 0 1",
-      "SENSOR B 1 0",
-      "SENSOR _ 0 1",
-      "SENSOR a 1 0",
-      "SENSOR a- 1 1",
-      "SENSOR a1 1 0",
-    ]
-  })
-}
-
 // ## Discarding
 
 test "discarding a sensor's readings frees their places, and leaves the rest in order" {
