@@ -241,4 +241,4 @@ The proofs are about the saved backlog, from a message that has been read off th
 - reading the plant's file, refusing reserves that don't fit, and forgetting a sensor that has left it
 - what `ROOM` shows, and that data from earlier versions is counted rightly
 
-src/traffic.tests draws traffic, and sets all that's delivered beside all that was sent. It has two producers, groups of messages, fractions, reserves and edits of the plant's file. src/delivery.tests runs it on the state, with fetches, confirmations and restarts between rounds of thinning or discarding, and src/main.tests runs it on the whole server, with clients at once and power losses. test/outage.py takes the built server through a long outage, test/memory.py fills its memory, and test/reserves.py gives it older data, a noisy sensor, and a million entries for 5,000 sensors. test/discard.py has it discard on older data, at full size, through a kill, and short of memory. test/connections.py has producers try to take every connection, and test/disk.py a small disk. That disk is pretended, and no test has filled a real one. test/reuse.py refills the memory that thinning and DISCARD free. The scripts in slow/ run those two at full size, and are run by hand.
+src/traffic.tests draws traffic, and sets all that's delivered beside all that was sent. It has two producers, groups of messages, fractions, reserves and edits of the plant's file. src/delivery.tests runs it on the state, with fetches, confirmations and restarts between rounds of thinning or discarding, and src/scenes/drawn_traffic.tests runs it on the whole server, with clients at once and power losses. test/outage.py takes the built server through a long outage, test/memory.py fills its memory, and test/reserves.py gives it older data, a noisy sensor, and a million entries for 5,000 sensors. test/discard.py has it discard on older data, at full size, through a kill, and short of memory. test/connections.py has producers try to take every connection, and test/disk.py a small disk. That disk is pretended, and no test has filled a real one. test/reuse.py refills the memory that thinning and DISCARD free. The scripts in slow/ run those two at full size, and are run by hand.
