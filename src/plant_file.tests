@@ -34,6 +34,10 @@ pub fn flow_and_level() -> Text {
   ])
 }
 
+pub fn only_flow(capacity: Int) -> Text {
+  plant_file(capacity, [SensorLine { name: "flow", importance: 1 }])
+}
+
 // Rain is thinned first. The last three arguments are reserves.
 pub fn rain_and_flow(capacity: Int, events: Int = 0, rain: Int = 0, flow: Int = 0) -> Text {
   sensors = [

@@ -3,7 +3,7 @@
 import random, socket, sys
 
 sys.dont_write_bytecode = True
-from harness import Client, Records, running, token
+from harness import Client, Records, policy, running, token
 
 PLANT = {"capacity": 1_000, "sensors": {}}
 
@@ -23,6 +23,14 @@ def one_producer_shuts_out_nobody():
         assert sign_in("rtu")[1]
         assert tries[0][0].ask("PUMP 1 p1 1 on") == "OK 1"
         assert records.fetch() == (1, ["PUMP p1 1 on"])
+
+
+def each_producer_gets_half_of_what_is_left():
+    plant = {"capacity": 6, "sensors": {"flow": policy(1)}}
+    with running(plant, memory_mb=32, producers=["plc", "rtu"]):
+        tries = [sign_in("plc") for _ in range(13)] + [sign_in("rtu") for _ in range(7)]
+        assert [got_in for _, got_in in tries] == [True] * 12 + [False] + [True] * 6 + [False]
+        Records()
 
 
 def many_producers_leave_room_for_the_records_system():
@@ -70,6 +78,7 @@ def nobody_is_shut_out(seed):
 
 
 one_producer_shuts_out_nobody()
+each_producer_gets_half_of_what_is_left()
 many_producers_leave_room_for_the_records_system()
 for seed in range(8):
     nobody_is_shut_out(seed)

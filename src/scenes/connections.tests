@@ -1,6 +1,7 @@
 // What a connection may say, and how it ends. test/connections.py tests how many there may be.
 import server/scenarios { checkpoint, send_sigterm, write_bytes }
-import ./server { send, sign_in_producer, with_server }
+import ../plant_file { only_flow }
+import ./server { send, sign_in_producer, with_plant, with_server }
 
 with scenarios
 
@@ -10,6 +11,14 @@ test "a bad line closes the connection, and the lines after it aren't run" {
     reply = write_bytes("plc", "PUMP 1 p1 1000 on\n{bad_line}\nPUMP 2 p1 2000 off\n", 1s)
     expect reply.bytes() == "OK 1\nERR bad\n"
     expect reply.is_closed()
+    expect sign_in_producer("again") == "OK 2"
+  })
+}
+
+test "a line may have 512 bytes before its line feed, and no more" {
+  with_plant(only_flow(6), () => {
+    expect send("plc", "PUMP 1 p1 1 on".pad_end(512)) == "OK 1"
+    expect send("plc", "PUMP 2 p1 2 off".pad_end(513)) == "ERR bad"
     expect sign_in_producer("again") == "OK 2"
   })
 }

@@ -1,7 +1,7 @@
 // What producers send, and how its numbers keep it in order.
 import tasks
 import server/scenarios { set_disk_fault, wait }
-import ../plant_file { rain_and_flow, without_rain }
+import ../plant_file { only_flow, rain_and_flow, without_rain }
 import ./server { fetch_ten, send, send_readings, sign_in_producer, with_plant, with_server }
 
 with scenarios
@@ -48,6 +48,24 @@ test "readings and events are delivered in the order of their arrival" {
       "PUMP p1 900 on",
       "READING level 1000 -0.000001",
       "READING flow 500 10",
+    ]
+  })
+}
+
+test "a value may be spelled in several ways, and is delivered in the plainest" {
+  with_plant(only_flow(6), () => {
+    for i, value in ["+1", ".5", "1e3", "007", "-0", "2.5000000"] {
+      expect send("plc", "READING {i + 1} flow {i + 1} {value}") == "OK {i + 1}"
+    }
+
+    expect fetch_ten() == [
+      "BATCH 1 6",
+      "READING flow 1 1",
+      "READING flow 2 0.5",
+      "READING flow 3 1000",
+      "READING flow 4 7",
+      "READING flow 5 0",
+      "READING flow 6 2.5",
     ]
   })
 }

@@ -1,7 +1,8 @@
 // A full backlog, which is thinned or refuses a message.
 import tasks
 import server/scenarios
-import ./server { send, send_events, sign_in_producer, with_server }
+import ../plant_file { only_flow }
+import ./server { fetch_ten, send, send_events, sign_in_producer, with_plant, with_server }
 
 with scenarios
 
@@ -45,6 +46,35 @@ test "a full backlog is thinned, and the stretch states its error" {
       "READING flow 4000 20",
       "READING flow 5000 20",
       "PUMP p1 5500 on",
+    ]
+  })
+}
+
+test "a run of readings doesn't go when no single one can" {
+  with_plant(only_flow(4), () => {
+    for i, value in ["0", "0.4", "-0.4", "0"] {
+      expect send("plc", "READING {i + 1} flow {i + 1} {value}") == "OK {i + 1}"
+    }
+
+    expect send("plc", "READING 5 flow 5 0") == "ERR full"
+  })
+}
+
+test "a clock that goes back starts a new curve, which is thinned by itself" {
+  with_plant(only_flow(6), () => {
+    readings = ["1000 0", "2000 50", "3000 0", "0 0", "4000 0", "5000 0", "6000 0"]
+    for i, reading in readings {
+      expect send("plc", "READING {i + 1} flow {reading}") == "OK {i + 1}"
+    }
+
+    expect fetch_ten() == [
+      "BATCH 1 6",
+      "READING flow 1000 0",
+      "READING flow 2000 50",
+      "READING flow 3000 0",
+      "READING flow 0 0",
+      "STRETCH flow 0 0 5000 0 1 0",
+      "READING flow 6000 0",
     ]
   })
 }

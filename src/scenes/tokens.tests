@@ -1,9 +1,10 @@
 // The lists of tokens, and whose message numbers each token uses.
 import server/scenarios { checkpoint, send_sigterm, start }
+import ../plant_file { only_flow }
 import ../traffic { Source }
 import ./server {
   count_disk_changes, restart_with_producers, send, send_events, sign_in_producer, sign_in_records,
-  with_server,
+  with_plant, with_server,
 }
 
 with scenarios
@@ -79,5 +80,26 @@ test "records tokens may share a name" {
     send_sigterm()
     start(["RECORDS_TOKENS=records:A,records:B"])
     expect send("a", "RECORDS A") == "OK" and send("b", "RECORDS B") == "OK"
+  })
+}
+
+test "all records tokens share one backlog, so what one confirms, another never gets" {
+  with_plant(only_flow(6), () => {
+    start(["RECORDS_TOKENS=main:A,trial:B"])
+    expect sign_in_producer("again") == "OK 1" and send("again", "PUMP 1 p1 1 on") == "OK 1"
+    expect send("a", "RECORDS A") == "OK" and send("b", "RECORDS B") == "OK"
+    for connection in ["a", "b"] {
+      expect send(connection, "FETCH 10") == "BATCH 1 1\nPUMP p1 1 on"
+    }
+
+    expect send("b", "CONFIRM 1") == "OK" and send("a", "FETCH 10") == "EMPTY"
+  })
+}
+
+test "a token may be in both lists, and each connection has just the job that it signed in for" {
+  with_plant(only_flow(6), () => {
+    start(["PRODUCER_TOKENS=plc:A", "RECORDS_TOKENS=records:A"])
+    expect send("first", "PRODUCER A") == "OK 1" and send("second", "RECORDS A") == "OK"
+    expect send("second", "STATUS") == "OK 0 6" and send("first", "STATUS") == "ERR bad"
   })
 }
