@@ -55,10 +55,6 @@ spec fn State.is_in_range(self) -> Bool {
 
 pub proof fn new_state_is_valid() { claim State {}.is_valid() }
 
-fn State.is_handed_out(self, position: Position) -> Bool {
-  @batch_end is some(end) and position <= end
-}
-
 fn keeps_batch(before: State, after: State) -> Bool {
   end = before.batch_end else return after.confirmed_batches == before.confirmed_batches
 

@@ -1,4 +1,4 @@
-// The lemmas behind state.stet's claims.
+// The lemmas behind batches.stet's claims.
 part of state
 
 // Positions that are in order, and are just those that were handed out, are the batch's own.
@@ -38,19 +38,4 @@ proof fn confirming_keeps_validity(before: State, after: State) {
   prove every name: Name { after.has_unbroken_curve(name) }
   prove every name: Name { after.knows_newest(name) }
   prove every name: Name { after.starts_afresh(name) }
-}
-
-// The newest answer's moment is `before`, and each earlier answer keeps the moment that it had.
-proof fn still_suited(before: State, after: State, holder: Holder, fits: Fits, answer: Answer) {
-  require before.is_valid(), only_appends(before, after), before.suits_room(holder, fits, answer)
-  claim after.suited_room(before.last_position, holder, fits, answer)
-  claim every last: Int {
-    every other: Holder {
-      every earlier: Answer {
-        if before.suited_room(last, other, fits, earlier) {
-          after.suited_room(last, other, fits, earlier)
-        }
-      }
-    }
-  }
 }
