@@ -45,7 +45,7 @@ pub fn State.discard_more(edit self, name: Name, max_count: RoundSize) -> Size {
   claim if result == 0 { identical(self, old self) }
 
   cut = @cuts.get(name) else return 0
-  positions = @last_readings(name, cut, max_count)
+  positions = @positions_to_discard(name, cut, max_count)
   if positions.is_empty() { return 0 }
 
   vacancies = @vacancies(:sensor(name))
@@ -62,7 +62,12 @@ pub fn State.discard_more(edit self, name: Name, max_count: RoundSize) -> Size {
 
 // The positions of a sensor's last readings up to `end` that aren't in the open batch, newest
 // first.
-fn State.last_readings(self, name: Name, end: Position, max_count: RoundSize) -> List<Position> {
+fn State.positions_to_discard(
+  self,
+  name: Name,
+  end: Position,
+  max_count: RoundSize,
+) -> List<Position> {
   claim every position in result {
     (@batch_end else 0) < position <= end and @stretch_at(name, position) is not none
   }

@@ -5,18 +5,6 @@ part of state
 // A reading as it was accepted, and an error in millionths that it has to stay within.
 pub spec data Original { position: Position, sensor: Name, reading: Reading, limit: Int }
 
-spec fn State.stretch_at(self, name: Name, position: Position) -> Stretch? {
-  :reading(sensor, stretch) = try @backlog.row(position) else return none
-  if sensor == name { stretch } else { none }
-}
-
-// The sensor has no entry from `first` up to, but not including, `end`.
-spec fn State.has_none_in(self, name: Name, first: Int, end: Int) -> Bool {
-  every position: Position {
-    if first <= position < end { @stretch_at(name, position) is none }
-  }
-}
-
 // The entry at this position is the sensor's first since the original. It's the original itself, or
 // it says that readings were removed, so that it's delivered with its error. That error is true of
 // the original, and within the limit.

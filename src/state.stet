@@ -4,7 +4,9 @@ part configuring
 part discarding
 part messages
 part originals
+part readings
 part room
+part rounds
 part safeguards
 part spare
 part thinning
@@ -110,29 +112,5 @@ pub fn State.turnover(self) -> Int { @last_position + @removed() }
 
 pub type Memory = enough | short
 
-// While memory is short, only a small round of thinning or discarding is sure to fit.
-pub fn round_size(memory: Memory) -> RoundSize {
-  if memory is :short { window_size } else { readings_per_round }
-}
-
 // How many entries the memory holds while it's short, or none while there's enough.
 pub type Fits = Capacity?
-
-fn State.readings_from(
-  self,
-  name: Name,
-  first: Position,
-) -> store.Iter<Position, Entry, store.InMemory, store.ByIndex<Position>> {
-  claim not result.has_started and result.rows_allowed() >= readings_per_round
-  claim result.plan.is_exact and not result.plan.is_reversed and not result.plan.is_limited
-  claim every position: Position {
-    result.plan.rows.get(position)
-      == if position >= first and @stretch_at(name, position) is not none {
-        @backlog.row(position)
-      } else {
-        none
-      }
-  }
-
-  @backlog.all_with_key(it => it.sensor, name).from(first)
-}

@@ -1,17 +1,6 @@
 // Makes room in a full backlog, by removing readings that a straight line describes well enough.
 part of state
 
-// A sensor is thinned this many readings at a time. Joining takes time in the square of it.
-const window_size = 256
-
-// A round looks at about this many readings at most, since other changes wait for it.
-const readings_per_round = 4_000
-
-// Tests pass less, to get many windows and rounds from a small backlog.
-pub data Effort { window: WindowSize = window_size, round: RoundSize = readings_per_round }
-pub type WindowSize = Size where 2 <= it <= window_size
-pub type RoundSize = Size where 1 <= it <= readings_per_round
-
 // Does one round of thinning. Once a holder has no room, rounds go on until `has_freed_enough` for
 // it, and all messages wait for that. So this round may be for an earlier message's holder.
 pub fn State.make_room(edit self, holder: Holder, fits: Fits = none, effort: Effort = Effort {}) {
@@ -236,32 +225,6 @@ fn State.replace_run(edit self, name: Name, positions: [Position], stretch: Stre
   proof held_follows_row(shortened, self, positions[last])
 }
 
-// The caller has to bring the sensor's counts up to date.
-fn State.remove_readings(edit self, name: Name, positions: [Position]) {
-  spec are_own = every j in 0..positions.size {
-    (old self).stretch_at(name, positions[j]) is not none
-      and every i in 0..j { positions[i] != positions[j] }
-  }
-
-  claim identical(self, State { ..old self, backlog: @backlog })
-  claim if are_own { has_lost(old self, self, name, positions.size) }
-  claim every other: Position {
-    @backlog.row(other) == if positions.has(other) { none } else { (old @backlog).row(other) }
-  }
-
-  for done, position in positions {
-    invariant if are_own { has_lost(old self, self, name, done) }
-    invariant every other: Position {
-      @backlog.row(other)
-        == if positions[..done].has(other) { none } else { (old @backlog).row(other) }
-    }
-
-    spec earlier = self
-    @backlog.remove(position)
-    proof held_follows_row(earlier, self, position)
-  }
-}
-
 // Returns the positions and stretches of a sensor's last settled reading and those after it.
 fn State.window(
   self,
@@ -274,14 +237,6 @@ fn State.window(
 
   first = max(@last_reading(name, settled_through) else 0, (@batch_end else 0) + 1)
   @first_readings(name, first, max_size)
-}
-
-// The position of a sensor's last reading that isn't after `end`.
-fn State.last_reading(self, name: Name, end: Position) -> Position? {
-  claim if result is some(last) { last <= end and @stretch_at(name, last) is not none }
-  claim @has_none_in(name, (result else -1) + 1, end + 1)
-
-  @readings_from(name, 0).through(end).reversed().limit(1).keys().first()
 }
 
 // Returns the positions and stretches of a sensor's readings from `first` on, up to a full window.
