@@ -67,30 +67,32 @@ pub proof fn starts_accounted_for(state: State, original: Original) {
   claim state.accounts_for(original)
 }
 
-// ## Counts
+// ## Tallies
+// A stretch stands for the reading that ends it, and for those that it says were removed.
 
 // How many of a sensor's originals its entries before `end` say that they stand for.
-spec fn State.total_before(self, name: Name, end: Int) -> Int {
+spec fn State.originals_before(self, name: Name, end: Int) -> Int {
   decreases max(end, 0)
 
   if end <= 0 { return 0 }
-  @total_before(name, end - 1) + @count_at(name, end - 1)
+  @originals_before(name, end - 1) + @originals_at(name, end - 1)
 }
 
-spec fn State.count_at(self, name: Name, position: Int) -> Int {
+spec fn State.originals_at(self, name: Name, position: Int) -> Int {
   at = Position.of(position) else return 0
   stretch = @stretch_at(name, at) else return 0
   stretch.removed + 1
 }
 
 // Each stretch that's left ends at the reading that it did, and that reading is as far along its
-// sensor's count as it was. So a stretch counts exactly the readings that it replaces.
-spec fn keeps_totals(before: State, after: State) -> Bool {
+// sensor's tally as it was. So a stretch counts exactly the readings that it replaces.
+spec fn tallies_originals(before: State, after: State) -> Bool {
   every name: Name {
     every position: Position {
       if after.stretch_at(name, position) is some(stretch) {
         before.stretch_at(name, position)?.end == stretch.end
-          and after.total_before(name, position + 1) == before.total_before(name, position + 1)
+          and after.originals_before(name, position + 1)
+            == before.originals_before(name, position + 1)
       }
     }
   }

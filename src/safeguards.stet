@@ -21,7 +21,10 @@ pub State is saved_state.Stored {
       "thinning stays within the stated and allowed errors",
       keeps_curves(before, after),
     )
-    tx.guard_rule("a stretch counts the readings that it replaces", keeps_counts(before, after))
+    tx.guard_rule(
+      "a stretch counts the readings that it replaces",
+      tallies_removed_readings(before, after),
+    )
 
     // These are proved of every change, and never run. Only the tests that break a rule on purpose
     // skip them.
@@ -124,19 +127,19 @@ fn keeps_curves(before: State, after: State) -> Bool {
       if last < position { return true }
     }
 
-    after.stands_in_for(position, name, part)
+    after.next_stretch_covers(position, name, part)
   })
 }
 
 // Whether the sensor's next stretch covers all that this one did, within the allowed error.
-fn State.stands_in_for(self, position: Position, name: Name, part: Stretch) -> Bool {
+fn State.next_stretch_covers(self, position: Position, name: Name, part: Stretch) -> Bool {
   sensor = @sensors.get(name) else return false
   [:reading(_, whole)] = @readings_from(name, position).limit(1).values() else return false
   whole.encloses(part) and whole.error <= sensor.policy.allowed_error
 }
 
 // A stretch that counts no removed readings is delivered as a plain reading, with no error stated.
-fn keeps_counts(before: State, after: State) -> Bool {
+fn tallies_removed_readings(before: State, after: State) -> Bool {
   after.backlog.all_changes(before.backlog, (position, was, now) => match (was, now) {
     (none, some(:reading(_, added))) => added.removed == 0 and added.error == 0
     (some(:reading(name, last)), some(:reading(new_name, whole))) => {

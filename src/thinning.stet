@@ -8,7 +8,7 @@ pub fn State.make_room(edit self, holder: Holder, fits: Fits = none, effort: Eff
 
   claim only_thins(old self, self)
   claim keeps_originals(old self, self)
-  claim keeps_totals(old self, self)
+  claim tallies_originals(old self, self)
   claim if (old self).is_valid() { @is_valid() }
   claim if (old self).has_room(holder, fits) and not old @is_thinning { identical(self, old self) }
   claim @needs_thinning(holder, fits) == @is_thinning
@@ -129,7 +129,7 @@ fn State.thin_window(edit self, name: Name, max_size: WindowSize, max_removed: I
   require max_removed >= 1
   claim only_thins(old self, self)
   claim keeps_originals(old self, self)
-  claim keeps_totals(old self, self)
+  claim tallies_originals(old self, self)
   claim if (old self).is_valid() { @is_valid() and @committed() <= (old self).committed() }
   claim 0 <= (old self).waiting() - @waiting() <= max_removed
   claim has_lost(old self, self, name, (old self).waiting() - @waiting())
@@ -145,7 +145,7 @@ fn State.thin_window(edit self, name: Name, max_size: WindowSize, max_removed: I
   var untouched = parts.size, at = 0, may_remove = max_removed
   while at < parts.size and may_remove > 0 {
     invariant only_thins(old self, self)
-    invariant keeps_totals(old self, self)
+    invariant tallies_originals(old self, self)
     invariant keeps_originals(old self, self)
     invariant has_lost(old self, self, name, max_removed - may_remove)
     invariant untouched < parts.size or may_remove == max_removed

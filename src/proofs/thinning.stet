@@ -96,11 +96,11 @@ proof fn join_keeps_promises(
     has_same_batch(before, after)
   require before.sensors.row(name) is some(sensor) and whole.error <= sensor.policy.allowed_error
 
-  claim keeps_originals(before, after) and keeps_totals(before, after)
+  claim keeps_originals(before, after) and tallies_originals(before, after)
   claim after.has_run(name, positions[count..], parts[count..])
 
   join_keeps_originals(before, after, name, positions[..count], parts[..count], whole)
-  join_keeps_totals(before, after, name, positions[..count], parts[..count], whole)
+  join_tallies_originals(before, after, name, positions[..count], parts[..count], whole)
 }
 
 proof fn join_keeps_originals(
@@ -157,9 +157,9 @@ proof fn join_keeps_original(
   }
 }
 
-// ## Counts
+// ## Tallies
 
-proof fn same_counts(before: State, after: State, name: Name, first: Int, end: Int) {
+proof fn same_tally(before: State, after: State, name: Name, first: Int, end: Int) {
   require 0 <= first <= end
   require every position: Position {
     if first <= position < end {
@@ -167,36 +167,36 @@ proof fn same_counts(before: State, after: State, name: Name, first: Int, end: I
     }
   }
 
-  claim after.total_before(name, end) - after.total_before(name, first)
-    == before.total_before(name, end) - before.total_before(name, first)
+  claim after.originals_before(name, end) - after.originals_before(name, first)
+    == before.originals_before(name, end) - before.originals_before(name, first)
   decreases end - first
 
-  if end > first { same_counts(before, after, name, first, end - 1) }
+  if end > first { same_tally(before, after, name, first, end - 1) }
 }
 
-proof fn gap_counts_nothing(state: State, name: Name, first: Int, end: Int) {
+proof fn gap_has_no_originals(state: State, name: Name, first: Int, end: Int) {
   require 0 <= first <= end, state.has_none_in(name, first, end)
-  claim state.total_before(name, end) == state.total_before(name, first)
+  claim state.originals_before(name, end) == state.originals_before(name, first)
   decreases end - first
 
-  if end > first { gap_counts_nothing(state, name, first, end - 1) }
+  if end > first { gap_has_no_originals(state, name, first, end - 1) }
 }
 
-proof fn run_total(state: State, name: Name, positions: [Position], parts: [Stretch]) {
+proof fn originals_in_run(state: State, name: Name, positions: [Position], parts: [Stretch]) {
   require state.has_run(name, positions, parts), positions.size >= 1
-  claim state.total_before(name, positions[positions.size - 1] + 1)
-      - state.total_before(name, positions[0])
+  claim state.originals_before(name, positions[positions.size - 1] + 1)
+      - state.originals_before(name, positions[0])
     == parts.sum(part => part.removed) + parts.size
 
   last = positions.size - 1
   if last > 0 {
-    run_total(state, name, positions[..last], parts[..last])
-    gap_counts_nothing(state, name, positions[last - 1] + 1, positions[last])
+    originals_in_run(state, name, positions[..last], parts[..last])
+    gap_has_no_originals(state, name, positions[last - 1] + 1, positions[last])
   }
 }
 
-// The total is the same before the run and after it, and only the run's last entry is left.
-proof fn join_keeps_totals(
+// The tally is the same before the run and after it, and only the run's last entry is left.
+proof fn join_tallies_originals(
   before: State,
   after: State,
   name: Name,
@@ -206,23 +206,24 @@ proof fn join_keeps_totals(
 ) {
   require before.has_run(name, positions, parts), curve.stands_in_for(whole, parts)
   require has_replaced(before, after, name, positions, whole)
-  claim keeps_totals(before, after)
+  claim tallies_originals(before, after)
 
   (first, last) = (positions[0], positions[positions.size - 1])
-  same_counts(before, after, name, 0, first)
-  gap_counts_nothing(after, name, first, last)
-  run_total(before, name, positions, parts)
+  same_tally(before, after, name, 0, first)
+  gap_has_no_originals(after, name, first, last)
+  originals_in_run(before, name, positions, parts)
   prove every sensor: Name {
     every position: Position {
       if after.stretch_at(sensor, position) is not none {
-        after.total_before(sensor, position + 1) == before.total_before(sensor, position + 1)
+        after.originals_before(sensor, position + 1)
+          == before.originals_before(sensor, position + 1)
       }
     }
   } by {
     if sensor != name or position < first {
-      same_counts(before, after, sensor, 0, position + 1)
+      same_tally(before, after, sensor, 0, position + 1)
     } else if position >= last {
-      same_counts(before, after, name, last + 1, position + 1)
+      same_tally(before, after, name, last + 1, position + 1)
     }
   }
 }
@@ -357,7 +358,7 @@ proof fn marks_stay_true(
     after.last_position == before.last_position
   require before.has_run(name, positions, parts), 0 <= untouched <= positions.size
   require untouched == positions.size or untouched + 2 <= positions.size
-  require keeps_totals(before, after)
+  require tallies_originals(before, after)
   require is_untouched_before(before, after, name, positions, untouched)
   require before.sensors.row(name) is some(was)
     and after.sensors.row(name) is some(now)
