@@ -34,21 +34,22 @@ spec fn State.is_answer(
 }
 
 // The backlog is below its capacity, and the holder is under its reserve or can use the shared
-// room.
-spec fn State.has_place(self, holder: Holder, fits: Fits) -> Bool {
+// room. While memory is short, the backlog is also empty, or smaller than when the turn began.
+spec fn State.has_place(self, holder: Holder, turn: Turn) -> Bool {
   in_reserves = min(@held(:events), @event_reserve) + @sensor_reserves - @sensor_vacancies
   shared = @capacity - @event_reserve - @sensor_reserves
-  @waiting() < min(@capacity, fits else @capacity)
+  @waiting() < @capacity
+    and (turn.memory is :enough or @waiting() < max(turn.waiting_at_start, 1))
     and (@held(holder) < @reserve(holder) or @waiting() - in_reserves < shared)
 }
 
 spec fn State.has_filled_reserve(self, holder: Holder) -> Bool { @held(holder) >= @reserve(holder) }
 
 // A message is accepted only if it has room, and refused only if it has none and none can be made.
-spec fn State.suits_room(self, holder: Holder, fits: Fits, answer: Answer) -> Bool {
+spec fn State.suits_room(self, holder: Holder, turn: Turn, answer: Answer) -> Bool {
   match answer {
-    :accepted(_) => @has_place(holder, fits)
-    :full => not @has_place(holder, fits) and @has_nothing_to_spare(holder, fits)
+    :accepted(_) => @has_place(holder, turn)
+    :full => not @has_place(holder, turn) and @has_nothing_to_spare(holder, turn.memory)
     :expected(_) | :unknown_sensor => true
   }
 }
@@ -58,14 +59,14 @@ spec fn State.suited_room(
   self,
   last_position: Int,
   holder: Holder,
-  fits: Fits,
+  turn: Turn,
   answer: Answer,
 ) -> Bool {
   any moment: State {
     moment.is_valid()
       and moment.last_position == last_position
       and only_appends(moment, self)
-      and moment.suits_room(holder, fits, answer)
+      and moment.suits_room(holder, turn, answer)
   }
 }
 
@@ -131,7 +132,7 @@ pub fn State.take_turn(
       @suited_room(
         old @last_position + count_accepted(result[..i]),
         holder_of(messages[i].content),
-        if memory is :short { max((old self).waiting(), 1) } else { none },
+        Turn { memory, waiting_at_start: (old self).waiting() },
         answer,
       )
     }
@@ -152,12 +153,11 @@ pub fn State.take_turn(
     keeps_reserves(old self, self, (old self).served(holder_of(first.content)))
   }
 
-  // While memory is short, the backlog can't grow.
-  fits: Fits = if memory is :short { max(@waiting(), 1) } else { none }
-  answers = @offer_all(producer, messages, fits)
+  turn = Turn { memory, waiting_at_start: @waiting() }
+  answers = @offer_all(producer, messages, turn)
   if not answers.is_empty() or messages.is_empty() { return answers }
-  @make_room(holder_of(messages[0].content), fits, Effort { round: round_size(memory) })
-  @offer_all(producer, messages, fits)
+  @make_room(holder_of(messages[0].content), turn, Effort { round: round_size(memory) })
+  @offer_all(producer, messages, turn)
 }
 
 // Answers the messages in order, as far as the first that has to wait for `make_room`.
@@ -165,13 +165,13 @@ pub fn State.offer_all(
   edit self,
   producer: Str,
   messages: [Message],
-  fits: Fits = none,
+  turn: Turn = Turn {},
 ) -> List<Answer> {
   claim only_appends(old self, self)
   claim if (old self).is_valid() { @is_valid() }
   claim result.size <= messages.size
   claim result.size == messages.size
-    or @needs_thinning(holder_of(messages[result.size].content), fits)
+    or @needs_thinning(holder_of(messages[result.size].content), turn)
   claim if result.is_empty() { identical(self, old self) }
 
   // Each answer is the one for its own message.
@@ -191,14 +191,14 @@ pub fn State.offer_all(
   claim if (old self).is_valid() {
     every i, answer in result {
       last = old @last_position + count_accepted(result[..i])
-      @suited_room(last, holder_of(messages[i].content), fits, answer)
+      @suited_room(last, holder_of(messages[i].content), turn, answer)
     }
   }
 
   // A holder that's under its reserve isn't refused, and no message overdraws the shared room.
   spec is_sound = (old self).is_valid() and not (old self).is_overdrawn()
   claim if is_sound { not @is_overdrawn() }
-  claim if is_sound and fits is none {
+  claim if is_sound and turn.memory is :enough {
     every i, answer in result {
       if answer is :full { @has_filled_reserve(holder_of(messages[i].content)) }
     }
@@ -212,7 +212,7 @@ pub fn State.offer_all(
     invariant if (old self).is_valid() { @is_valid() }
     invariant has_accepted(old self, self, producer, count_accepted(answers))
     invariant if is_sound { not @is_overdrawn() }
-    invariant if is_sound and fits is none {
+    invariant if is_sound and turn.memory is :enough {
       every i, answer in answers {
         if answer is :full { @has_filled_reserve(holder_of(messages[i].content)) }
       }
@@ -221,14 +221,14 @@ pub fn State.offer_all(
     invariant if (old self).is_valid() {
       every i, answer in answers {
         last = old @last_position + count_accepted(answers[..i])
-        @suited_room(last, holder_of(messages[i].content), fits, answer)
+        @suited_room(last, holder_of(messages[i].content), turn, answer)
       }
     }
 
     spec earlier = self
-    answer = @offer(producer, message, fits) else break
+    answer = @offer(producer, message, turn) else break
     proof if earlier.is_valid() {
-      still_suited(earlier, self, holder_of(message.content), fits, answer)
+      still_suited(earlier, self, holder_of(message.content), turn, answer)
     }
 
     answers.push(answer)
@@ -238,19 +238,19 @@ pub fn State.offer_all(
 }
 
 // Returns none if the message has to wait for `make_room`.
-pub fn State.offer(edit self, producer: Str, message: Message, fits: Fits = none) -> Answer? {
+pub fn State.offer(edit self, producer: Str, message: Message, turn: Turn = Turn {}) -> Answer? {
   claim only_appends(old self, self)
   claim if (old self).is_valid() { @is_valid() }
-  claim result is not none or @needs_thinning(holder_of(message.content), fits)
+  claim result is not none or @needs_thinning(holder_of(message.content), turn)
   claim if result is some(answer) { (old self).is_answer(producer, 0, message, answer) }
   claim if (old self).is_valid() and result is some(answer) {
-    (old self).suits_room(holder_of(message.content), fits, answer)
+    (old self).suits_room(holder_of(message.content), turn, answer)
   }
 
   // A holder that's under its reserve isn't refused, and no message overdraws the shared room.
   spec is_sound = (old self).is_valid() and not (old self).is_overdrawn()
   claim if is_sound { not @is_overdrawn() }
-  claim if is_sound and fits is none and result is some(:full) {
+  claim if is_sound and turn.memory is :enough and result is some(:full) {
     @has_filled_reserve(holder_of(message.content))
   }
 
@@ -266,9 +266,9 @@ pub fn State.offer(edit self, producer: Str, message: Message, fits: Fits = none
   if message.number != next { return :expected(next) }
   if message.content is :reading(name, _) and not @sensors.has(name) { return :unknown_sensor }
   holder = holder_of(message.content)
-  if @needs_thinning(holder, fits) { return none }
+  if @needs_thinning(holder, turn) { return none }
   proof if @has_true_counts() and holder is :sensor(own) { total_includes(self, own) }
-  if not @has_room(holder, fits) { return :full }
+  if not @has_room(holder, turn) { return :full }
 
   match message.content {
     :event(event) => @append_event(event)

@@ -11,6 +11,14 @@ pub fn holder_of(content: Content) -> Holder {
   }
 }
 
+pub type Memory = enough | short
+
+// How things stood as a producer's turn began. While memory is short, that limits the room too.
+pub data Turn { memory: Memory = :enough, waiting_at_start: Size = 0 }
+
+// While memory is short, the backlog can't grow. But an empty one takes a message.
+fn Turn.max_waiting_if_short(self) -> Capacity { max(@waiting_at_start, 1) }
+
 // All of the holder's waiting entries, including those in the open batch.
 spec fn State.held(self, holder: Holder) -> Int { held_in(@backlog.contents(), holder) }
 
@@ -81,10 +89,11 @@ fn State.room_for(self, holder: Holder) -> Int {
   min(@capacity - @waiting(), @vacancies(holder) + max(@shared_free(), 0))
 }
 
-fn State.has_room(self, holder: Holder, fits: Fits) -> Bool {
-  claim if @has_true_counts() { result == @has_place(holder, fits) }
+fn State.has_room(self, holder: Holder, turn: Turn) -> Bool {
+  claim if @has_true_counts() { result == @has_place(holder, turn) }
 
-  @waiting() < min(@capacity, fits else @capacity)
+  @waiting() < @capacity
+    and (turn.memory is :enough or @waiting() < turn.max_waiting_if_short())
     and (@shared_free() > 0 or @vacancies(holder) > 0)
 }
 

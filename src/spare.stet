@@ -33,15 +33,15 @@ spec fn State.has_spare(self, name: Name) -> Bool {
 
 // The sensor has a reading to spare, and may be thinned for the holder's message: it's the holder
 // itself, or it holds more than its reserve, or memory is short.
-spec fn State.can_give(self, name: Name, holder: Holder, fits: Fits) -> Bool {
+spec fn State.can_give(self, name: Name, holder: Holder, memory: Memory) -> Bool {
   @has_spare(name)
     and (holder == :sensor(name)
       or @held(:sensor(name)) > @reserve(:sensor(name))
-      or fits is not none)
+      or memory is :short)
 }
 
-spec fn State.has_nothing_to_spare(self, holder: Holder, fits: Fits) -> Bool {
-  every name: Name { not @can_give(name, holder, fits) }
+spec fn State.has_nothing_to_spare(self, holder: Holder, memory: Memory) -> Bool {
+  every name: Name { not @can_give(name, holder, memory) }
 }
 
 // No sensor but the holder has been thinned to below its reserve, or at all if it was below.
@@ -114,10 +114,10 @@ spec fn State.is_less_important(self, name: Name, other: Name) -> Bool {
 }
 
 // By its marks, the sensor may have a reading to give for the holder's message.
-spec fn State.is_candidate(self, name: Name, holder: Holder, fits: Fits) -> Bool {
+spec fn State.is_candidate(self, name: Name, holder: Holder, memory: Memory) -> Bool {
   @sensors.row(name) is some(sensor)
     and not sensor.is_settled
-    and (not sensor.is_protected or holder == :sensor(name) or fits is not none)
+    and (not sensor.is_protected or holder == :sensor(name) or memory is :short)
 }
 
 spec fn has_same_curve(before: State, after: State, name: Name) -> Bool {

@@ -109,8 +109,3 @@ pub fn State.removed(self) -> Int { @last_position - @waiting() }
 
 // How many have come, plus how many have gone.
 pub fn State.turnover(self) -> Int { @last_position + @removed() }
-
-pub type Memory = enough | short
-
-// How many entries the memory holds while it's short, or none while there's enough.
-pub type Fits = Capacity?

@@ -3,28 +3,35 @@ part of state
 
 // Does one round of thinning. Once a holder has no room, rounds go on until `has_freed_enough` for
 // it, and all messages wait for that. So this round may be for an earlier message's holder.
-pub fn State.make_room(edit self, holder: Holder, fits: Fits = none, effort: Effort = Effort {}) {
+pub fn State.make_room(
+  edit self,
+  holder: Holder,
+  turn: Turn = Turn {},
+  effort: Effort = Effort {},
+) {
   spec served = (old self).served(holder)
 
   claim only_thins(old self, self)
   claim keeps_originals(old self, self)
   claim tallies_originals(old self, self)
   claim if (old self).is_valid() { @is_valid() }
-  claim if (old self).has_room(holder, fits) and not old @is_thinning { identical(self, old self) }
-  claim @needs_thinning(holder, fits) == @is_thinning
+  claim if (old self).has_room(holder, turn) and not old @is_thinning { identical(self, old self) }
+  claim @needs_thinning(holder, turn) == @is_thinning
   claim if (old self).is_valid() { @committed() <= (old self).committed() }
-  claim if (old self).is_valid() and fits is none { keeps_reserves(old self, self, served) }
+  claim if (old self).is_valid() and turn.memory is :enough {
+    keeps_reserves(old self, self, served)
+  }
 
   // Any further rounds are for the same holder, or for this one because it has no room.
   claim if @is_thinning {
-    @thinning_for == served or (@thinning_for == holder and not @has_room(holder, fits))
+    @thinning_for == served or (@thinning_for == holder and not @has_room(holder, turn))
   }
 
   // A sensor is thinned only when the less important ones have nothing left to give.
   claim if (old self).is_valid() {
     every name: Name {
       every lesser: Name {
-        if @is_less_important(lesser, name) and @can_give(lesser, served, fits) {
+        if @is_less_important(lesser, name) and @can_give(lesser, served, turn.memory) {
           has_same_curve(old self, self, name)
         }
       }
@@ -32,45 +39,50 @@ pub fn State.make_room(edit self, holder: Holder, fits: Fits = none, effort: Eff
   }
 
   if not @is_thinning {
-    if @has_room(holder, fits) { return }
+    if @has_room(holder, turn) { return }
     @thinning_for = holder
   }
 
   var examined = 0
-  while not @has_freed_enough(@thinning_for, fits) and examined < effort.round {
+  while not @has_freed_enough(@thinning_for, turn) and examined < effort.round {
     invariant @thinning_for == served
     invariant has_same_plant(old self, self)
     invariant if (old self).is_valid() { @is_valid() and @committed() <= (old self).committed() }
 
-    invariant if (old self).is_valid() and fits is none { keeps_reserves(old self, self, served) }
+    invariant if (old self).is_valid() and turn.memory is :enough {
+      keeps_reserves(old self, self, served)
+    }
+
     invariant every thinned: Name {
       every lesser: Name {
         if (old self).is_valid()
             and @is_less_important(lesser, thinned)
-            and @is_candidate(lesser, served, fits) {
+            and @is_candidate(lesser, served, turn.memory) {
           has_same_curve(old self, self, thinned)
         }
       }
     }
 
-    name = @next_to_thin(@thinning_for, fits) else break
+    name = @next_to_thin(@thinning_for, turn.memory) else break
     spec earlier = self
     examined += 1
-    max_removed = @max_to_remove(name, @thinning_for, fits)
+    max_removed = @max_to_remove(name, @thinning_for, turn.memory)
     if max_removed > 0 {
       examined += @thin_window(name, effort.window, max_removed)
     } else {
       @recount_sensor(name)  // A confirmation has left it within its reserve.
     }
 
-    prove if (old self).is_valid() and fits is none { keeps_reserves(earlier, self, served) }
+    prove if (old self).is_valid() and turn.memory is :enough {
+      keeps_reserves(earlier, self, served)
+    }
   }
 
-  @is_thinning =
-    not @has_freed_enough(@thinning_for, fits) and @next_to_thin(@thinning_for, fits) is not none
+  @is_thinning = not @has_freed_enough(@thinning_for, turn)
+    and @next_to_thin(@thinning_for, turn.memory) is not none
 
   // What was freed for another holder may be of no use to this one.
-  if not @is_thinning and @needs_thinning(holder, fits) {
+  if not @is_thinning and @needs_thinning(holder, turn) {
     @is_thinning = true
     @thinning_for = holder
   }
@@ -81,29 +93,30 @@ spec fn State.served(self, holder: Holder) -> Holder {
   if @is_thinning { @thinning_for } else { holder }
 }
 
-fn State.needs_thinning(self, holder: Holder, fits: Fits) -> Bool {
-  @is_thinning or (not @has_room(holder, fits) and @next_to_thin(holder, fits) is not none)
+fn State.needs_thinning(self, holder: Holder, turn: Turn) -> Bool {
+  @is_thinning or (not @has_room(holder, turn) and @next_to_thin(holder, turn.memory) is not none)
 }
 
 // A tenth of what the holder can use is free. Freeing less would leave each sensor only a few new
 // readings to join each time, and errors add up with every join.
-fn State.has_freed_enough(self, holder: Holder, fits: Fits) -> Bool {
-  if fits is some(most) and most - @waiting() < most.ceil_div(10) { return false }
+fn State.has_freed_enough(self, holder: Holder, turn: Turn) -> Bool {
+  most = turn.max_waiting_if_short()
+  if turn.memory is :short and most - @waiting() < most.ceil_div(10) { return false }
   @room_for(holder) >= (@reserve(holder) + @shared_size()).ceil_div(10)
 }
 
 // The first in rank of the sensors that may be thinned for the holder, and may have a reading to
 // spare.
-fn State.next_to_thin(self, holder: Holder, fits: Fits) -> Name? {
-  claim if result is some(name) { @is_candidate(name, holder, fits) }
+fn State.next_to_thin(self, holder: Holder, memory: Memory) -> Name? {
+  claim if result is some(name) { @is_candidate(name, holder, memory) }
   claim every other: Name {
-    if @is_candidate(other, holder, fits) {
+    if @is_candidate(other, holder, memory) {
       result is some(name) and not @is_less_important(other, name)
     }
   }
 
   var candidates = @sensors.all_by(it => it.unprotected).limit(1).to_list()
-  if fits is not none {
+  if memory is :short {
     candidates.append(@sensors.all_by(it => it.protected).limit(1).to_list())
   } else if holder is :sensor(name) and @sensors.get(name) is some(own) and not own.is_settled {
     candidates.push((name, own))
@@ -113,13 +126,13 @@ fn State.next_to_thin(self, holder: Holder, fits: Fits) -> Name? {
 }
 
 // A sensor keeps its reserve, unless it's thinned for its own sake or memory is short.
-fn State.max_to_remove(self, name: Name, holder: Holder, fits: Fits) -> Int {
-  claim if fits is none and holder != :sensor(name) and @reserve(:sensor(name)) > 0 {
+fn State.max_to_remove(self, name: Name, holder: Holder, memory: Memory) -> Int {
+  claim if memory is :enough and holder != :sensor(name) and @reserve(:sensor(name)) > 0 {
     result == @held(:sensor(name)) - @reserve(:sensor(name))
   }
 
   reserve = @reserve(:sensor(name))
-  if reserve == 0 or holder == :sensor(name) or fits is not none { return window_size }
+  if reserve == 0 or holder == :sensor(name) or memory is :short { return window_size }
   @count_held(:sensor(name)) - reserve
 }
 
