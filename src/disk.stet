@@ -50,24 +50,26 @@ fn Space.of(folder: io.Folder) -> Space {
 // ## Rewriting the log
 // The store goes by how much the log has grown, and it doesn't grow while producers are refused.
 
-pub shared port Rewrites = LastRewrite { begin, forget }
+pub shared port Rewrites = LastRewrite { note_if_due, forget }
 
-pub type LastRewrite { turnover: Int? = none }
+// When the last rewrite was, by how many entries had come or gone until then.
+pub type LastRewrite { come_or_gone: Int? = none }
 
 default Rewrites = LastRewrite {}
 
-// A rewrite writes every entry. So another is due only once a tenth as many have come or gone, and
-// not at each retry.
-fn LastRewrite.begin(edit self, turnover: Int, waiting: Size) -> Bool {
-  if @turnover is some(last) and turnover - last <= waiting / 10 { return false }
-  @turnover = turnover
+// Returns whether a rewrite is due, and if so notes it as the last, so that only this caller does
+// it. It writes every entry, so it's due only once a tenth as many have come or gone, and not at
+// each retry.
+fn LastRewrite.note_if_due(edit self, come_or_gone: Int, waiting: Size) -> Bool {
+  if @come_or_gone is some(last) and come_or_gone - last <= waiting / 10 { return false }
+  @come_or_gone = come_or_gone
   true
 }
 
-fn LastRewrite.forget(edit self) { @turnover = none }
+fn LastRewrite.forget(edit self) { @come_or_gone = none }
 
 fn rewrite_if_due(folder: Path) {
-  is_due = Rewrites.begin(database.state().turnover(), database.state().waiting())
+  is_due = Rewrites.note_if_due(database.state().come_or_gone(), database.state().waiting())
   if is_due and not try_rewrite(folder) { Rewrites.forget() }
 }
 

@@ -36,10 +36,10 @@ const min_gaps = 1_000
 // The store stays open at least this many times as long as it took to load.
 const rest_factor = 4
 
-// How long a reload that's being prepared holds off another, in case it never becomes due.
+// How long an attempt at a reload holds off another, in case it never becomes due.
 const retry_time = 1m
 
-pub shared port Reloads = Schedule { note_load, note_gaps, prepare, make_due, is_due }
+pub shared port Reloads = Schedule { note_load, note_gaps, begin_attempt, make_due, is_due }
 
 pub const on_reload_due = tasks.Notify.new()
 
@@ -47,20 +47,21 @@ pub type Schedule {
   gaps_made: Int = 0,
   gaps_closed: Int = 0,
   earliest: MonotonicTime? = none,
-  is_prepared: Bool = false,
+  is_reload_due: Bool = false,
 }
 
 pub fn Schedule.new() -> Schedule { Schedule {} }
 
 pub fn Schedule.note_load(edit self, since: MonotonicTime, now: MonotonicTime) {
   @earliest = now + (now - since) * rest_factor
-  @is_prepared = false
+  @is_reload_due = false
 }
 
 pub fn Schedule.note_gaps(edit self, count: Int) { @gaps_made += count }
 
-// If it's time for a reload, returns how many gaps have been made so far.
-fn Schedule.prepare(edit self, now: MonotonicTime) -> Int? {
+// If it's time to attempt a reload, holds off other attempts, and returns how many gaps have been
+// made so far. The reload isn't due until the log has been rewritten.
+fn Schedule.begin_attempt(edit self, now: MonotonicTime) -> Int? {
   if @gaps_made - @gaps_closed < min_gaps or now < try @earliest { return none }
   @earliest = now + retry_time
   @gaps_made
@@ -68,15 +69,15 @@ fn Schedule.prepare(edit self, now: MonotonicTime) -> Int? {
 
 fn Schedule.make_due(edit self, gaps_closed: Int) {
   @gaps_closed = gaps_closed
-  @is_prepared = true
+  @is_reload_due = true
   on_reload_due.wake_all()
 }
 
-pub fn Schedule.is_due(self) -> Bool { @is_prepared }
+pub fn Schedule.is_due(self) -> Bool { @is_reload_due }
 
 // The log has to be rewritten first, since reading its removals would make the same gaps again.
 // Other clients are served meanwhile, and any gaps that they make are left for the next reload.
 pub fn request_reload(folder: Path) {
-  gaps = Reloads.prepare(Clock.monotonic()) else return
+  gaps = Reloads.begin_attempt(Clock.monotonic()) else return
   if disk.try_rewrite(folder) { Reloads.make_due(gaps) }
 }

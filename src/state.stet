@@ -107,5 +107,6 @@ pub fn State.waiting(self) -> Size { @backlog.size() }
 // How many entries have ever left the backlog, in whatever way.
 pub fn State.removed(self) -> Int { @last_position - @waiting() }
 
-// How many have come, plus how many have gone.
-pub fn State.turnover(self) -> Int { @last_position + @removed() }
+// How many have ever come, plus how many have gone. disk.stet goes by this to tell when the log is
+// worth rewriting again.
+pub fn State.come_or_gone(self) -> Int { @last_position + @removed() }
