@@ -9,7 +9,7 @@ import ./disk
 import ./entries { Name }
 import ./memory { Gauge, Reloads }
 import ./plant { Plant }
-import ./protocol
+import ./protocol { Reply }
 import ./state { Answer, BatchNumber, BatchSize, database, Message, round_size }
 
 pub type Call =
@@ -80,7 +80,7 @@ fn configure(description: Plant) {
 // Each call has a task of its own, so that changes share a sync and reads don't wait for one.
 fn answer_calls(folder: Path) {
   tasks.workers(limits: tasks.request_limits, next_call, ((ticket, call)) => {
-    Calls.reply(ticket, Outcome.replies(answer(call, folder)) catch e { :failed(e) })
+    Calls.reply(ticket, Outcome.replies(answer(call, folder).texts()) catch e { :failed(e) })
   })
 }
 
@@ -89,16 +89,15 @@ fn next_call() -> tasks.Next<(mailbox.Ticket, Call)> {
   :ok(tasks.cancel_on_wake(memory.on_reload_due, () => mailbox.receive(Calls)) else return :done)
 }
 
-fn answer(call: Call, folder: Path) -> List<Text> {
+fn answer(call: Call, folder: Path) -> Reply {
   match call {
-    :next_number(producer) => ["OK {database.state().next_number(producer)}"]
-    :turn(producer, messages) =>
-      take_turn(producer, messages, folder).map(it => protocol.answer_line(it))
-    :records(:fetch(max_size)) => [fetch(max_size)]
-    :records(:confirm(number)) => [confirm(number)]
-    :records(:discard(name)) => [discard(name, folder)]
-    :records(:status) => [status()]
-    :records(:room) => [protocol.room_text(database.state().room())]
+    :next_number(producer) => :next_number(database.state().next_number(producer))
+    :turn(producer, messages) => :answers(take_turn(producer, messages, folder))
+    :records(:fetch(max_size)) => fetch(max_size)
+    :records(:confirm(number)) => confirm(number)
+    :records(:discard(name)) => discard(name, folder)
+    :records(:status) => status()
+    :records(:room) => :room(database.state().room())
   }
 }
 
@@ -116,29 +115,29 @@ fn take_turn(producer: Str, messages: [Message], folder: Path) -> List<Answer> {
 }
 
 // Fetching and confirming have to work on a full disk, since they're how it gets emptied.
-fn fetch(max_size: BatchSize) -> Text {
-  if database.state().open_batch() is some(open) { return protocol.batch_text(open) }
+fn fetch(max_size: BatchSize) -> Reply {
+  if database.state().open_batch() is some(open) { return :batch(open) }
 
   batch = database.change(rules.no_caller(), (state, tx) => {
     tx.allow_when_full()
     state.hand_out(max_size)
   })
 
-  protocol.batch_text(batch else return "EMPTY")
+  :batch(batch else return :empty)
 }
 
-fn confirm(number: BatchNumber) -> Text {
+fn confirm(number: BatchNumber) -> Reply {
   is_confirmed = database.change(rules.no_caller(), (state, tx) => {
     tx.allow_when_full()
     state.confirm(number)
   })
 
-  if is_confirmed { "OK" } else { "ERR batch" }
+  if is_confirmed { :ok } else { :unknown_batch }
 }
 
 // Each round is a change of its own, so other clients are served in between.
-fn discard(name: Name, folder: Path) -> Text {
-  var count = discard_round(name, is_first: true) else return "ERR sensor"
+fn discard(name: Name, folder: Path) -> Reply {
+  var count = discard_round(name, is_first: true) else return :unknown_sensor
   var total = count
   while count > 0 {
     Reloads.note_gaps(count)
@@ -147,7 +146,7 @@ fn discard(name: Name, folder: Path) -> Text {
   }
 
   if Gauge.read() is :short { memory.request_reload(folder) }
-  "OK {total}"
+  :discarded(total)
 }
 
 fn discard_round(name: Name, is_first: Bool) -> Size? {
@@ -158,7 +157,7 @@ fn discard_round(name: Name, is_first: Bool) -> Size? {
   })
 }
 
-fn status() -> Text {
+fn status() -> Reply {
   state = database.state()
-  "OK {state.waiting()} {state.capacity}"
+  :status(state.waiting(), state.capacity)
 }

@@ -1,6 +1,7 @@
-// The lines that clients send and receive. README.md describes them.
+// Reads and spells every line that clients send and receive. README.md describes them.
 import ./curve { Amount, Reading, Time, Value }
 import ./entries { Entry, Equipment, Event, Name }
+import ./plant { Capacity }
 import ./state { Answer, Batch, BatchNumber, BatchSize, Message, MessageNumber, Room }
 
 pub data BadLine {}
@@ -71,6 +72,42 @@ fn parse_value(word: Str) -> Value {
 }
 
 // ## Replies
+
+pub type Reply =
+  | ok
+  | next_number(MessageNumber)
+  | answers(List<Answer>)  // one for each message that a turn got to
+  | batch(Batch)
+  | empty
+  | unknown_batch
+  | discarded(count: Size)
+  | unknown_sensor
+  | status(waiting: Size, capacity: Capacity)
+  | room(Room)
+
+// The connection is closed after each of these.
+pub table Goodbye | line: Str {
+  bad             | "ERR bad\n"
+  denied          | "ERR denied\n"
+  busy            | "ERR busy\n"
+  down            | "ERR down\n"
+}
+
+// Returns a text for each request that's answered, without its last line feed.
+pub fn Reply.texts(self) -> List<Text> {
+  match self {
+    :ok => ["OK"]
+    :next_number(number) => ["OK {number}"]
+    :answers(answers) => answers.map(answer => answer_line(answer))
+    :batch(batch) => [batch_text(batch)]
+    :empty => ["EMPTY"]
+    :unknown_batch => ["ERR batch"]
+    :discarded(count) => ["OK {count}"]
+    :unknown_sensor => [answer_line(:unknown_sensor)]
+    :status(waiting, capacity) => ["OK {waiting} {capacity}"]
+    :room(room) => [room_text(room)]
+  }
+}
 
 pub fn answer_line(answer: Answer) -> Text {
   match answer {

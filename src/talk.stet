@@ -5,7 +5,7 @@ import server/auth_throttle
 import server/config
 import server/listener
 import ./keeper
-import ./protocol { BadLine }
+import ./protocol { BadLine, Goodbye, Reply }
 import ./seats { Seats }
 import ./state { Message }
 import ./tokens { Tokens }
@@ -28,11 +28,11 @@ pub fn handle_connection(edit connection: listener.Connection, tokens: Tokens) {
     match e {
       listener.EndReason(reason) => fail reason
       // The client may be speaking another protocol, so its later lines mustn't run as commands.
-      BadLine(_) => connection.send("ERR bad\n")
-      Denied(_) => connection.send("ERR denied\n")
+      BadLine(_) => connection.send(Goodbye.bad.line)
+      Denied(_) => connection.send(Goodbye.denied.line)
       error.Error(failure) => {
         Log.line("can't save a change: {failure}")
-        connection.send("ERR down\n")
+        connection.send(Goodbye.down.line)
       }
     }
   }
@@ -40,8 +40,8 @@ pub fn handle_connection(edit connection: listener.Connection, tokens: Tokens) {
 
 pub fn send_goodbye(socket: net.Conn, reason: listener.EndReason) {
   match reason {
-    :full => _ = Net.write(socket, "ERR busy\n")
-    :too_long => _ = Net.write(socket, "ERR bad\n")
+    :full => _ = Net.write(socket, Goodbye.busy.line)
+    :too_long => _ = Net.write(socket, Goodbye.bad.line)
     :draining | :idle | :stopped(_) | :closed | :aborted => {}
   }
 }
@@ -116,7 +116,7 @@ fn answer_all(edit connection: listener.Connection, producer: Str, messages: [Me
 // ## The records system
 
 fn serve_records(edit connection: listener.Connection) {
-  connection.send("OK\n")
+  send_lines(edit connection, Reply.ok.texts())
   loop {
     request = protocol.parse_request(next_line(edit connection))
     send_lines(edit connection, keeper.ask(:records(request)))
