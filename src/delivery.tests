@@ -36,7 +36,7 @@ fn Run.new(
   run
 }
 
-// All of the state is saved, so a restart only takes up the plant's file, as main.stet does.
+// All of the state is saved, so a restart only takes up the plant's file, as commands.stet does.
 fn Run.restart(edit self, setup: Setup) {
   description = json.try_decode<Plant>(setup.file()) else panic("it's well formed")
   if not @state.is_configured_as(description) {
