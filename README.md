@@ -3,7 +3,7 @@ A wastewater plant's records system may be offline for days, while the plant's i
 
 When the backlog is full, the server *thins* it. It removes readings that a straight line describes well enough, starting with the least important sensor, and each thinned stretch states its worst possible error. When no more can safely go, producers are refused. Events are never thinned.
 
-The limits on error, and that events and open batches are kept, are proved. Surviving crashes, and running short of memory or disk, are only tested. [What's proved, and what isn't](#whats-proved-and-what-isnt) has the details.
+It's proved that thinning stays within the stated errors and each sensor's allowed error, that no waiting event is dropped or reordered, and that a batch which has been handed out doesn't change. Reading and writing the lines, surviving crashes, and coping with too little memory or disk are only tested. [What's proved, and what isn't](#whats-proved-and-what-isnt) has the details.
 
 ## An example
 Run these commands in bash, from the project's top folder. The first ones build the server, describe a plant whose backlog holds only six entries, and start the server in the background.
@@ -142,7 +142,7 @@ After a lost connection, sign in again. Each number below the one in the reply i
 
 | A line after `ROOM` | Means |
 |-|-|
-| `SHARED used size` | The shared room. It's overdrawn if more is used than its size |
+| `SHARED used size` | The shared room, which is what the [reserves](#reserves) leave. It's overdrawn if more is used than its size |
 | `EVENTS held reserve` | All of the waiting events, and their reserve |
 | `SENSOR name held reserve` | The same for each sensor that's in the file or has readings waiting, in byte order of name |
 
@@ -171,16 +171,16 @@ With lines in flight, stop sending and read the rest of the replies. Those behin
     OK 4
 
 - Note each message's new number before you send it, where that will survive a crash. It's how you'll tell which message was saved if the reply is lost.
-- Set a holder's later messages aside too, and send them in their order. Events are delivered in the order in which they're accepted, and a reading that comes after a newer one starts a new curve.
+- Set the same sensor's later readings aside too, or after an event the later events, and send them in their order. Events are delivered in the order in which they're accepted, and a reading that comes after a newer one starts a new curve.
 
 A line that a lost connection left unanswered may still be accepted, even after its second copy gets `ERR full`. So if you gave one's number to an event, `ERR expected` could make a lost event look saved, and an event that you renumbered could be saved twice.
 
 Keep such lines as they are until each gets `OK`, or `ERR expected` with a higher number. Or reset the old connection and wait a quarter of an hour, by when the server has closed it. If one is still refused after that, you may set it aside.
 
-The simplest way is to give the events a producer token of their own, under another name. Each name has its own numbers, so no event is ever behind a reading.
+The simplest way to avoid all this is to give the events a producer token of their own, under another name. Each name has its own numbers, so no event is ever behind a reading.
 
 ## Reserves
-The file may give `event_reserve`, and a `reserve` for any sensor. Each is a whole number of places, and 0 if it's left out. The rest of the capacity is the shared room, which is 7,500 here:
+The plant's file may give `event_reserve`, and a `reserve` for any sensor. Each is a whole number of places, and 0 if it's left out. The rest of the capacity is the shared room, which is 7,500 here:
 
     {
       "capacity": 10000,
@@ -191,7 +191,7 @@ The file may give `event_reserve`, and a `reserve` for any sensor. Each is a who
       }
     }
 
-Each sensor is a holder, and all pump and valve events together are one. A holder's waiting entries, including those in an open batch, fill its reserve first, and then use the shared room. A message has room if the backlog is below its capacity, and either its holder is under its reserve or the shared room has a free place.
+Each sensor is a *holder*, and all pump and valve events together are one. A holder's waiting entries, including those in an open batch, fill its reserve first, and then use the shared room. A message has room if the backlog is below its capacity, and either its holder is under its reserve or the shared room has a free place.
 
 If it has none, its own sensor may be thinned, and any other down to its reserve, least important first. That goes on until its holder has room for a tenth of its reserve and the shared room together, rounded up, or nothing more can go.
 
@@ -222,8 +222,8 @@ While memory is short, the backlog counts as full for everyone, and any sensor m
 Confirming frees memory at once. Thinning and DISCARD free little by themselves, since the entries that they remove lie among the others. So the server *reloads* the backlog: it rewrites its log, drops the backlog from memory, and reads it back tightly packed. It stays within its memory limit, no connection is closed, and nothing that's waiting changes.
 
 - About all of the memory comes back. In 64 MB, each discard of 38,000 readings let in 43,000 events or more. After thinning had left 480,000 entries, 750,000 fitted, where 765,000 do in a fresh backlog.
-- A reload begins when a DISCARD ends with memory short, or a message gets `ERR full` while it's short. So a producer may be refused once, and should retry. It takes a few seconds for each million entries. The client that set it off waits for the rewrite, and then all clients wait for the reading.
-- It isn't done until at least 1,000 entries have been thinned or discarded since the last, nor until the server has run for four times as long as the last reading took. That rest was 2 seconds in 64 MB, and would be 40 in 1 GB.
+- A reload begins when a DISCARD ends with memory short, or a message gets `ERR full` while it's short. So a producer may be refused once, and should retry. It takes a few seconds for each million entries. The client that set it off waits for the rewrite, and then all clients wait while the backlog is read back.
+- It isn't done until at least 1,000 entries have been thinned or discarded since the last, nor until the server has run for four times as long as it last took to read the backlog. That rest was 2 seconds in 64 MB, and would be 40 in 1 GB.
 - It needs disk space for a copy of the log, which producers leave free. If the log can't be rewritten, there's no reload for a minute. If it can't be read back, the server exits, as it would at startup.
 
 ## A full disk
