@@ -301,7 +301,7 @@ The proofs are about the saved backlog, from a message that has been read off th
 - The .tests file beside a module tests that module.
 - src/scenes/ runs the whole server on a simulated network, disk and clock, with a file for each subject. Those include clients that act at once, crashes, power losses and disk faults.
 - src/traffic.tests draws traffic, and sets all that's delivered beside all that was sent. It has two producers, groups of messages, fractions, reserves and edits of the plant's file. src/delivery.tests runs it on the state, with fetches, confirmations and restarts between rounds of thinning or discarding. src/scenes/drawn_traffic.tests runs it on the whole server.
-- The scripts in test/ run the built server over real connections. They share harness.py, which starts it and plays its clients, and judging.py, which checks a delivery against what was sent.
+- The scripts in test/ run the built server over real connections. harness.py starts it and plays its clients for them, and judging.py checks a delivery against what was sent.
   - readme.py runs the example above, and compares what it prints.
   - outage.py takes it through a long outage.
   - reserves.py gives it older data, a noisy sensor, and a million entries for 5,000 sensors.
